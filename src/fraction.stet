@@ -1,0 +1,74 @@
+// Exact fractions of any size.
+import big { Integer }
+
+pub type Fraction { pub readonly numerator: Integer, pub readonly denominator: Integer }
+  claim @denominator.value() > 0
+
+// The numerator and the denominator as plain numbers, for claims.
+pub spec fn Fraction.top(self) -> Int { @numerator.value() }
+pub spec fn Fraction.bottom(self) -> Int { @denominator.value() }
+
+// Whether this fraction has the value `top / bottom`.
+pub spec fn Fraction.equals(self, top: Int, bottom: Int) -> Bool {
+  @top() * bottom == top * @bottom()
+}
+
+pub fn Fraction.whole(n: Integer) -> Fraction {
+  claim result.top() == n.value() and result.bottom() == 1
+
+  Fraction { numerator: n, denominator: Integer.from_int(1) }
+}
+
+pub fn Fraction.zero() -> Fraction { Fraction.whole(Integer.from_int(0)) }
+
+// Every fraction is kept in lowest terms, so that `==` compares values.
+fn reduced(top: Integer, bottom: Integer) -> Fraction {
+  proved require bottom.value() > 0
+  claim result.equals(top.value(), bottom.value())
+
+  common = top.magnitude.gcd(bottom.magnitude).to_integer()
+  Fraction { numerator: without_factor(top, common), denominator: without_factor(bottom, common) }
+}
+
+fn without_factor(n: Integer, factor: Integer) -> Integer {
+  claim result.value() * factor.value() == n.value() and factor.value() != 0
+
+  division = n.div_rem_floor(factor) else panic("a common divisor isn't zero")
+  if not division.remainder.is_zero() { panic("a common divisor leaves no remainder") }
+  division.quotient
+}
+
+pub fn Fraction.plus(self, other: Fraction) -> Fraction {
+  claim result.equals(@top() * other.bottom() + other.top() * @bottom(), @bottom() * other.bottom())
+
+  reduced(
+    @numerator.mul(other.denominator).add(other.numerator.mul(@denominator)),
+    @denominator.mul(other.denominator),
+  )
+}
+
+// Multiplies by `top / bottom`.
+pub fn Fraction.scaled(self, top: Int, bottom: Int) -> Fraction {
+  require bottom > 0
+  claim result.equals(@top() * top, @bottom() * bottom)
+
+  reduced(@numerator.mul_int(top), @denominator.mul_int(bottom))
+}
+
+pub fn Fraction.is_negative(self) -> Bool {
+  claim result == (@top() < 0)
+
+  @numerator.compare(Integer.from_int(0)) < 0
+}
+
+pub fn Fraction.is_whole(self) -> Bool { @denominator == Integer.from_int(1) }
+
+// Returns a whole number next to this one, as `rounding` says.
+pub fn Fraction.rounded(self, rounding: Round) -> Integer {
+  claim big.is_rounded_quotient(result.value(), @top(), @bottom(), rounding)
+
+  // Rounding never moves a number by a whole unit, so it leaves a whole number alone.
+  claim (result.value() * @bottom() - @top()).abs() < @bottom()
+
+  @numerator.div_rounded(@denominator, rounding) else panic("a denominator isn't zero")
+}
