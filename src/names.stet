@@ -1,0 +1,25 @@
+// The names that the user gives to charges, taxes, invoices and states.
+import unicode
+
+pub type Name = Text where is_name(it), "must be one line of text that isn't blank"
+
+pub fn is_name(text: Str) -> Bool {
+  not unicode.trim(text).is_empty() and text.chars.all(char => not char.is_unsafe_to_print())
+}
+
+pub fn read_name(typed: Str) -> Name? { Name.of(Text(unicode.trim(typed))) }
+
+// Returns a name that a reader couldn't tell from an earlier one.
+pub fn first_repeat(names: [Name]) -> Name? {
+  var seen = Set<Text>()
+  for name in names {
+    if not seen.add(unicode.name_key(name)) { return name }
+  }
+
+  none
+}
+
+expect read_name(" São Paulo ") == "São Paulo"
+expect read_name(each("", "  ", "two\nlines", "\x1b[2J")) is none
+expect first_repeat(["ICMS", "IPI", "icms"]) == "icms"
+expect first_repeat(["ICMS", "IPI"]) is none

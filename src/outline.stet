@@ -1,0 +1,173 @@
+// An outline of charges and taxes. A tax's base is everything that's nested under it.
+import ./names { Name, first_repeat }
+import ./numbers { Rate, show_rate, whole_rate }
+
+// Whether a tax is a marked step, at which its amount is rounded to a centavo.
+pub table Mark | rounding: Round? | title: Str {
+  half_up      | :half_up         | "half up"
+  half_even    | :half_even       | "half even"
+  down         | :down            | "down"
+  exact        | none             | "exact"
+}
+
+pub data Tax { name: Name, rate: Rate, is_self_inclusive: Bool = false, mark: Mark = :half_up }
+
+// The taxes that share one base.
+pub type Taxes = List<Tax> where it.size > 0
+
+// A charge is known by its name, and may have several lines.
+pub type Entry = charge(Name) | taxes(Taxes)
+
+// The lines that are nested under a line are the deeper ones that directly follow it.
+pub data Line { depth: Size, entry: Entry }
+
+pub type Refusal = reaches_whole(List<Tax>) | repeated_tax(Name) | under_no_tax
+
+pub Refusal is Shown {
+  fn text(self) -> Text {
+    match self {
+      :reaches_whole(taxes) => {
+        rates = taxes.map(tax => "{tax.name} {show_rate(tax.rate)}").join(" + ")
+        "self-inclusive rates must stay under 100% of the amount, and {rates} wouldn't"
+      }
+      :repeated_tax(name) => "there would be two taxes called {name}"
+      :under_no_tax => "a line can only be nested under a tax"
+    }
+  }
+}
+
+pub type Outline { pub readonly lines: List<Line> }
+  // Every base leaves something for what's nested under it.
+  claim every line in @lines { inclusive_units(line.taxes()) < whole_rate }
+
+  // So do all the bases that one charge is in, taken together.
+  claim every line in @lines {
+    if line.entry is :charge(name) { inclusive_units_over(@lines, name, @lines.size) < whole_rate }
+  }
+
+// The sum of the self-inclusive rates among `taxes`, in a Rate's units.
+pub spec fn inclusive_units(taxes: [Tax]) -> Int {
+  taxes.sum(tax => if tax.is_self_inclusive { tax.rate.units } else { 0 })
+}
+
+// Whether the line at `inner` is nested under the one at `outer`, at any depth.
+pub spec fn is_under(lines: [Line], inner: Int, outer: Int) -> Bool {
+  0 <= outer < inner < lines.size
+    and every between in outer + 1..=inner { lines[between].depth > lines[outer].depth }
+}
+
+// Whether this charge is nested under the line at `outer`.
+pub spec fn holds_charge(lines: [Line], outer: Int, charge: Str) -> Bool {
+  any inner in 0..lines.size {
+    is_under(lines, inner, outer) and lines[inner].is_charge(charge)
+  }
+}
+
+// The sum of the self-inclusive rates that apply to this charge, among the first `count` lines.
+spec fn inclusive_units_over(lines: [Line], charge: Str, count: Int) -> Int {
+  if not 0 < count <= lines.size { return 0 }
+  at = count - 1
+  here = if holds_charge(lines, at, charge) { inclusive_units(lines[at].taxes()) } else { 0 }
+  inclusive_units_over(lines, charge, at) + here
+}
+
+pub fn Line.taxes(self) -> [Tax] {
+  match @entry {
+    :charge(_) => []
+    :taxes(taxes) => taxes
+  }
+}
+
+pub fn Line.is_charge(self, name: Str) -> Bool { @entry is :charge(own) and own == name }
+
+// Every outline is made here, so every change and every file goes through these rules.
+pub fn Outline.of(take lines: List<Line>) -> Outline {
+  claim if succeeds { result.lines == old lines }
+
+  var max_depth = 0
+  for line in lines {
+    if line.depth > max_depth { fail Refusal.under_no_tax }
+    max_depth = if line.entry is :taxes(_) { line.depth + 1 } else { line.depth }
+  }
+
+  if first_repeat(taxes_in(lines).map(tax => tax.name)) is some(name) {
+    fail Refusal.repeated_tax(name)
+  }
+
+  for line in lines { _ = inclusive_rate(line.taxes()) }
+  for name in charges_in(lines) { _ = inclusive_rate(taxes_over(lines, name)) }
+  Outline { lines }
+}
+
+// Adds up the self-inclusive rates, in a Rate's units, and refuses them if they reach 100%.
+pub fn inclusive_rate(taxes: [Tax]) -> Int {
+  claim fails == (inclusive_units(taxes) >= whole_rate)
+  claim if succeeds {
+    result == inclusive_units(taxes) and 0 <= result < whole_rate
+  }
+
+  var total: i128 = 0
+  for tax in taxes {
+    if tax.is_self_inclusive { total += tax.rate.units }
+  }
+
+  if total >= whole_rate {
+    fail Refusal.reaches_whole(taxes.filter(tax => tax.is_self_inclusive))
+  }
+
+  Int(total)
+}
+
+// Returns the position after the last line that's nested under the one at `at`.
+pub fn end_of(lines: [Line], at: Size) -> Size {
+  require at < lines.size
+  claim at < result <= lines.size
+  claim every inner in 0..lines.size { is_under(lines, inner, at) == (at < inner < result) }
+
+  var end = at + 1
+  while end < lines.size and lines[end].depth > lines[at].depth { end += 1 }
+  end
+}
+
+pub fn nested_under(lines: [Line], at: Size) -> [Line] {
+  require at < lines.size
+
+  lines[at + 1..end_of(lines, at)]
+}
+
+pub fn has_in_base(lines: [Line], at: Size, charge: Str) -> Bool {
+  require at < lines.size
+  claim result == holds_charge(lines, at, charge)
+
+  nested_under(lines, at).any(inner => inner.is_charge(charge))
+}
+
+pub fn taxes_in(lines: [Line]) -> List<Tax> { lines.flat_map(line => copy line.taxes()) }
+
+// Returns each charge once, however many lines it has.
+pub fn charges_in(lines: [Line]) -> List<Name> {
+  claim every line in lines {
+    if line.entry is :charge(name) { result.has(name) }
+  }
+
+  var found = Set<Name>()
+  for line in lines {
+    if line.entry is :charge(name) { found.add(name) }
+  }
+
+  found.keys()
+}
+
+// Returns the taxes that have this charge in their base.
+fn taxes_over(lines: [Line], charge: Str) -> List<Tax> {
+  claim inclusive_units(result) == inclusive_units_over(lines, charge, lines.size)
+
+  var over = List<Tax>()
+  for at, line in lines {
+    invariant inclusive_units(over) == inclusive_units_over(lines, charge, at)
+
+    if has_in_base(lines, at, charge) { over.extend(line.taxes()) }
+  }
+
+  over
+}

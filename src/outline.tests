@@ -1,0 +1,49 @@
+import ./sketch { lines_of, outline_of, sketch_of }
+
+test "a line holds the deeper lines that follow it" {
+  lines = lines_of("A 1; .B 1; ..Goods; .Freight; Discount")
+  expect [0, 1, 2, 3, 4].map(at => end_of(lines, at)) == [4, 3, 3, 4, 5]
+}
+
+test "self-inclusive rates that together reach the whole amount are refused" {
+  expect outline_of(
+    each(
+      "A 100 in; .Goods",
+      "A 250 in",
+      "A 60 in & B 40 in",
+      "A 60 in; .B 40 in; ..Goods",
+      "A 60 in; .C 5; ..B 40 in; ...Goods",
+      "A 60 in; .Goods; B 40 in; .Goods",
+      "A 9000000000000 in & B 9000000000000 in",
+    )
+  ) fails :reaches_whole(_)
+}
+
+test "other rates are accepted, however near or high" {
+  sketch = each(
+    "",
+    "A 99,999999 in; .Goods",
+    "A 60 in & B 39,999999 in; .Goods",
+    "A 60 in & B 300; .Goods",
+    "A 60 in; .Goods; B 60 in; .Freight",
+    "A 60 in; .Goods; .Goods",
+  )
+  expect sketch_of(outline_of(sketch)) == sketch
+}
+
+test "a refusal names the rates that are to blame" {
+  _ = outline_of("A 60 in & C 5; .B 40 in; ..Goods") catch refusal {
+    expect "{refusal}".contains("A 60% + B 40% wouldn't")
+    return
+  }
+
+  expect false
+}
+
+test "only a tax has lines nested under it" {
+  expect outline_of(each(".Goods", "Goods; .Freight", "A 1; ..Goods")) fails :under_no_tax
+}
+
+test "two taxes can't have one name" {
+  expect outline_of(each("A 1 & A 2", "A 1; .a 2")) fails :repeated_tax(_)
+}

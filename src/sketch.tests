@@ -1,0 +1,46 @@
+// A short way to write outlines in tests. Lines are separated by `;`, and a dot stands for a level
+// of nesting. "A 10; .B 5 in & C 2 exact; ..Goods" has the tax A over the taxes B and C, which
+// share a base. B is self-inclusive, and C isn't rounded.
+import ./numbers { read_rate, show_rate }
+import ./outline { Line, Mark, Outline, Tax }
+
+fn read_tax(sketch: Str) -> Tax {
+  words = sketch.words().list()
+  Tax {
+    name: words[0],
+    rate: read_rate(words[1]) else panic("{words[1]} isn't a rate"),
+    is_self_inclusive: words.has("in"),
+    mark: Mark.from_name(words[words.size - 1]) else :half_up,
+  }
+}
+
+pub fn lines_of(sketch: Str) -> List<Line> {
+  if sketch.is_empty() { return [] }
+  sketch.split(';').map(part => {
+    depth = part.trim().bytes.skip(0, ".")
+    text = part.trim()[depth..]
+    Line {
+      depth,
+      entry: if text.has(' ') { :taxes(text.split('&').map(read_tax)) } else { :charge(text) },
+    }
+  })
+}
+
+pub fn outline_of(sketch: Str) -> Outline { Outline.of(lines_of(sketch)) }
+
+fn tax_sketch(tax: Tax) -> Text {
+  inclusive = if tax.is_self_inclusive { " in" } else { "" }
+  mark = if tax.mark is :half_up { "" } else { " {tax.mark.name}" }
+  "{tax.name} {show_rate(tax.rate).trim_suffix("%")}{inclusive}{mark}"
+}
+
+pub fn sketch_of(arrangement: Outline) -> Text {
+  arrangement.lines
+    .map(
+      line => ".".repeat(line.depth) + match line.entry {
+        :charge(name) => Text(name)
+        :taxes(taxes) => taxes.map(tax_sketch).join(" & ")
+      }
+    )
+    .join("; ")
+}
