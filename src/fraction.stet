@@ -47,6 +47,37 @@ pub fn Fraction.plus(self, other: Fraction) -> Fraction {
   )
 }
 
+// The sum of `parts` is `sum_top(parts) / sum_bottom(parts)`, by the schoolbook rule.
+pub spec fn sum_top(parts: [Fraction]) -> Int {
+  last = parts.last() else return 0
+  rest = parts[..parts.size - 1]
+  sum_top(rest) * last.bottom() + last.top() * sum_bottom(rest)
+}
+
+pub spec fn sum_bottom(parts: [Fraction]) -> Int {
+  claim result > 0
+
+  last = parts.last() else return 1
+  sum_bottom(parts[..parts.size - 1]) * last.bottom()
+}
+
+pub spec fn Fraction.is_sum_of(self, parts: [Fraction]) -> Bool {
+  @equals(sum_top(parts), sum_bottom(parts))
+}
+
+pub fn sum(parts: [Fraction]) -> Fraction {
+  claim result.is_sum_of(parts)
+
+  var total = Fraction.zero()
+  for at, part in parts {
+    invariant total.is_sum_of(parts[..at])
+
+    total = total.plus(part)
+  }
+
+  total
+}
+
 // Multiplies by `top / bottom`.
 pub fn Fraction.scaled(self, top: Int, bottom: Int) -> Fraction {
   require bottom > 0

@@ -6,7 +6,7 @@ fn over(top: Int, bottom: Int) -> Fraction {
 }
 
 test "three thirds are exactly one" {
-  expect over(1, 3).plus(over(1, 3)).plus(over(1, 3)) == over(1, 1)
+  expect sum([over(1, 3), over(1, 3), over(1, 3)]) == over(1, 1)
   expect over(3, 3).is_whole() and not over(1, 3).is_whole()
 }
 

@@ -1,0 +1,150 @@
+// Works out each tax from what's nested under it. All amounts are in centavos.
+import big { Integer }
+import ./fraction { Fraction }
+import ./names { Name }
+import ./numbers { whole_rate }
+import ./outline { Line, Outline, Tax, holds_charge, inclusive_units }
+
+// A charge on one invoice. A discount's amount is negative.
+pub data Item { name: Name, centavos: Int }
+
+// A tax on one invoice. `amount` is `exact`, after any rounding that the tax is marked for.
+pub data Levy { tax: Tax, exact: Fraction, amount: Fraction }
+
+// The calculation for one base, which is one line of the outline. A charge's line has an empty
+// step.
+pub data Step {
+  items: List<Item>,
+  inner_levies: List<Levy>,
+  // The sum of those items and levies.
+  nested: Fraction,
+  // That sum, with the self-inclusive taxes of this step.
+  base: Fraction,
+  levies: List<Levy>,
+}
+
+pub data NegativeBase { tax: Name }
+
+pub fn amounts_of(items: [Item], levies: [Levy]) -> List<Fraction> {
+  items.map(item => Fraction.whole(Integer.from_int(item.centavos)))
+    + levies.map(levy => levy.amount)
+}
+
+// Whether taking the self-inclusive taxes out of `base` leaves exactly `nested`.
+spec fn includes_itself(base: Fraction, nested: Fraction, taxes: [Tax]) -> Bool {
+  nested.equals(base.top() * (whole_rate - inclusive_units(taxes)), base.bottom() * whole_rate)
+}
+
+// Whether the levy is exactly its rate of `base`, and is then rounded only if it's marked.
+spec fn is_levied_on(levy: Levy, base: Fraction) -> Bool {
+  levy.exact.equals(base.top() * levy.tax.rate.units, base.bottom() * whole_rate)
+    and if levy.tax.mark.rounding is some(rounding) {
+      levy.amount.bottom() == 1
+        and big.is_rounded_quotient(
+          levy.amount.top(),
+          levy.exact.top(),
+          levy.exact.bottom(),
+          rounding,
+        )
+    } else {
+      levy.amount == levy.exact
+    }
+}
+
+// Whether the step has the right arithmetic for these taxes.
+spec fn is_worked_out(step: Step, taxes: [Tax]) -> Bool {
+  step.nested.is_sum_of(amounts_of(step.items, step.inner_levies))
+    and includes_itself(step.base, step.nested, taxes)
+    and step.levies.size == taxes.size
+    and every at in 0..taxes.size {
+      step.levies[at].tax == taxes[at] and is_levied_on(step.levies[at], step.base)
+    }
+}
+
+fn levy_on(base: Fraction, tax: Tax) -> Levy {
+  claim result.tax == tax and is_levied_on(result, base)
+
+  // No tax pays the customer.
+  claim if base.top() >= 0 { result.amount.top() >= 0 }
+
+  exact = base.scaled(tax.rate.units, whole_rate)
+  rounding = tax.mark.rounding else return Levy { tax, exact, amount: exact }
+  Levy { tax, exact, amount: Fraction.whole(exact.rounded(rounding)) }
+}
+
+fn work_out(taxes: [Tax], take items: List<Item>, take inner_levies: List<Levy>) -> Step {
+  proved require inclusive_units(taxes) < whole_rate
+  claim result.items == old items and result.inner_levies == old inner_levies
+  claim is_worked_out(result, taxes)
+  claim if result.base.top() >= 0 {
+    every levy in result.levies { levy.amount.top() >= 0 }
+  }
+
+  inclusive = outline.inclusive_rate(taxes) catch _ { panic("an Outline has no such rates") }
+  nested = fraction.sum(amounts_of(items, inner_levies))
+  base = nested.scaled(whole_rate, whole_rate - inclusive)
+  Step { items, inner_levies, nested, base, levies: taxes.map(tax => levy_on(base, tax)) }
+}
+
+pub fn levies_of(steps: [Step]) -> List<Levy> { steps.flat_map(step => step.levies) }
+
+// Whether the base of the line at `at` has just the charges and the taxes that are nested under it,
+// each of them once, and its arithmetic is right. `later` has the steps of the lines below it.
+spec fn is_right(step: Step, later: [Step], lines: [Line], at: Int, items: [Item]) -> Bool {
+  0 <= at < lines.size
+    and later.size == lines.size - at - 1
+    and step.items == items.filter(item => holds_charge(lines, at, item.name))
+    and step.inner_levies == levies_of(later[..outline.end_of(lines, at) - at - 1])
+    and is_worked_out(step, lines[at].taxes())
+}
+
+fn step_at(arrangement: Outline, at: Size, items: [Item], later: [Step]) -> Step {
+  proved require at < arrangement.lines.size and later.size == arrangement.lines.size - at - 1
+  claim is_right(result, later, arrangement.lines, at, items)
+  claim if result.base.top() >= 0 {
+    every levy in result.levies { levy.amount.top() >= 0 }
+  }
+
+  lines = arrangement.lines
+  work_out(
+    lines[at].taxes(),
+    items.filter(item => outline.has_in_base(lines, at, item.name)),
+    levies_of(later[..outline.end_of(lines, at) - at - 1]),
+  )
+}
+
+// Returns a step for each of the outline's lines.
+pub fn steps_for(arrangement: Outline, items: [Item]) -> List<Step> {
+  claim if succeeds {
+    result.size == arrangement.lines.size and every at, step in result {
+      is_right(step, result[at + 1..], arrangement.lines, at, items)
+    }
+  }
+
+  // No tax pays the customer.
+  claim if succeeds {
+    every step in result {
+      every levy in step.levies { levy.amount.top() >= 0 }
+    }
+  }
+
+  var steps = List<Step>()
+
+  // What's nested under a line comes after it, so from the end, each base's taxes are ready.
+  for at in reverse 0..arrangement.lines.size {
+    invariant steps.size == arrangement.lines.size - at
+    invariant every offset, done in steps {
+      is_right(done, steps[offset + 1..], arrangement.lines, at + offset, items)
+    }
+
+    invariant every done in steps {
+      every levy in done.levies { levy.amount.top() >= 0 }
+    }
+
+    step = step_at(arrangement, at, items, steps)
+    if step.base.is_negative() { fail NegativeBase { tax: step.levies[0].tax.name } }
+    steps.insert(0, step)
+  }
+
+  steps
+}

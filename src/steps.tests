@@ -1,0 +1,57 @@
+import ./numbers { show_exact }
+import ./sketch { outline_of }
+
+const items = [
+  Item { name: "Goods", centavos: 1000_00 },
+  Item { name: "Freight", centavos: 100_00 },
+  Item { name: "Discount", centavos: -50_00 },
+]
+
+// Returns each tax with its amount and its base.
+fn taxes(sketch: Str) -> List<Text> {
+  steps_for(outline_of(sketch), items).flat_map(
+    step => step.levies.map(
+      levy => "{levy.tax.name} {show_exact(levy.amount)} of {show_exact(step.base)}"
+    )
+  )
+}
+
+test "nesting decides what is taxed" {
+  expect taxes("IPI 10; .Goods; Freight; Discount") == ["IPI 100,00 of 1.000,00"]
+  expect taxes("IPI 10; .Goods; .Freight; Discount") == ["IPI 110,00 of 1.100,00"]
+  expect taxes("IPI 10; .Goods; .Freight; .Discount") == ["IPI 105,00 of 1.050,00"]
+  expect taxes("IPI 10; Goods") == ["IPI 0,00 of 0,00"]
+}
+
+test "a tax counts toward the taxes that it's under, and not those beside it" {
+  expect taxes("A 10; .B 20; ..Goods") == ["A 120,00 of 1.200,00", "B 200,00 of 1.000,00"]
+  expect taxes("A 10; .Goods; B 20; .Goods") == ["A 100,00 of 1.000,00", "B 200,00 of 1.000,00"]
+}
+
+test "a self-inclusive tax is its rate of the total that includes it" {
+  expect taxes("ICMS 20 in; .Goods") == ["ICMS 250,00 of 1.250,00"]
+  expect taxes("ICMS 18 in; .Goods") == ["ICMS 219,51 of 1.219,512195…"]
+}
+
+test "taxes that share a base are solved together" {
+  expect taxes("A 15 in & B 5 in & C 10; .Goods")
+    == ["A 187,50 of 1.250,00", "B 62,50 of 1.250,00", "C 125,00 of 1.250,00"]
+}
+
+test "a charge counts once in a base, however many lines it has there" {
+  expect taxes("A 10; .Goods; .B 20; ..Goods")[0] == "A 120,00 of 1.200,00"
+}
+
+test "only a marked tax is rounded before it goes into another base" {
+  expect taxes("A 50; .B 18 in; ..Goods")[0] == "A 609,76 of 1.219,51"
+  expect taxes("A 50 exact; .B 18 in exact; ..Goods")[0] == "A 609,756097… of 1.219,512195…"
+}
+
+test "each mark treats half a centavo in its own way" {
+  expect taxes("A 0,025 & B 0,025 half_even & C 0,035 down & D 0,025 exact; .Freight")
+    == ["A 0,03 of 100,00", "B 0,02 of 100,00", "C 0,03 of 100,00", "D 0,025 of 100,00"]
+}
+
+test "there's no tax on a negative base" {
+  expect taxes("IPI 10; .Discount; Goods") fails NegativeBase { tax: "IPI" }
+}
