@@ -2,8 +2,8 @@
 import big { Integer }
 import ./fraction { Fraction }
 
-type Reais = Decimal(2)
-type Percent = Decimal(6)
+pub type Reais = Decimal(2)
+pub type Percent = Decimal(6)
 
 pub type Money = Reais where it >= 0
 pub type Rate = Percent where it >= 0

@@ -98,6 +98,11 @@ spec fn is_right(step: Step, later: [Step], lines: [Line], at: Int, items: [Item
     and is_worked_out(step, lines[at].taxes())
 }
 
+pub spec fn are_right(steps: [Step], lines: [Line], items: [Item]) -> Bool {
+  steps.size == lines.size
+    and every at, step in steps { is_right(step, steps[at + 1..], lines, at, items) }
+}
+
 fn step_at(arrangement: Outline, at: Size, items: [Item], later: [Step]) -> Step {
   proved require at < arrangement.lines.size and later.size == arrangement.lines.size - at - 1
   claim is_right(result, later, arrangement.lines, at, items)
@@ -115,11 +120,7 @@ fn step_at(arrangement: Outline, at: Size, items: [Item], later: [Step]) -> Step
 
 // Returns a step for each of the outline's lines.
 pub fn steps_for(arrangement: Outline, items: [Item]) -> List<Step> {
-  claim if succeeds {
-    result.size == arrangement.lines.size and every at, step in result {
-      is_right(step, result[at + 1..], arrangement.lines, at, items)
-    }
-  }
+  claim if succeeds { are_right(result, arrangement.lines, items) }
 
   // No tax pays the customer.
   claim if succeeds {

@@ -1,0 +1,84 @@
+import ./numbers { Rate, show_centavos }
+import ./outline { Line, Mark, Tax }
+import ./sketch { outline_of }
+
+fn items_of(goods: Int, freight: Int, discount: Int) -> List<Item> {
+  [
+    Item { name: "Goods", centavos: goods },
+    Item { name: "Freight", centavos: freight },
+    Item { name: "Discount", centavos: -discount },
+  ]
+}
+
+// Returns the lines after the three charges, and the total.
+fn billed(sketch: Str, items: [Item]) -> Text {
+  invoice = Invoice.of(outline_of(sketch), items)
+  lines = invoice.lines[3..].map(line => "{line.subject.title()} {show_centavos(line.centavos)}")
+  "{lines.join("; ")} = {show_centavos(invoice.total)}"
+}
+
+test "a charge in several bases is billed once" {
+  expect billed("A 10; .Goods; .Freight; B 5; .Freight; Freight", items_of(1000_00, 100_00, 50_00))
+    == "A 110,00; B 5,00 = 1.165,00"
+}
+
+test "marking the taxes changes the total, and a difference line keeps unmarked ones honest" {
+  items = items_of(1_00, 0, 0)
+  expect billed("A 0,4 & B 0,4; .Goods", items) == "A 0,00; B 0,00 = 1,00"
+  expect billed("A 0,4 exact & B 0,4 exact; .Goods", items)
+    == "A 0,00; B 0,00; Rounding difference 0,01 = 1,01"
+  expect billed("A 0,5 exact & B 0,5 exact; .Goods", items)
+    == "A 0,01; B 0,01; Rounding difference -0,01 = 1,01"
+}
+
+test "discounts that exceed a base or the invoice leave it with no total" {
+  items = items_of(100, 0, 101)
+  expect billed("A 10; .Goods; .Discount", items) fails :negative_base("A")
+  expect billed("", items) fails :negative_total
+  expect billed("A 10; .Goods; .Discount", items_of(100, 0, 100)) == "A 0,00 = 0,00"
+}
+
+test "the largest amounts and the nearest rate give an exact total" {
+  most = Int.max_value()
+  expect billed("A 99,999999 in; .Goods; .Freight", items_of(most, most, 0))
+    .ends_with("= 18.446.744.073.709.551.614.000.000,00")
+}
+
+type Depth = Int where 0 <= it <= 3
+type Hundredths = Int where 0 <= it <= 2400
+type Drawn = goods(Depth) | freight(Depth) | discount(Depth) | tax(Depth, Hundredths, Bool, Mark)
+
+// Builds an outline from any list, by bringing a line up to the deepest level that it can have.
+fn lines_from(drawn: [Drawn]) -> List<Line> {
+  var lines = List<Line>(), max_depth = 0
+  for at, choice in drawn {
+    line = match choice {
+      :goods(depth) => Line { depth, entry: :charge("Goods") }
+      :freight(depth) => Line { depth, entry: :charge("Freight") }
+      :discount(depth) => Line { depth, entry: :charge("Discount") }
+      :tax(depth, hundredths, is_self_inclusive, mark) => {
+        rate = Rate.units(hundredths * 10_000)
+        Line { depth, entry: :taxes([Tax { name: "T{at}", rate, is_self_inclusive, mark }]) }
+      }
+    }
+
+    depth = min(line.depth, max_depth)
+    max_depth = if line.entry is :taxes(_) { depth + 1 } else { depth }
+    lines.push(Line { ..line, depth })
+  }
+
+  lines
+}
+
+test "a difference is at most half a centavo for each unrounded tax and the total" (
+  drawn: List<Drawn>,
+  goods: u32,
+  freight: u16,
+) {
+  arrangement = Outline.of(lines_from(drawn.first_items(20))) catch :reaches_whole(_) { return }
+  invoice = Invoice.of(arrangement, items_of(goods, freight, 0))
+  unrounded = outline.taxes_in(arrangement.lines).count(tax => tax.mark is :exact)
+  if invoice.amount_of(:difference) is some(difference) {
+    expect unrounded >= 2 and difference.abs().to_int() is some(size) and 2 * size <= unrounded + 1
+  }
+}
