@@ -1,0 +1,61 @@
+import ./sketch { outline_of, sketch_of }
+
+const vat = Tax { name: "T", rate: 1 }
+
+// Returns the outline, and the line that's selected in it.
+fn shown(edited: Edited) -> (Text, Size?) { (sketch_of(edited.outline), edited.spot?.line) }
+
+test "a charge moves into a base, out of one, and across" {
+  before = outline_of("A 1; .B 1; ..Goods; ..Freight; .Discount; C 1")
+  expect shown(move(before, 4, 1)) == ("A 1; .B 1; ..Goods; ..Freight; ..Discount; C 1", 4)
+  expect shown(move(before, 2, 0)) == ("A 1; .B 1; ..Freight; .Goods; .Discount; C 1", 3)
+  expect shown(move(before, 3, none)) == ("A 1; .B 1; ..Goods; .Discount; Freight; C 1", 4)
+  expect shown(move(before, 3, 5)) == ("A 1; .B 1; ..Goods; .Discount; C 1; .Freight", 5)
+}
+
+test "a tax moves with its base, but not into it" {
+  before = outline_of("C 1; A 1; .B 1; ..Goods")
+  expect shown(move(before, 1, 0)) == ("C 1; .A 1; ..B 1; ...Goods", 1)
+  expect move(before, 1, each(1, 2)) fails :into_itself
+  expect move(before, 3, 2) fails :already_there
+}
+
+test "an edit that brings self-inclusive rates to 100% is refused" {
+  before = outline_of("A 60 in; .Goods; B 40 in; .Freight")
+  expect move(before, 2, 0) fails :reaches_whole(_)
+  expect add_charge(before, "Goods", 2) fails :reaches_whole(_)
+  expect join(outline_of("A 60 in; .B 40 in"), 0) fails :reaches_whole(_)
+}
+
+test "a charge can be added to a second base" {
+  before = outline_of("A 1; .Goods; B 1")
+  expect shown(add_charge(before, "Goods", 2)) == ("A 1; .Goods; B 1; .Goods", 3)
+  expect add_charge(before, "Goods", 0) fails :already_there
+}
+
+test "a tax is added over one line or over all, and removing it undoes that" {
+  before = outline_of("Goods; A 1; .Freight")
+  expect shown(add_tax(before, vat, 1)) == ("Goods; T 1; .A 1; ..Freight", 1)
+  expect shown(add_tax(before, vat, none)) == ("T 1; .Goods; .A 1; ..Freight", 0)
+  at: Size = each(0..3)
+  expect remove(add_tax(before, vat, at).outline, Spot { line: at }).outline == before
+}
+
+test "taxes join to share a base, and split again" {
+  before = outline_of("A 1; .B 1 & C 1; ..Goods; Freight")
+  joined = join(before, 0).outline
+  expect sketch_of(joined) == "A 1 & B 1 & C 1; .Goods; Freight"
+  expect split(joined, Spot { line: 0 }).outline == before
+  expect sketch_of(replace_tax(joined, Spot { line: 0, tax: 1 }, vat).outline)
+    == "A 1 & T 1 & C 1; .Goods; Freight"
+}
+
+test "joining never puts a charge in a base that it wasn't in" {
+  expect join(outline_of(each("A 1; .B 1; .Goods", "A 1; .Goods", "A 1")), 0) fails :nothing_to_join
+}
+
+test "a charge is renamed or removed on all of its lines" {
+  before = outline_of("A 1; .Goods; Goods; Freight")
+  expect sketch_of(rename_charge(before, "Goods", "Bolts")) == "A 1; .Bolts; Bolts; Freight"
+  expect sketch_of(without_charge(before, "Goods")) == "A 1; Freight"
+}
