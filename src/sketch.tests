@@ -3,6 +3,7 @@
 // share a base. B is self-inclusive, and C isn't rounded.
 import ./numbers { read_rate, show_rate }
 import ./outline { Line, Mark, Outline, Tax }
+import ./workbook { State, Workbook }
 
 fn read_tax(sketch: Str) -> Tax {
   words = sketch.words().list()
@@ -43,4 +44,9 @@ pub fn sketch_of(arrangement: Outline) -> Text {
       }
     )
     .join("; ")
+}
+
+// The starter's charges and sample invoice, under this outline.
+pub fn workbook_of(sketch: Str) -> Workbook {
+  Workbook.starter().with_state(0, State { name: "São Paulo", outline: outline_of(sketch) })
 }

@@ -1,0 +1,172 @@
+// All of the user's work: the charges, their amounts on each sample invoice, and an outline for
+// each state. The states share the charges, so that they're compared on the same goods.
+import ./edits
+import ./names { Name, first_repeat }
+import ./numbers { Money }
+import ./outline { Line, Outline, charges_in }
+import ./steps { Item }
+
+pub table Kind | sign: Int {
+  price        | 1
+  freight      | 1
+  discount     | -1
+}
+
+// `amounts` has one for each sample invoice.
+pub data Charge { name: Name, kind: Kind, amounts: List<Money> }
+
+// `previous` is the arrangement before the last change to this state's outline.
+pub data State { name: Name, outline: Outline, previous: Outline? = none }
+
+pub type Workbook {
+  pub readonly samples: List<Name>,
+  pub readonly charges: List<Charge>,
+  pub readonly states: List<State>,
+}
+  claim @samples.size > 0 and @states.size > 0
+  claim every charge in @charges { charge.amounts.size == @samples.size }
+
+pub type Conflict = none_left | repeated(Name) | missing_amounts(Name) | other_charges(Name)
+
+pub Conflict is Shown {
+  fn text(self) -> Text {
+    match self {
+      :none_left => "there has to be at least one state and one sample invoice"
+      :repeated(name) => "the name {name} would be used twice"
+      :missing_amounts(charge) => "{charge} needs one amount for each sample invoice"
+      :other_charges(state) => "the outline for {state} has to have every charge, and no others"
+    }
+  }
+}
+
+// Every workbook is made here, so every change and every file goes through these rules.
+pub fn Workbook.of(
+  take samples: List<Name>,
+  take charges: List<Charge>,
+  take states: List<State>,
+) -> Workbook {
+  if samples.is_empty() or states.is_empty() { fail Conflict.none_left }
+
+  charge_names = charges.map(charge => charge.name)
+  repeat = first_repeat(samples)
+    else first_repeat(charge_names)
+    else first_repeat(states.map(state => state.name))
+  if repeat is some(name) { fail Conflict.repeated(name) }
+
+  for charge in charges {
+    if charge.amounts.size != samples.size { fail Conflict.missing_amounts(charge.name) }
+  }
+
+  for state in states {
+    for arrangement in [state.outline, state.previous else state.outline] {
+      if Set.of(charges_in(arrangement.lines)) != Set.of(charge_names) {
+        fail Conflict.other_charges(state.name)
+      }
+    }
+  }
+
+  Workbook { samples, charges, states }
+}
+
+// A new workbook has charges to practice on, but no taxes, since the user enters every rate.
+pub fn Workbook.starter() -> Workbook {
+  charges: List<Charge> = [
+    Charge { name: "Goods", kind: :price, amounts: [1000] },
+    Charge { name: "Freight", kind: :freight, amounts: [100] },
+    Charge { name: "Discount", kind: :discount, amounts: [50] },
+  ]
+  lines = charges.map(charge => Line { depth: 0, entry: :charge(charge.name) })
+  Workbook.of(["Sample"], charges, [
+    State { name: "Home state", outline: Outline.of(lines) },
+  ]) catch _ {
+    panic("the starter follows the rules")
+  }
+}
+
+pub fn Workbook.items(self, sample: Size) -> List<Item> {
+  require sample < @samples.size
+
+  // Each charge is one item, which a discount takes off and any other adds.
+  claim result.size == @charges.size and every at, charge in @charges {
+    entered = charge.amounts[sample].units
+    result[at].name == charge.name
+      and result[at].centavos == if charge.kind is :discount { -entered } else { entered }
+  }
+
+  @charges.map(charge => Item {
+    name: charge.name,
+    centavos: charge.kind.sign * charge.amounts[sample].units,
+  })
+}
+
+pub fn Workbook.find_charge(self, name: Str) -> Size {
+  @charges.find_where(charge => charge.name == name) else panic("an outline has only these charges")
+}
+
+// Gives a state a new outline, and keeps the old one to compare it with.
+pub fn Workbook.rearranged(self, state: Size, arrangement: Outline) -> Workbook {
+  was = @states[state]
+  if arrangement == was.outline { return self }
+  @with_state(state, State { ..was, outline: arrangement, previous: was.outline })
+}
+
+// Here and below, a position just past the end adds one.
+pub fn Workbook.with_state(self, at: Size, state: State) -> Workbook {
+  Workbook.of(@samples, @charges, with_item(@states, at, state))
+}
+
+pub fn Workbook.without_state(self, at: Size) -> Workbook {
+  Workbook.of(@samples, @charges, without_item(@states, at))
+}
+
+// `amounts` has one for each charge.
+pub fn Workbook.with_sample(self, at: Size, name: Name, amounts: [Money]) -> Workbook {
+  var charges = copy @charges
+  for index, edit charge in charges {
+    charge.amounts = with_item(charge.amounts, at, amounts[index])
+  }
+
+  Workbook.of(with_item(@samples, at, name), charges, @states)
+}
+
+pub fn Workbook.without_sample(self, at: Size) -> Workbook {
+  charges = @charges.map(charge => Charge { ..charge, amounts: without_item(charge.amounts, at) })
+  Workbook.of(without_item(@samples, at), charges, @states)
+}
+
+// A new charge starts outside every tax, in every state.
+pub fn Workbook.with_charge(self, at: Size, charge: Charge) -> Workbook {
+  states = @states_after(arrangement => if @charges.get(at) is some(was) {
+    edits.rename_charge(arrangement, was.name, charge.name)
+  } else {
+    Outline.of(arrangement.lines + [Line { depth: 0, entry: :charge(charge.name) }])
+  })
+
+  Workbook.of(@samples, with_item(@charges, at, charge), states)
+}
+
+pub fn Workbook.without_charge(self, at: Size) -> Workbook {
+  states = @states_after(arrangement => edits.without_charge(arrangement, @charges[at].name))
+  Workbook.of(@samples, without_item(@charges, at), states)
+}
+
+fn Workbook.states_after(
+  self,
+  change: fn(Outline) -> Outline fails outline.Refusal,
+) -> List<State> {
+  var states = copy @states
+  for edit state in states {
+    state.outline = change(state.outline)
+    if state.previous is some(previous) { state.previous = change(previous) }
+  }
+
+  states
+}
+
+fn with_item<T: Copy + Owned>(items: [T], at: Size, item: T) -> List<T> {
+  var changed = copy items
+  if at == items.size { changed.push(item) } else { changed[at] = item }
+  changed
+}
+
+fn without_item<T: Copy + Owned>(items: [T], at: Size) -> List<T> { items[..at] + items[at + 1..] }

@@ -1,0 +1,51 @@
+import ./sketch { outline_of, sketch_of, workbook_of }
+
+const taxed = "A 10; .Goods; .Freight; Discount"
+const untaxed = "Goods; Freight; Discount"
+
+// Returns the first state's outline, and its previous one.
+fn outlines(book: Workbook) -> (Text, Text?) {
+  (sketch_of(book.states[0].outline), book.states[0].previous.map(sketch_of))
+}
+
+test "the starter has no rates" { expect outlines(Workbook.starter()) == (untaxed, none) }
+
+test "a change keeps the previous arrangement, and no change leaves it alone" {
+  book = Workbook.starter().rearranged(0, outline_of(taxed))
+  expect outlines(book) == (taxed, untaxed)
+  expect book.rearranged(0, outline_of(taxed)) == book
+}
+
+test "an outline can't drop a charge or invent one" {
+  arrangement = outline_of(each("Goods; Freight", "Goods; Freight; Discount; Tip"))
+  expect Workbook.starter().rearranged(0, arrangement) fails Conflict.other_charges(_)
+}
+
+test "a charge is added, renamed and removed in every arrangement" {
+  before = Workbook.starter().rearranged(0, outline_of(taxed))
+  added = before.with_charge(3, Charge { name: "Crate", kind: :price, amounts: [5] })
+  expect outlines(added) == ("{taxed}; Crate", "{untaxed}; Crate")
+  expect added.without_charge(3) == before
+
+  renamed = before.with_charge(0, Charge { ..before.charges[0], name: "Bolts" })
+  expect outlines(renamed) == ("A 10; .Bolts; .Freight; Discount", "Bolts; Freight; Discount")
+}
+
+test "each sample invoice has its own amounts" {
+  book = Workbook.starter().with_sample(1, "Large", [9000, 0, 0.01])
+  expect book.items(0).map(item => item.centavos) == [1000_00, 100_00, -50_00]
+  expect book.items(1).map(item => item.centavos) == [9000_00, 0, -1]
+  expect book.without_sample(0).items(0) == book.items(1)
+}
+
+test "the last state and the last sample invoice stay" {
+  expect Workbook.starter().without_state(0) fails Conflict.none_left
+  expect Workbook.starter().without_sample(0) fails Conflict.none_left
+}
+
+test "a name can't be used twice" {
+  book = workbook_of(taxed)
+  expect book.with_sample(1, "sample", [0, 0, 0]) fails Conflict.repeated(_)
+  expect book.with_state(1, book.states[0]) fails Conflict.repeated(_)
+  expect book.with_charge(each(0, 3), book.charges[1]) fails Conflict.repeated(_)
+}
