@@ -1,0 +1,134 @@
+// Tables that set one sample invoice beside itself under other outlines.
+import big { Integer }
+import unicode
+import ./invoice { Invoice, Problem, Subject }
+import ./numbers { show_centavos, show_change, show_exact, show_rate }
+import ./outline { Outline }
+import ./steps { Item }
+import ./workbook { Workbook }
+
+pub type Outcome = billed(Invoice) | no_total(Problem)
+
+pub fn Outcome.of(arrangement: Outline, items: [Item]) -> Outcome {
+  :billed(Invoice.of(arrangement, items) catch problem { return :no_total(problem) })
+}
+
+fn Outcome.total(self) -> Integer? {
+  if self is :billed(invoice) { invoice.total } else { none }
+}
+
+fn Outcome.total_cell(self) -> Text { @total().map(show_centavos) else "no total" }
+
+fn Outcome.amount_of(self, subject: Subject) -> Integer? {
+  if self is :billed(invoice) { invoice.amount_of(subject) } else { none }
+}
+
+fn Outcome.amount_cell(self, subject: Subject) -> Text {
+  @amount_of(subject).map(show_centavos) else "-"
+}
+
+// Returns the lines that any of the invoices has: charges, then taxes, then a difference.
+fn subjects_of(outcomes: [Outcome]) -> List<Subject> {
+  var subjects = Set<Subject>()
+  for outcome in outcomes {
+    if outcome is :billed(invoice) { subjects.extend(invoice.lines.map(line => line.subject)) }
+  }
+
+  subjects.keys().sorted_by(subject => match subject {
+    :charge(_) => 0
+    :tax(_) => 1
+    :difference => 2
+  })
+}
+
+fn total_change(from: Outcome, to: Outcome) -> Text {
+  (some(before), some(after)) = (from.total(), to.total()) else return ""
+  show_change(after.sub(before))
+}
+
+// A line that only one of two invoices has changes by its whole amount.
+fn line_change(from: Outcome, to: Outcome, subject: Subject) -> Text {
+  if from is :no_total(_) or to is :no_total(_) { return "" }
+  zero = Integer.from_int(0)
+  show_change((to.amount_of(subject) else zero).sub(from.amount_of(subject) else zero))
+}
+
+// One sample invoice under a state's outline, and under the one before it if there was one.
+pub data Pair { previous: Outcome?, now: Outcome }
+
+pub fn Pair.of(book: Workbook, state: Size, sample: Size) -> Pair {
+  items = book.items(sample)
+  Pair {
+    previous: book.states[state].previous.map(previous => Outcome.of(previous, items)),
+    now: Outcome.of(book.states[state].outline, items),
+  }
+}
+
+pub fn Pair.heading(self, title: Str) -> List<Text> {
+  if @previous is none { [title, "Now"] } else { [title, "Previous", "Now", "Change"] }
+}
+
+pub fn Pair.total_row(self, title: Str) -> List<Text> {
+  previous = @previous else return [title, @now.total_cell()]
+  [title, previous.total_cell(), @now.total_cell(), total_change(previous, @now)]
+}
+
+// Returns a heading, a row for each line, and the total.
+pub fn Pair.rows(self) -> List<List<Text>> {
+  var rows: List<List<Text>> = [@heading("R$")]
+  for subject in subjects_of([@now, @previous else @now]) {
+    rows.push(
+      if @previous is some(previous) {
+        [
+          subject.title(),
+          previous.amount_cell(subject),
+          @now.amount_cell(subject),
+          line_change(previous, @now, subject),
+        ]
+      } else {
+        [subject.title(), @now.amount_cell(subject)]
+      }
+    )
+  }
+
+  rows + [@total_row("Total")]
+}
+
+// Returns a tax's rate and its base on this invoice.
+fn Outcome.terms_of(self, tax: Str) -> (Text, Text)? {
+  :billed(invoice) = self else return none
+  for step in invoice.steps {
+    levy = step.levies.first_where(levy => levy.tax.name == tax) else continue
+    kind = if levy.tax.is_self_inclusive { " incl." } else { "" }
+    return ("{show_rate(levy.tax.rate)}{kind}", show_exact(step.base))
+  }
+
+  none
+}
+
+// Returns one sample invoice with a column for each state, and how each total differs from that of
+// the state at `home`.
+pub fn across_states(book: Workbook, sample: Size, home: Size) -> List<List<Text>> {
+  outcomes = book.states.map(state => Outcome.of(state.outline, book.items(sample)))
+  var rows: List<List<Text>> = [row("R$", book.states.map(state => Text(state.name)))]
+  for subject in subjects_of(outcomes) {
+    rows.push(row(subject.title(), outcomes.map(outcome => outcome.amount_cell(subject))))
+    :tax(name) = subject else continue
+    terms = outcomes.map(outcome => outcome.terms_of(name) else ("", ""))
+    rows.push(row("  rate", terms.map(((rate, _)) => rate)))
+    rows.push(row("  base", terms.map(((_, base)) => base)))
+  }
+
+  rows.push(row("Total", outcomes.map(outcome => outcome.total_cell())))
+  changes = outcomes.map(outcome => total_change(outcomes[home], outcome))
+  rows + [row("  against {book.states[home].name}", changes)]
+}
+
+fn row(title: Str, cells: [Text]) -> List<Text> { [Text(title)] + cells }
+
+// Lines up a table whose first column has titles, and whose others have amounts.
+pub fn aligned(rows: [List<Text>]) -> List<Text> {
+  alignments =
+    List.filled_by(rows[0].size, column => if column == 0 { unicode.Align.left } else { :right })
+  unicode.format_table(rows, alignments).lines().map(line => Text(line))
+}

@@ -1,0 +1,55 @@
+import ./sketch { outline_of, workbook_of }
+import ./workbook { State }
+
+const freight_outside = "ICMS 20 in; .Goods; .Discount; Freight"
+
+fn after_change(sketch: Str) -> Text {
+  book = workbook_of(freight_outside).rearranged(0, outline_of(sketch))
+  aligned(Pair.of(book, 0, 0).rows()).join("\n")
+}
+
+test "moving freight shows the invoice beside the previous arrangement" {
+  expect after_change("ICMS 20 in; .Goods; .Discount; .Freight") == """
+    R$        Previous       Now  Change
+    Goods     1.000,00  1.000,00
+    Freight     100,00    100,00
+    Discount    -50,00    -50,00
+    ICMS        237,50    262,50  +25,00
+    Total     1.287,50  1.312,50  +25,00
+    """
+}
+
+test "a tax that only one arrangement has changes by its whole amount" {
+  expect after_change("IPI 10; .Goods; Discount; Freight").ends_with("""
+    IPI              -    100,00  +100,00
+    ICMS        237,50         -  -237,50
+    Total     1.287,50  1.150,00  -137,50
+    """)
+}
+
+test "nothing is compared with an invoice that has no total" {
+  expect after_change("ICMS 20 in; .Discount; Goods; Freight").ends_with("""
+    ICMS        237,50         -
+    Total     1.287,50  no total
+    """)
+}
+
+test "an outline that hasn't been changed has one column" {
+  expect Pair.of(workbook_of(freight_outside), 0, 0).total_row("Total") == ["Total", "1.287,50"]
+}
+
+test "the same goods are compared across states" {
+  other = State { name: "Bahia", outline: outline_of("ICMS 10; .Goods; .Freight; Discount") }
+  book = workbook_of(freight_outside).with_state(1, other)
+  expect aligned(across_states(book, 0, 0)).join("\n") == """
+    R$                   São Paulo     Bahia
+    Goods                 1.000,00  1.000,00
+    Freight                 100,00    100,00
+    Discount                -50,00    -50,00
+    ICMS                    237,50    110,00
+      rate               20% incl.       10%
+      base                1.187,50  1.100,00
+    Total                 1.287,50  1.160,00
+      against São Paulo              -127,50
+    """
+}
