@@ -1,0 +1,118 @@
+// The worked calculations, as lines of text that someone can follow with a calculator.
+import ./comparison { Outcome, Pair, across_states, aligned }
+import ./fraction { Fraction }
+import ./invoice { Invoice }
+import ./numbers { show_centavos, show_exact, show_in_full, show_rate }
+import ./outline { Line, Outline, end_of }
+import ./steps { Item, Levy, Step, amounts_of }
+import ./workbook { Workbook }
+
+pub const legend =
+  "≈ marks a step that rounds. Every other number is exact, and … means that it goes on."
+
+// Returns the calculation of one invoice under one outline.
+pub fn calculation(arrangement: Outline, items: [Item]) -> List<Text> {
+  invoice = match Outcome.of(arrangement, items) {
+    :billed(invoice) => invoice
+    :no_total(problem) => return ["There's no total, because {problem}."]
+  }
+
+  var text = List<Text>()
+  for number, at in inner_first(arrangement.lines) {
+    step = invoice.steps[at]
+    text.push("Step {number + 1}: {step.levies.map(levy => Text(levy.tax.name)).join(" and ")}")
+    text.extend(
+      indented(base_lines(step) + step.levies.flat_map(levy => levy_lines(levy, step.base)))
+    )
+    text.push("")
+  }
+
+  text.push("Invoice")
+  text + indented(invoice_lines(invoice))
+}
+
+// Returns the lines that have taxes, from the top down, but each after those that are under it.
+fn inner_first(lines: [Line]) -> List<Size> {
+  var order = List<Size>()
+  for at, line in lines {
+    if line.entry is :taxes(_) { order.push(at) }
+  }
+
+  order.sorted_by(at => (end_of(lines, at), -at))
+}
+
+fn indented(lines: [Text]) -> List<Text> { lines.map(line => "  {line}") }
+
+fn base_lines(step: Step) -> List<Text> {
+  names = step.items.map(item => item.name) + step.inner_levies.map(levy => levy.tax.name)
+  var rows = List<List<Text>>()
+  for at, amount in amounts_of(step.items, step.inner_levies) {
+    rows.push([names[at], show_exact(amount)])
+  }
+
+  inclusive = step.levies.filter(levy => levy.tax.is_self_inclusive)
+  if inclusive.is_empty() { return aligned(rows + [sum_row("Base", step.nested)]) }
+
+  rates = inclusive.map(levy => " - {show_rate(levy.tax.rate)}").join("")
+  aligned(rows + [sum_row("Nested", step.nested)]) + [
+    "The base includes {inclusive.map(levy => Text(levy.tax.name)).join(" and ")} too:",
+    "Base = {show_exact(step.nested)} ÷ (100%{rates})",
+    "     = {show_in_full(step.base)}",
+  ]
+}
+
+fn sum_row(title: Str, sum: Fraction) -> List<Text> { ["= {title}", show_exact(sum)] }
+
+fn levy_lines(levy: Levy, base: Fraction) -> List<Text> {
+  margin = " ".repeat(levy.tax.name.char_count())
+  var text: List<Text> = [
+    "{levy.tax.name} = {show_rate(levy.tax.rate)} × {show_exact(base)}",
+    "{margin} = {show_in_full(levy.exact)}",
+  ]
+  if levy.tax.mark is not :exact {
+    text.push("{margin} ≈ {show_exact(levy.amount)}, rounded {levy.tax.mark.title}")
+  }
+
+  text
+}
+
+fn invoice_lines(invoice: Invoice) -> List<Text> {
+  var rows: List<List<Text>> =
+    invoice.lines.map(line => [line.subject.title(), show_centavos(line.centavos)])
+  rows.push(["= Total", show_centavos(invoice.total)])
+  unrounded = steps.levies_of(invoice.steps).filter(levy => not levy.amount.is_whole())
+  if unrounded.is_empty() { return aligned(rows) }
+
+  names = unrounded.map(levy => Text(levy.tax.name)).join(", ")
+  aligned(rows) + [
+    "Shown to the nearest centavo, but added unrounded: {names}.",
+    "Total = {show_in_full(invoice.exact_total)}",
+    "      ≈ {show_centavos(invoice.total)}, rounded half up",
+  ]
+}
+
+fn section(edit text: List<Text>, title: Str, body: [Text]) {
+  text.extend(["", title, "-".repeat(title.char_count())])
+  text.extend(body)
+}
+
+// Returns the calculation of every sample invoice in every state, under both of its arrangements.
+pub fn report(book: Workbook) -> Text {
+  var text: List<Text> = ["Worked calculations, in R$", legend]
+  for sample, sample_name in book.samples {
+    items = book.items(sample)
+    if book.states.size > 1 {
+      section(edit text, "{sample_name}, in every state", aligned(across_states(book, sample, 0)))
+    }
+
+    for at, state in book.states {
+      title = "{sample_name}, {state.name}"
+      section(edit text, title, calculation(state.outline, items))
+      previous = state.previous else continue
+      section(edit text, "{title}: the previous arrangement", calculation(previous, items))
+      section(edit text, "{title}: what changed", aligned(Pair.of(book, at, sample).rows()))
+    }
+  }
+
+  text.join("\n") + "\n"
+}

@@ -1,0 +1,68 @@
+import ./sketch { outline_of, workbook_of }
+import ./workbook { State }
+
+fn worked(sketch: Str) -> Text {
+  calculation(outline_of(sketch), Workbook.starter().items(0)).join("\n")
+}
+
+test "a calculation goes from the innermost base to the invoice" {
+  expect worked("IPI 10; .ICMS 18 in & PIS 1,65 in exact; ..Goods; ..Discount; .Freight") == """
+    Step 1: ICMS and PIS
+      Goods     1.000,00
+      Discount    -50,00
+      = Nested    950,00
+      The base includes ICMS and PIS too:
+      Base = 950,00 ÷ (100% - 18% - 1,65%)
+           = 1.182,327317… (exactly 1900000/1607)
+      ICMS = 18% × 1.182,327317…
+           = 212,818917… (exactly 342000/1607)
+           ≈ 212,82, rounded half up
+      PIS = 1,65% × 1.182,327317…
+          = 19,508400… (exactly 31350/1607)
+
+    Step 2: IPI
+      Goods          1.000,00
+      Freight          100,00
+      Discount         -50,00
+      ICMS             212,82
+      PIS          19,508400…
+      = Base    1.282,328400…
+      IPI = 10% × 1.282,328400…
+          = 128,232840… (exactly 103035087/803500)
+          ≈ 128,23, rounded half up
+
+    Invoice
+      Goods     1.000,00
+      Freight     100,00
+      Discount    -50,00
+      IPI         128,23
+      ICMS        212,82
+      PIS          19,51
+      = Total   1.410,56
+      Shown to the nearest centavo, but added unrounded: PIS.
+      Total = 1.410,558400… (exactly 45335347/32140)
+            ≈ 1.410,56, rounded half up
+    """
+}
+
+test "taxes side by side are worked from the top down" {
+  steps = worked("A 1; .B 1; .C 1; D 1").lines().filter(line => line.starts_with("Step"))
+  expect steps == ["Step 1: B", "Step 2: C", "Step 3: A", "Step 4: D"]
+}
+
+test "an invoice with no total says why" {
+  expect worked("IPI 10; .Discount")
+    == "There's no total, because the discounts under IPI exceed the rest of its base."
+}
+
+test "the report has every sample invoice, in every state and arrangement" {
+  book = workbook_of("A 10; .Goods; Freight; Discount")
+    .rearranged(0, outline_of("A 10; .Goods; .Freight; Discount"))
+    .with_state(1, State { name: "Bahia", outline: outline_of("Goods; Freight; Discount") })
+    .with_sample(1, "Large", [2000, 0, 0])
+  text = report(book)
+  totals =
+    text.lines().filter(line => line.contains("= Total")).filter_map(line => line.words().last())
+  expect totals == ["1.160,00", "1.150,00", "1.050,00", "2.200,00", "2.200,00", "2.000,00"]
+  expect text.contains("Large, in every state") and text.contains("Large, São Paulo: what changed")
+}
