@@ -49,8 +49,9 @@ fn total_change(from: Outcome, to: Outcome) -> Text {
 // A line that only one of two invoices has changes by its whole amount.
 fn line_change(from: Outcome, to: Outcome, subject: Subject) -> Text {
   if from is :no_total(_) or to is :no_total(_) { return "" }
-  zero = Integer.from_int(0)
-  show_change((to.amount_of(subject) else zero).sub(from.amount_of(subject) else zero))
+  before = from.amount_of(subject) else Integer.from_int(0)
+  after = to.amount_of(subject) else Integer.from_int(0)
+  show_change(after.sub(before))
 }
 
 // One sample invoice under a state's outline, and under the one before it if there was one.

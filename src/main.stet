@@ -1,36 +1,78 @@
-// taxnest
+// taxnest FILE [--print]
 //
-// Shows a screen on the terminal until the user quits.
+// Shows the workbook in FILE on the terminal until the user quits, or prints its calculations.
 import cli
 import io
+import json
 import screen_io { ScreenIo }
+import system
 import terminal
 import extra/term_ui as ui
+import ./outline
+import ./saved
 import ./view
+import ./workbook { Workbook }
+import ./worked
 
-// Shows how nesting decides what is taxed.
-data Options is cli.Cli {}
+// Shows how the nesting of charges and taxes decides an invoice's total.
+data Options {
+  file: cli.File,  // the workbook
+  print: Bool,     // print the worked calculations, and exit
+}
+
+Options is cli.Cli { file as "FILE" }
 
 // How long the program has to finish after a signal such as SIGTERM.
 const time_to_stop = 5s
+
+type Failure { message: Text }
+
+fn decode(bytes: [u8]) -> Workbook {
+  saved.decode(bytes) catch e {
+    reason = match e {
+      json.Error(problem) => "{problem}"
+      outline.Refusal(problem) => "{problem}"
+      workbook.Conflict(problem) => "{problem}"
+    }
+
+    fail Failure { message: "that file isn't a valid workbook: {reason}" }
+  }
+}
+
+fn print_report(path: Path) {
+  bytes = io.read(path) catch e { fail Failure { message: "can't read the workbook: {e}" } }
+  report = worked.report(decode(bytes))
+  io.write_stdout(report) catch e { fail Failure { message: "can't print: {e}" } }
+}
 
 // Takes over the terminal, runs the view until it ends, and then puts the terminal back.
 fn run_on_screen() -> ui.Ending {
   (ending, received) = terminal.full_screen(time_to_stop, screen => with ScreenIo = screen.io() {
     ui.run_without_undo((edit provider) => with ui.View = edit provider { view.show() })
-  })
+  }) catch e {
+    fail Failure { message: "can't use the terminal: {e}" }
+  }
 
   // If a signal stopped the program, it exits by that signal once main has returned.
   if received is some(signal) { Signals.exit_with_signal(signal) }
   ending
 }
 
-fn main() -> u8 {
-  _ = cli.read<Options>("taxnest") catch e { return cli.report(e) }
-  ending = run_on_screen() catch e { return io.report(1, "taxnest: can't use the terminal: {e}") }
+fn run(options: Options) -> u8 {
+  if options.print {
+    print_report(options.file.path())
+    return 0
+  }
 
-  match ending {
+  match run_on_screen() {
     :quit => 0
     :interrupted => 130  // as a shell reports Ctrl-C
+  }
+}
+
+fn main() -> u8 {
+  options = cli.read<Options>("taxnest") catch e { return cli.report(e) }
+  run(options) catch failure {
+    io.report(1, "taxnest: {system.unquoted_line(failure.message)}")
   }
 }

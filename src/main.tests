@@ -1,9 +1,11 @@
 // These tests run the real main on a fake terminal. Time is simulated, so waiting takes no time.
 import sockets { FakeSignals }
-import system { FakeEnv, FakeLog, FakeStdin, FakeStdout }
+import system { FakeDisk, FakeEnv, FakeLog, FakeStdin, FakeStdout }
 import unix { FakeTerminal }
+import ./sketch { workbook_of }
 
-with Env = FakeEnv.new(),
+with Env = FakeEnv { vars: Map(), arguments: ["book.json"] },
+  Fs, Disk = FakeDisk.new(),
   Log = FakeLog.new(),
   Signals = FakeSignals.new(),
   Stdin = FakeStdin { input: [], stays_open: true },
@@ -34,4 +36,17 @@ test "the terminal is put back after SIGTERM" {
 test "it says so if there's no terminal" {
   Terminal.attached = false
   expect main() == 1 and Log.lines.any(line => line.contains("can't use the terminal"))
+}
+
+test "--print prints the calculations, and needs no terminal" {
+  book = workbook_of("ICMS 18 in; .Goods; Freight; Discount")
+  io.save("book.json", saved.encode(book))
+  Env.arguments.push("--print")
+  Terminal.attached = false
+  expect main() == 0 and Stdout.out.utf8() == worked.report(book)
+}
+
+test "--print doesn't make up a workbook" {
+  Env.arguments.push("--print")
+  expect main() == 1 and Log.lines.any(line => line.contains("can't read the workbook"))
 }
