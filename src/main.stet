@@ -8,6 +8,7 @@ import screen_io { ScreenIo }
 import system
 import terminal
 import extra/term_ui as ui
+import ./app { App }
 import ./outline
 import ./saved
 import ./view
@@ -39,6 +40,16 @@ fn decode(bytes: [u8]) -> Workbook {
   }
 }
 
+// Only a file that's missing gives a new workbook.
+fn load(path: Path) -> Workbook {
+  bytes = io.read(path) catch e {
+    if e.reason is :missing { return Workbook.starter() }
+    fail Failure { message: "can't read the workbook: {e}" }
+  }
+
+  decode(bytes)
+}
+
 fn print_report(path: Path) {
   bytes = io.read(path) catch e { fail Failure { message: "can't read the workbook: {e}" } }
   report = worked.report(decode(bytes))
@@ -46,9 +57,11 @@ fn print_report(path: Path) {
 }
 
 // Takes over the terminal, runs the view until it ends, and then puts the terminal back.
-fn run_on_screen() -> ui.Ending {
+fn run_on_screen(edit app: App) -> ui.Ending {
   (ending, received) = terminal.full_screen(time_to_stop, screen => with ScreenIo = screen.io() {
-    ui.run_without_undo((edit provider) => with ui.View = edit provider { view.show() })
+    ui.run(edit app, (edit draft, edit provider) => with ui.View = edit provider {
+      view.show(edit draft)
+    })
   }) catch e {
     fail Failure { message: "can't use the terminal: {e}" }
   }
@@ -64,7 +77,8 @@ fn run(options: Options) -> u8 {
     return 0
   }
 
-  match run_on_screen() {
+  var app = App.new(load(options.file.path()))
+  match run_on_screen(edit app) {
     :quit => 0
     :interrupted => 130  // as a shell reports Ctrl-C
   }

@@ -64,7 +64,7 @@ pub spec fn holds_charge(lines: [Line], outer: Int, charge: Str) -> Bool {
 }
 
 // The sum of the self-inclusive rates that apply to this charge, among the first `count` lines.
-spec fn inclusive_units_over(lines: [Line], charge: Str, count: Int) -> Int {
+pub spec fn inclusive_units_over(lines: [Line], charge: Str, count: Int) -> Int {
   if not 0 < count <= lines.size { return 0 }
   at = count - 1
   here = if holds_charge(lines, at, charge) { inclusive_units(lines[at].taxes()) } else { 0 }
@@ -159,7 +159,7 @@ pub fn charges_in(lines: [Line]) -> List<Name> {
 }
 
 // Returns the taxes that have this charge in their base.
-fn taxes_over(lines: [Line], charge: Str) -> List<Tax> {
+pub fn taxes_over(lines: [Line], charge: Str) -> List<Tax> {
   claim inclusive_units(result) == inclusive_units_over(lines, charge, lines.size)
 
   var over = List<Tax>()

@@ -1,0 +1,64 @@
+// The sample invoices on the screen, beside the previous arrangement.
+import extra/term_ui as ui
+import extra/tui { Style }
+import ./comparison { Pair, aligned }
+import ./workbook { Workbook }
+
+const min_width = 40
+
+// Titles are shortened to this many columns before any amount is cut off.
+const min_title_width = 6
+
+// Shows the lines of one sample invoice, and the totals of as many as fit.
+pub fn show(book: Workbook, state: Size, sample: Size, max_width: Size, height: Size) {
+  pair = Pair.of(book, state, sample)
+  lines = pair.rows()
+  count = min(book.samples.size, max(height - lines.size - 5, height.ceil_div(6)))
+  first = (sample - count / 2).clamp(0, book.samples.size - count)
+  var totals: List<List<Text>> = [pair.heading("Total")]
+  for at in first..first + count {
+    totals.push(Pair.of(book, state, at).total_row(book.samples[at]))
+  }
+
+  width = min(max(width_of(lines + totals) + 2, min_width), max_width)
+  shown = fitted(lines + totals, width - 2)
+  ui.column(width: :fixed(width), height: :fill, () => {
+    ui.panel(book.samples[sample], height: :fill, () => {
+      for at, row in lines {
+        table_row(shown[at], row, is_heading: at == 0, is_bold: at == lines.size - 1)
+      }
+
+      if pair.now is :no_total(problem) {
+        ui.text("No total: {problem}.", style: Style { color: :red })
+      }
+    })
+
+    ui.panel("Invoice {sample + 1} of {book.samples.size}", height: :fixed(count + 3), () => {
+      for at, row in totals {
+        table_row(
+          shown[lines.size + at],
+          row,
+          is_heading: at == 0,
+          is_bold: first + at - 1 == sample,
+        )
+      }
+    })
+  })
+}
+
+fn table_row(text: Str, cells: [Text], is_heading: Bool, is_bold: Bool) {
+  if is_heading { return ui.label(text, style: Style { dim: true }) }
+  has_changed = cells.get(3) is some(change) and not change.is_empty()
+  ui.label(text, style: Style { color: if has_changed { :yellow } else { :usual }, bold: is_bold })
+}
+
+fn width_of(rows: [List<Text>]) -> Size {
+  aligned(rows).map(line => tui.display_width(line)).max() else 0
+}
+
+// Lines up the rows, with their titles shortened if they'd be wider than `width`.
+fn fitted(rows: [List<Text>], width: Int) -> List<Text> {
+  amounts_width = width_of(rows.map(row => [Text()] + row[1..]))
+  title_width = max(width - amounts_width, min_title_width)
+  aligned(rows.map(row => [tui.truncate(row[0], title_width)] + row[1..]))
+}

@@ -1,0 +1,81 @@
+// The outline on the screen, and what its selected row means in words.
+import extra/term_ui as ui
+import extra/tui { Run, Style }
+import ./app { App }
+import ./edits { Spot }
+import ./numbers { show_rate }
+import ./outline { Line, Mark, Tax }
+
+const muted = Style { dim: true }
+
+table short_mark(mark: Mark) -> Str {
+  :half_up   => "≈"
+  :half_even => "≈even"
+  :down      => "≈down"
+  :exact     => "exact"
+}
+
+pub fn show(edit app: App) {
+  ui.panel("Outline", width: :fill, height: :fill, () => {
+    rows = app.rows()
+    was = app.cursor_row()
+    selected =
+      ui.list("outline", rows.size, was, row => ui.styled_text(runs(app, rows[row]), wraps: false))
+    if selected != was { app.select(selected) }
+  })
+}
+
+fn runs(app: App, row: Spot?) -> List<Run> {
+  spot = row else return [
+    Run { text: "Invoice total", style: Style { bold: true } },
+    Run { text: " ≈", style: muted },
+  ]
+  line = app.lines()[spot.line]
+  guide = Run { text: "│ ".repeat(line.depth + 1), style: muted }
+  match line.entry {
+    :taxes(taxes) => {
+      tax = taxes[spot.tax]
+      [
+        guide,
+        Run { text: if spot.tax > 0 { "& " } else { "" } },
+        Run { text: "{tax.name} {show_rate(tax.rate)}", style: Style { color: :cyan, bold: true } },
+        Run {
+          text: if tax.is_self_inclusive { " incl." } else { "" },
+          style: Style { color: :magenta },
+        },
+        Run { text: " {short_mark(tax.mark)}", style: muted },
+      ]
+    }
+    :charge(name) => {
+      is_repeat = app.lines()[..spot.line].any(earlier => earlier.is_charge(name))
+      [
+        guide,
+        Run { text: name },
+        Run { text: if is_repeat { " (again)" } else { "" }, style: muted },
+      ]
+    }
+  }
+}
+
+pub fn describe(app: App) -> Text {
+  spot =
+    app.cursor else return "The total has every charge and every tax once, and is rounded half up."
+  match app.lines()[spot.line].entry {
+    :taxes(taxes) => describe_tax(app.lines(), spot.line, taxes[spot.tax])
+    :charge(name) => {
+      kind = app.book.charges[app.book.find_charge(name)].kind.name
+      over = outline.taxes_over(app.lines(), name).map(tax => Text(tax.name))
+      bases = if over.is_empty() { "no tax's base" } else { "the base of {over.join(", ")}" }
+      "{name} ({kind}) is in {bases}, and is billed once."
+    }
+  }
+}
+
+fn describe_tax(lines: [Line], at: Size, tax: Tax) -> Text {
+  nested = outline.nested_under(lines, at)
+  taxes = outline.taxes_in(nested) + lines[at].taxes().filter(shared => shared.is_self_inclusive)
+  parts = outline.charges_in(nested).map(name => Text(name)) + taxes.map(part => Text(part.name))
+  base = if parts.is_empty() { "nothing" } else { parts.join(", ") }
+  rounding = if tax.mark is :exact { "not rounded" } else { "rounded {tax.mark.title}" }
+  "{tax.name} is {show_rate(tax.rate)} of {base}; {rounding}."
+}
