@@ -1,7 +1,16 @@
 // The state of the interface, and what the user can do to it. It knows nothing about the terminal.
-import ./edits { Spot }
-import ./outline { Line, Outline }
-import ./workbook { Workbook }
+import ./edits { Edited, Misfit, Spot, children_of, parent_of }
+import ./outline { Line, Mark, Outline, Tax }
+import ./workbook { Conflict, State, Workbook }
+
+// What the line at the foot of the screen says about the last key.
+pub type Notice = quiet | done(Text) | refused(Text)
+
+// A line that has been picked up, to be moved or repeated under the row that's selected next.
+pub data Held { line: Size, is_repeat: Bool }
+
+// What undo goes back to.
+pub data Version { book: Frozen<Workbook>, state: Size, sample: Size, cursor: Spot? }
 
 pub data App {
   book: Frozen<Workbook>,
@@ -9,6 +18,10 @@ pub data App {
   sample: Size = 0,
   // The selected row of the outline. None is the top row, which stands for the invoice's total.
   cursor: Spot? = none,
+  held: Held? = none,
+  notice: Notice = :quiet,
+  past: List<Version> = [],
+  undone: List<Version> = [],
 }
 
 pub fn App.new(book: Workbook) -> App { App { book: Frozen.of(book) } }
@@ -29,7 +42,23 @@ pub fn App.rows(self) -> List<Spot?> {
 
 pub fn App.cursor_row(self) -> Size { @rows().find(@cursor) else panic("the cursor is on a row") }
 
-pub fn App.select(edit self, row: Size) { @cursor = @rows()[row] }
+// A held line can only go under a base or the total, so then the other rows are skipped.
+pub fn App.select(edit self, row: Size) {
+  rows = @rows()
+  @notice = :quiet
+  if @held is none {
+    @cursor = rows[row]
+    return
+  }
+
+  ahead = if row > @cursor_row() { copy rows[row..] } else { rows[..row + 1].reversed() }
+  if ahead.find_where(spot => @can_hold(spot)) is some(at) { @cursor = ahead[at] }
+}
+
+fn App.can_hold(self, row: Spot?) -> Bool {
+  spot = row else return true
+  spot.tax == 0 and @lines()[spot.line].entry is :taxes(_)
+}
 
 pub fn App.turn_sample(edit self, by: Int) {
   @sample = (@sample + by).floor_mod(@book.samples.size)
@@ -38,4 +67,221 @@ pub fn App.turn_sample(edit self, by: Int) {
 pub fn App.turn_state(edit self, by: Int) {
   @state = (@state + by).floor_mod(@book.states.size)
   @cursor = none
+  @notice = :quiet
+}
+
+pub fn App.selected_tax(self) -> Tax? {
+  spot = try @cursor
+  @lines()[spot.line].taxes().get(spot.tax)
+}
+
+pub fn App.selected_charge(self) -> Size? {
+  :charge(name) = @lines()[(try @cursor).line].entry else return none
+  @book.find_charge(name)
+}
+
+// A key that doesn't apply to the selected row.
+pub type Unfit = needs_line | needs_tax | needs_charge | is_outermost | has_no_neighbor
+
+pub Unfit is Shown {
+  fn text(self) -> Text {
+    match self {
+      :needs_line => "select a charge or a tax first"
+      :needs_tax => "select a tax first"
+      :needs_charge => "select a charge first"
+      :is_outermost => "it's already outside every tax"
+      :has_no_neighbor => "there's no tax beside it to nest it under"
+    }
+  }
+}
+
+// Runs an action on a copy, so that one that's refused changes nothing but the notice.
+pub fn App.attempt(
+  edit self,
+  action: fn(edit App) fails outline.Refusal | Misfit | Conflict | Unfit,
+) {
+  var draft = App { ..self, notice: :quiet }
+  action(edit draft) catch reason {
+    @notice = :refused("Refused: {reason}.")
+    return
+  }
+
+  self = draft
+}
+
+fn App.version(self) -> Version {
+  Version { book: @book, state: @state, sample: @sample, cursor: @cursor }
+}
+
+fn App.restore(edit self, version: Version) {
+  self = App {
+    ..self,
+    book: version.book,
+    state: version.state,
+    sample: version.sample,
+    cursor: version.cursor,
+  }
+}
+
+// Every change to the workbook comes through here, so that it can be undone.
+pub fn App.commit(edit self, book: Workbook, summary: Str) {
+  if book == @book.value { return }
+  @past.push(@version())
+  @undone.clear()
+  @book = Frozen.of(book)
+  @notice = :done(summary)
+}
+
+pub fn App.rearrange(edit self, edited: Edited, summary: Str) {
+  @commit(@book.rearranged(@state, edited.outline), summary)
+
+  // The last row may be the one that was removed.
+  @cursor = if @rows().has(edited.spot) { edited.spot } else { @rows()[@rows().size - 1] }
+}
+
+pub fn App.undo(edit self) {
+  version = @past.pop() else {
+    @notice = :refused("There's nothing to undo.")
+    return
+  }
+
+  @undone.push(@version())
+  @restore(version)
+  @notice = :done("Undone.")
+}
+
+pub fn App.redo(edit self) {
+  version = @undone.pop() else {
+    @notice = :refused("There's nothing to redo.")
+    return
+  }
+
+  @past.push(@version())
+  @restore(version)
+  @notice = :done("Redone.")
+}
+
+// Names a line, or the taxes on it.
+pub fn App.title_of(self, at: Size) -> Text {
+  match @lines()[at].entry {
+    :charge(name) => name
+    :taxes(taxes) => taxes.map(tax => Text(tax.name)).join(" & ")
+  }
+}
+
+fn App.place_of(self, parent: Size?) -> Text {
+  if parent is some(at) { "under {@title_of(at)}" } else { "outside every tax" }
+}
+
+fn App.move(edit self, at: Size, parent: Size?) {
+  @rearrange(edits.move(@outline(), at, parent), "Moved {@title_of(at)} {@place_of(parent)}.")
+}
+
+pub fn App.move_out(edit self) {
+  at = @cursor?.line else fail Unfit.needs_line
+  parent = parent_of(@lines(), at) else fail Unfit.is_outermost
+  @move(at, parent_of(@lines(), parent))
+}
+
+// Nests the selected line under the nearest tax at its level, looking up first.
+pub fn App.move_in(edit self) {
+  at = @cursor?.line else fail Unfit.needs_line
+  beside = children_of(@lines(), parent_of(@lines(), at))
+    .filter(other => other != at and @lines()[other].entry is :taxes(_))
+  parent =
+    beside.last_where(other => other < at) else beside.first() else fail Unfit.has_no_neighbor
+  @move(at, parent)
+}
+
+pub fn App.pick_up(edit self, is_repeat: Bool) {
+  at = @cursor?.line else fail Unfit.needs_line
+  if is_repeat and @selected_charge() is none { fail Unfit.needs_charge }
+  @held = Held { line: at, is_repeat }
+  @cursor = parent_of(@lines(), at).map(parent => Spot { line: parent })
+}
+
+// Returns the outline that putting the held line down here would give.
+fn App.placed(self, held: Held) -> Edited {
+  if held.is_repeat and @lines()[held.line].entry is :charge(name) {
+    return edits.add_charge(@outline(), name, @cursor?.line)
+  }
+
+  edits.move(@outline(), held.line, @cursor?.line)
+}
+
+// Returns the workbook as it would be with the held line put down here, and a line that says so.
+pub fn App.preview(self, held: Held) -> (Workbook, Notice) {
+  verb = if held.is_repeat { "Also count" } else { "Move" }
+  question = "{verb} {@title_of(held.line)} {@place_of(@cursor?.line)}?"
+  was = @book.states[@state]
+  (
+    @book.with_state(@state, State {
+      ..was,
+      outline: @placed(held).outline,
+      previous: was.outline,
+    }),
+    Notice.done(question),
+  ) catch reason {
+    (@book.value, Notice.refused("Not here: {reason}."))
+  }
+}
+
+pub fn App.put_down(edit self) {
+  held = @held.take() else return
+  verb = if held.is_repeat { "Also counted" } else { "Moved" }
+  @rearrange(@placed(held), "{verb} {@title_of(held.line)} {@place_of(@cursor?.line)}.")
+}
+
+pub fn App.put_back(edit self) {
+  held = @held.take() else return
+  @cursor = Spot { line: held.line }
+}
+
+pub fn App.replace_tax(edit self, tax: Tax, summary: Str) {
+  @rearrange(edits.replace_tax(@outline(), @cursor else fail Unfit.needs_tax, tax), summary)
+}
+
+pub fn App.toggle_inclusion(edit self) {
+  tax = @selected_tax() else fail Unfit.needs_tax
+  now = if tax.is_self_inclusive { "no longer counts" } else { "now counts" }
+  @replace_tax(
+    Tax { ..tax, is_self_inclusive: not tax.is_self_inclusive },
+    "{tax.name} {now} toward its own base.",
+  )
+}
+
+pub fn App.turn_mark(edit self) {
+  tax = @selected_tax() else fail Unfit.needs_tax
+  mark = Mark.all[(Int(tax.mark) + 1) % Mark.all.size]
+  @replace_tax(Tax { ..tax, mark }, "Rounding of {tax.name}: {mark.title}.")
+}
+
+pub fn App.join_or_split(edit self) {
+  (some(spot), some(tax)) = (@cursor, @selected_tax()) else fail Unfit.needs_tax
+  if @lines()[spot.line].taxes().size > 1 {
+    @rearrange(edits.split(@outline(), spot), "{tax.name} now has a base of its own.")
+  } else {
+    @rearrange(edits.join(@outline(), spot.line), "{tax.name} now shares a base.")
+  }
+}
+
+// Removes a tax, or one of a charge's lines. With its last line, the charge itself goes.
+pub fn App.remove(edit self) {
+  spot = @cursor else fail Unfit.needs_line
+  name = match @lines()[spot.line].entry {
+    :taxes(taxes) =>
+      return @rearrange(edits.remove(@outline(), spot), "Removed {taxes[spot.tax].name}.")
+    :charge(name) => name
+  }
+
+  if @lines().count(line => line.is_charge(name)) > 1 {
+    return @rearrange(edits.remove(@outline(), spot), "Removed one of the lines for {name}.")
+  }
+
+  row = @cursor_row()
+  @commit(
+    @book.without_charge(@book.find_charge(name)),
+    "Removed {name} from every state and invoice. Press u to undo.",
+  )
+  @cursor = @rows()[row - 1]
 }

@@ -31,7 +31,12 @@ fn runs(app: App, row: Spot?) -> List<Run> {
     Run { text: " ≈", style: muted },
   ]
   line = app.lines()[spot.line]
-  guide = Run { text: "│ ".repeat(line.depth + 1), style: muted }
+  guide = if app.held?.line == spot.line {
+    Run { text: "{"│ ".repeat(line.depth)}» ", style: Style { color: :yellow, bold: true } }
+  } else {
+    Run { text: "│ ".repeat(line.depth + 1), style: muted }
+  }
+
   match line.entry {
     :taxes(taxes) => {
       tax = taxes[spot.tax]

@@ -1,9 +1,10 @@
 // What the screen shows, and what each key does.
 import extra/term_ui as ui
 import extra/tui { Run, Style }
-import ./app { App }
+import ./app { App, Held, Notice }
 import ./invoice_view
 import ./outline_view
+import ./workbook { Workbook }
 
 // The invoices leave this many columns for the outline, or half of a narrow screen.
 const outline_width = 32
@@ -12,24 +13,74 @@ const outline_width = 32
 // `if ui.is_pressed(…)` or `if ui.every(…)`.
 pub fn show(edit app: App) {
   state_bar(app)
+  if app.held is some(held) { placing_screen(edit app, held) } else { outline_screen(edit app) }
+}
+
+fn outline_screen(edit app: App) {
+  book = copy app.book
+  panels(edit app, book.value)
+  footer(outline_view.describe(app), app.notice, [
+    "←→ nest  m move  c count again  i self-inclusive  r rounding  j share base",
+    "x remove  u undo  Tab state  [ ] invoice  q quit",
+  ])
+
+  if ui.is_pressed(:left) { app.attempt(draft => draft.move_out()) }
+  if ui.is_pressed(:right) { app.attempt(draft => draft.move_in()) }
+  if is_typed('m') { app.attempt(draft => draft.pick_up(is_repeat: false)) }
+  if is_typed('c') { app.attempt(draft => draft.pick_up(is_repeat: true)) }
+  if is_typed('i') { app.attempt(draft => draft.toggle_inclusion()) }
+  if is_typed('r') { app.attempt(draft => draft.turn_mark()) }
+  if is_typed('j') { app.attempt(draft => draft.join_or_split()) }
+  if is_typed('x') or ui.is_pressed(:delete) { app.attempt(draft => draft.remove()) }
+  if is_typed('u') { app.undo() }
+  if is_typed('U') { app.redo() }
+  if is_typed('q') { ui.quit() }
+  state_keys(edit app)
+  sample_keys(edit app)
+}
+
+// While a line is held, the invoices show what putting it down would do.
+fn placing_screen(edit app: App, held: Held) {
+  (book, question) = app.preview(held)
+  panels(edit app, book)
+  footer("", question, [
+    "↑↓ choose the tax to put it under, or the total for none",
+    "Enter put it there  Esc cancel  [ ] invoice",
+  ])
+
+  if ui.is_pressed(:enter) { app.attempt(draft => draft.put_down()) }
+  if ui.is_pressed(:escape) { app.put_back() }
+  sample_keys(edit app)
+}
+
+fn panels(edit app: App, book: Workbook) {
   ui.with_size((columns, rows) => ui.row(height: :fill, () => {
     outline_view.show(edit app)
-    invoice_view.show(
-      app.book.value,
-      app.state,
-      app.sample,
-      max(columns - outline_width, columns / 2),
-      rows,
-    )
+    invoice_view.show(book, app.state, app.sample, max(columns - outline_width, columns / 2), rows)
   }))
+}
 
-  ui.label(outline_view.describe(app))
-  ui.label("Tab state  [ ] invoice  q quit", style: Style { dim: true })
+// The notice takes the place of the description, and may need a second row.
+fn footer(description: Str, notice: Notice, keys: [Str]) {
+  ui.column(height: :fixed(2), () => match notice {
+    :quiet => ui.text(description)
+    :done(message) => ui.text(message, style: Style { color: :green })
+    :refused(message) => ui.text(message, style: Style { color: :red, bold: true })
+  })
+
+  for line in keys { ui.label(line, style: Style { dim: true }) }
+}
+
+fn is_typed(char: Char) -> Bool { ui.is_pressed(:char(char)) }
+
+fn state_keys(edit app: App) {
   if ui.is_pressed(:tab) { app.turn_state(1) }
   if ui.is_pressed(:tab, mods: :shift) { app.turn_state(-1) }
-  if ui.is_pressed(:char(']')) { app.turn_sample(1) }
-  if ui.is_pressed(:char('[')) { app.turn_sample(-1) }
-  if ui.is_pressed(:char('q')) { ui.quit() }
+}
+
+fn sample_keys(edit app: App) {
+  if is_typed(']') { app.turn_sample(1) }
+  if is_typed('[') { app.turn_sample(-1) }
 }
 
 // If there are many states, the bar starts near the selected one, so that it stays in sight.

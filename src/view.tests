@@ -1,8 +1,13 @@
 // A Session runs the view with no terminal.
 import ./saved
+import ./sketch { sketch_of, workbook_of }
 
 const example: [u8] = embed "../examples/two-states.json"
+const up = "\x1b[A"
 const down = "\x1b[B"
+const right = "\x1b[C"
+const left = "\x1b[D"
+const escape = "\x1b"
 
 fn example_app() -> App { App.new(saved.decode(example)) }
 
@@ -36,4 +41,87 @@ test "keys turn to the other states and invoices, and wrap around" {
   expect screen_after(each("\t", "\x1b[Z")).contains("1.627,77")
   expect screen_after("\t\t") == screen_after("")
   expect screen_after(each("]", "[[")).contains("48.250,90")
+}
+
+// Returns the outline after these keys are typed.
+fn outline_after(sketch: Str, keys: Str) -> Text {
+  var app = App.new(workbook_of(sketch))
+  _ = press(edit app, keys)
+  sketch_of(app.outline())
+}
+
+// Whether some row of the screen has these cells in a run, however they're spaced.
+fn has_row(screen: Str, cells: Str) -> Bool {
+  screen.lines().any(line => line.words().list().join(" ").contains(cells))
+}
+
+const nested = "A 10; .B 20 in; ..Goods; .Discount; Freight"
+
+test "moving freight recalculates every invoice beside the previous arrangement" {
+  screen = screen_after("{down.repeat(7)}{right}")
+  expect screen.contains("Moved Freight under IPI.")
+  expect has_row(screen, "IPI 127,66 137,66 +10,00")
+  expect has_row(screen, "Total 1.504,28 1.514,28 +10,00")
+  expect has_row(screen, "Pallet 69.898,09 70.112,09 +214,00")
+}
+
+test "the arrows nest a line and take it out" {
+  expect outline_after(nested, "{down.repeat(4)}{right}")
+    == "A 10; .B 20 in; ..Goods; ..Discount; Freight"
+  expect outline_after(nested, "{down.repeat(3)}{left}{left}")
+    == "A 10; .B 20 in; .Discount; Goods; Freight"
+}
+
+test "a long move is previewed, and then compared with where it started" {
+  var app = App.new(workbook_of(nested))
+  preview = press(edit app, "{down.repeat(5)}m{down}{down}{down}")
+  expect preview.contains("Move Freight under B?") and has_row(preview, "Total 1.420,00 1.457,50")
+  expect sketch_of(app.outline()) == nested
+
+  expect has_row(press(edit app, "\r"), "Total 1.420,00 1.457,50 +37,50")
+  expect app.book.states[0].previous.map(sketch_of) == nested
+}
+
+test "a move can be canceled, or can go back up" {
+  expect outline_after(nested, "{down.repeat(5)}m{down}{escape}") == nested
+  expect outline_after(nested, "{down.repeat(3)}m{up}{up}\r")
+    == "A 10; .B 20 in; .Discount; Goods; Freight"
+}
+
+test "a charge that's counted again is billed once, and its extra line can be removed" {
+  var app = App.new(workbook_of("A 10; .Goods; B 5; Freight; Discount"))
+  screen = press(edit app, "{down.repeat(2)}c{down}\r")
+  expect screen.contains("Goods (again)") and has_row(screen, "Total 1.150,00 1.200,00 +50,00")
+  _ = press(edit app, "x")
+  expect sketch_of(app.outline()) == "A 10; .Goods; B 5; Freight; Discount"
+}
+
+test "keys mark a tax, join it to another and remove it" {
+  rest = "; .Goods; Freight; Discount"
+  expect outline_after("A 10{rest}", "{down}irr") == "A 10 in down{rest}"
+  expect outline_after("A 10; .B 5; ..Goods; Freight; Discount", "{down}j") == "A 10 & B 5{rest}"
+  expect outline_after("A 10 & B 5{rest}", "{down}{down}j")
+    == "B 5; .A 10; ..Goods; Freight; Discount"
+  expect outline_after("A 10 & B 5{rest}", "{down}x") == "B 5{rest}"
+}
+
+test "a change that brings self-inclusive rates to 100% is refused, and changes nothing" {
+  book = workbook_of("A 60 in; .B 40; ..Goods; C 40 in; .Freight; Discount")
+  var app = App.new(book)
+  screen = press(
+    edit app,
+    each("{down.repeat(2)}i", "{down.repeat(4)}{right}", "{down.repeat(4)}m{down}\r"),
+  )
+  expect screen.contains("self-inclusive rates must stay under 100%")
+  expect app.book.value == book and app.past.is_empty()
+}
+
+test "undo brings back a charge that was removed, and redo removes it again" {
+  var app = example_app()
+  expect not press(edit app, "{down.repeat(7)}x").contains("│ Freight")
+  _ = press(edit app, "\tu")
+  expect app.book.value == saved.decode(example) and app.state == 0
+  expect press(edit app, "u").contains("nothing to undo")
+  _ = press(edit app, "U")
+  expect app.book.charges.size == 2
 }
