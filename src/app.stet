@@ -1,7 +1,10 @@
 // The state of the interface, and what the user can do to it. It knows nothing about the terminal.
 import ./edits { Edited, Misfit, Spot, children_of, parent_of }
+import ./form { Form }
+import ./names { Name }
+import ./numbers { Money }
 import ./outline { Line, Mark, Outline, Tax }
-import ./workbook { Conflict, State, Workbook }
+import ./workbook { Charge, Conflict, State, Workbook }
 
 // What the line at the foot of the screen says about the last key.
 pub type Notice = quiet | done(Text) | refused(Text)
@@ -19,6 +22,7 @@ pub data App {
   // The selected row of the outline. None is the top row, which stands for the invoice's total.
   cursor: Spot? = none,
   held: Held? = none,
+  form: Form? = none,
   notice: Notice = :quiet,
   past: List<Version> = [],
   undone: List<Version> = [],
@@ -284,4 +288,64 @@ pub fn App.remove(edit self) {
     "Removed {name} from every state and invoice. Press u to undo.",
   )
   @cursor = @rows()[row - 1]
+}
+
+// Changes the charge at `at`, or adds one under the selected tax, or beside the selected charge.
+pub fn App.set_charge(edit self, at: Size, charge: Charge) {
+  book = @book.with_charge(at, charge)
+  if at < @book.charges.size { return @commit(book, "Changed {charge.name}.") }
+
+  // A new charge is on the last line, outside every tax.
+  added = book.states[@state].outline
+  line = added.lines.size - 1
+  parent = if @cursor is some(spot) and @selected_tax() is none {
+    parent_of(@lines(), spot.line)
+  } else {
+    @cursor?.line
+  }
+
+  placed = if parent is none {
+    Edited { outline: added, spot: Spot { line } }
+  } else {
+    edits.move(added, line, parent)
+  }
+
+  elsewhere = if book.states.size > 1 {
+    " In the other states, it's outside every tax."
+  } else {
+    ""
+  }
+
+  @commit(
+    book.rearranged(@state, placed.outline),
+    "Added {charge.name} {@place_of(parent)}.{elsewhere}",
+  )
+  @cursor = placed.spot
+}
+
+pub fn App.set_sample(edit self, at: Size, name: Name, amounts: [Money]) {
+  @commit(@book.with_sample(at, name, amounts), "Set the amounts for {name}.")
+  @sample = at
+}
+
+pub fn App.set_state(edit self, at: Size, name: Name) {
+  state = if @book.states.get(at) is some(was) {
+    State { ..was, name }
+  } else {
+    State { name, outline: @outline() }
+  }
+
+  @commit(@book.with_state(at, state), "This is now {name}.")
+  @state = at
+}
+
+pub fn App.remove_sample(edit self) {
+  @commit(@book.without_sample(@sample), "Removed {@book.samples[@sample]}. Press u to undo.")
+  @sample = min(@sample, @book.samples.size - 1)
+}
+
+pub fn App.remove_state(edit self) {
+  @commit(@book.without_state(@state), "Removed {@book.states[@state].name}. Press u to undo.")
+  @state = min(@state, @book.states.size - 1)
+  @cursor = none
 }

@@ -2,6 +2,8 @@
 import extra/term_ui as ui
 import extra/tui { Run, Style }
 import ./app { App, Held, Notice }
+import ./form
+import ./form_view
 import ./invoice_view
 import ./outline_view
 import ./workbook { Workbook }
@@ -14,6 +16,7 @@ const outline_width = 32
 pub fn show(edit app: App) {
   state_bar(app)
   if app.held is some(held) { placing_screen(edit app, held) } else { outline_screen(edit app) }
+  form_view.show(edit app)
 }
 
 fn outline_screen(edit app: App) {
@@ -21,7 +24,7 @@ fn outline_screen(edit app: App) {
   panels(edit app, book.value)
   footer(outline_view.describe(app), app.notice, [
     "←→ nest  m move  c count again  i self-inclusive  r rounding  j share base",
-    "x remove  u undo  Tab state  [ ] invoice  q quit",
+    "t tax  Enter edit  x remove  u undo  Tab state  [ ] invoice  q quit",
   ])
 
   if ui.is_pressed(:left) { app.attempt(draft => draft.move_out()) }
@@ -32,6 +35,17 @@ fn outline_screen(edit app: App) {
   if is_typed('r') { app.attempt(draft => draft.turn_mark()) }
   if is_typed('j') { app.attempt(draft => draft.join_or_split()) }
   if is_typed('x') or ui.is_pressed(:delete) { app.attempt(draft => draft.remove()) }
+  if is_typed('t') { app.form = form.new_tax() }
+  if is_typed('g') { app.form = form.new_charge(app, :price) }
+  if is_typed('f') { app.form = form.new_charge(app, :freight) }
+  if is_typed('d') { app.form = form.new_charge(app, :discount) }
+  if ui.is_pressed(:enter) { app.form = form.for_selection(app) }
+  if is_typed('n') { app.form = form.for_sample(app, is_new: true) }
+  if is_typed('N') { app.form = form.for_sample(app, is_new: false) }
+  if is_typed('D') { app.attempt(draft => draft.remove_sample()) }
+  if is_typed('s') { app.form = form.for_state(app, is_new: true) }
+  if is_typed('S') { app.form = form.for_state(app, is_new: false) }
+  if is_typed('X') { app.attempt(draft => draft.remove_state()) }
   if is_typed('u') { app.undo() }
   if is_typed('U') { app.redo() }
   if is_typed('q') { ui.quit() }

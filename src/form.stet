@@ -1,0 +1,138 @@
+// The forms in which the user types names, rates and amounts.
+import ./app { App }
+import ./edits
+import ./names { read_name }
+import ./numbers { Money, Rate, read_money, read_rate, show_money, show_rate }
+import ./outline { Tax }
+import ./workbook { Charge, Kind }
+
+// What a form is about. A position just past the end of its list adds one.
+pub type Topic = new_tax | tax | charge(Size, Kind) | sample(Size) | state(Size)
+
+// A field that's left empty keeps its `current` value.
+pub data Field { label: Text, current: Text = "", typed: Text = "" }
+
+pub data Form { topic: Topic, title: Text, fields: List<Field>, problem: Text = "" }
+
+pub type Typo = no_name | not_a_rate | not_an_amount(Text)
+
+pub Typo is Shown {
+  fn text(self) -> Text {
+    match self {
+      :no_name => "it needs a name, on one line"
+      :not_a_rate => "the rate has to be a percentage such as 18 or 1,65, with up to six places"
+      :not_an_amount(label) =>
+        "{label} needs an amount such as 1.234,56, with no sign and up to two places"
+    }
+  }
+}
+
+fn Field.value(self) -> Str {
+  if @typed.is_blank() { @current } else { @typed }
+}
+
+fn name_field(current: Str) -> Field { Field { label: "Name", current } }
+
+pub fn new_tax() -> Form {
+  Form { topic: :new_tax, title: "New tax", fields: [name_field(""), Field { label: "Rate, %" }] }
+}
+
+pub fn new_charge(app: App, kind: Kind) -> Form {
+  amounts = app.book.samples.map(sample => Field { label: sample, current: "0,00" })
+  Form {
+    topic: :charge(app.book.charges.size, kind),
+    title: "New {kind.name}",
+    fields: [name_field("")] + amounts,
+  }
+}
+
+// Returns the form for the selected tax or charge.
+pub fn for_selection(app: App) -> Form? {
+  if app.selected_tax() is some(tax) {
+    rate = Field { label: "Rate, %", current: show_rate(tax.rate) }
+    return Form { topic: :tax, title: "Edit tax", fields: [name_field(tax.name), rate] }
+  }
+
+  at = try app.selected_charge()
+  charge = app.book.charges[at]
+  var fields: List<Field> = [name_field(charge.name)]
+  for sample, label in app.book.samples {
+    fields.push(Field { label, current: show_money(charge.amounts[sample]) })
+  }
+
+  Form { topic: :charge(at, charge.kind), title: "Edit {charge.kind.name}", fields }
+}
+
+// A new sample invoice starts with the amounts of the selected one.
+pub fn for_sample(app: App, is_new: Bool) -> Form {
+  amounts = app.book.charges.map(charge => Field {
+    label: charge.name,
+    current: show_money(charge.amounts[app.sample]),
+  })
+
+  if is_new {
+    Form {
+      topic: :sample(app.book.samples.size),
+      title: "New sample invoice",
+      fields: [name_field("")] + amounts,
+    }
+  } else {
+    name = name_field(app.book.samples[app.sample])
+    Form { topic: :sample(app.sample), title: "Edit sample invoice", fields: [name] + amounts }
+  }
+}
+
+// A new state starts with the outline of the selected one.
+pub fn for_state(app: App, is_new: Bool) -> Form {
+  name = app.book.states[app.state].name
+  if is_new {
+    Form {
+      topic: :state(app.book.states.size),
+      title: "New state, copied from {name}",
+      fields: [name_field("")],
+    }
+  } else {
+    Form { topic: :state(app.state), title: "Rename state", fields: [name_field(name)] }
+  }
+}
+
+// Makes the change that the form asks for, and closes it. If that's refused, the form stays open
+// with the reason, and nothing else changes.
+pub fn submit(edit app: App) {
+  filled = app.form else return
+  var draft = App { ..app, form: none }
+  filled.apply(edit draft) catch reason {
+    app.form = Form { ..filled, problem: "Refused: {reason}." }
+    return
+  }
+
+  app = draft
+}
+
+fn Form.apply(self, edit app: App) {
+  name = read_name(@fields[0].value()) else fail Typo.no_name
+  match @topic {
+    :new_tax => {
+      added = edits.add_tax(app.outline(), Tax { name, rate: @rate() }, app.cursor?.line)
+      app.rearrange(added, "Added {name}. Press i if it counts toward its own base.")
+    }
+    :tax => {
+      was = app.selected_tax() else panic("the cursor stays put while a form is open")
+      app.replace_tax(Tax { ..was, name, rate: @rate() }, "Changed {name}.")
+    }
+    :charge(at, kind) => app.set_charge(at, Charge { name, kind, amounts: @amounts() })
+    :sample(at) => app.set_sample(at, name, @amounts())
+    :state(at) => app.set_state(at, name)
+  }
+}
+
+fn Form.rate(self) -> Rate { read_rate(@fields[1].value()) else fail Typo.not_a_rate }
+
+fn Form.amounts(self) -> List<Money> {
+  var amounts = List<Money>()
+  for field in @fields[1..] {
+    amounts.push(read_money(field.value()) else fail Typo.not_an_amount(field.label))
+  }
+
+  amounts
+}
