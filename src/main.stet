@@ -3,21 +3,19 @@
 // Shows the workbook in FILE on the terminal until the user quits, or prints its calculations.
 import cli
 import io
-import json
 import screen_io { ScreenIo }
 import system
 import terminal
 import extra/term_ui as ui
 import ./app { App }
-import ./outline
 import ./saved
+import ./store { Failure, Store }
 import ./view
-import ./workbook { Workbook }
 import ./worked
 
 // Shows how the nesting of charges and taxes decides an invoice's total.
 data Options {
-  file: cli.File,  // the workbook
+  file: cli.File,  // the workbook, which is saved as it changes
   print: Bool,     // print the worked calculations, and exit
 }
 
@@ -26,59 +24,72 @@ Options is cli.Cli { file as "FILE" }
 // How long the program has to finish after a signal such as SIGTERM.
 const time_to_stop = 5s
 
-type Failure { message: Text }
+const save_interval = 250ms
 
-fn decode(bytes: [u8]) -> Workbook {
-  saved.decode(bytes) catch e {
-    reason = match e {
-      json.Error(problem) => "{problem}"
-      outline.Refusal(problem) => "{problem}"
-      workbook.Conflict(problem) => "{problem}"
-    }
+// `save_problem` is why the last save failed, if it did.
+type State { app: App, file: Store, save_problem: Text? = none }
 
-    fail Failure { message: "that file isn't a valid workbook: {reason}" }
+fn print_report(file: Store) {
+  if file.is_new() {
+    fail Failure { message: "can't read the workbook: there's no such file" }
+  }
+
+  io.write_stdout(worked.report(file.saved_book.value)) catch e {
+    fail Failure { message: "can't print: {e}" }
   }
 }
 
-// Only a file that's missing gives a new workbook.
-fn load(path: Path) -> Workbook {
-  bytes = io.read(path) catch e {
-    if e.reason is :missing { return Workbook.starter() }
-    fail Failure { message: "can't read the workbook: {e}" }
-  }
-
-  decode(bytes)
+fn save_changes(path: Path, edit state: State) {
+  state.save_problem = none
+  if not state.file.is_behind(state.app.book.value) { return }
+  state.file.save(path, state.app.book) catch failure { state.save_problem = failure.message }
 }
 
-fn print_report(path: Path) {
-  bytes = io.read(path) catch e { fail Failure { message: "can't read the workbook: {e}" } }
-  report = worked.report(decode(bytes))
-  io.write_stdout(report) catch e { fail Failure { message: "can't print: {e}" } }
+// Work goes on after a save has failed. The warning stays up, and the save is tried again.
+fn autosave(path: Path, edit state: State) {
+  if state.file.is_behind(state.app.book.value) and ui.every("save", save_interval) {
+    save_changes(path, edit state)
+  }
+
+  if state.save_problem is some(problem) { view.show_save_problem(problem) }
 }
 
 // Takes over the terminal, runs the view until it ends, and then puts the terminal back.
-fn run_on_screen(edit app: App) -> ui.Ending {
+fn run_on_screen(path: Path, edit state: State) -> ui.Ending {
   (ending, received) = terminal.full_screen(time_to_stop, screen => with ScreenIo = screen.io() {
-    ui.run(edit app, (edit draft, edit provider) => with ui.View = edit provider {
-      view.show(edit draft)
+    ui.run(edit state, (edit draft, edit provider) => with ui.View = edit provider {
+      view.show(edit draft.app)
+      autosave(path, edit draft)
     })
   }) catch e {
+    save_or_print(path, edit state)
     fail Failure { message: "can't use the terminal: {e}" }
   }
 
   // If a signal stopped the program, it exits by that signal once main has returned.
   if received is some(signal) { Signals.exit_with_signal(signal) }
+  save_or_print(path, edit state)
   ending
 }
 
+// This is the last chance to keep the user's work, however the program is ending.
+fn save_or_print(path: Path, edit state: State) {
+  save_changes(path, edit state)
+  problem = state.save_problem else return
+  Console.print(saved.encode(state.app.book.value))
+  fail Failure { message: "can't save the workbook, so it's printed above: {problem}" }
+}
+
 fn run(options: Options) -> u8 {
+  path = options.file.path()
+  file = Store.open(path)
   if options.print {
-    print_report(options.file.path())
+    print_report(file)
     return 0
   }
 
-  var app = App.new(load(options.file.path()))
-  match run_on_screen(edit app) {
+  var state = State { app: App.new(file.saved_book.value), file }
+  match run_on_screen(path, edit state) {
     :quit => 0
     :interrupted => 130  // as a shell reports Ctrl-C
   }

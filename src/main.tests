@@ -2,7 +2,7 @@
 import sockets { FakeSignals }
 import system { FakeDisk, FakeEnv, FakeLog, FakeStdin, FakeStdout }
 import unix { FakeTerminal }
-import ./sketch { workbook_of }
+import ./sketch { sketch_of, workbook_of }
 
 with Env = FakeEnv { vars: Map(), arguments: ["book.json"] },
   Fs, Disk = FakeDisk.new(),
@@ -49,4 +49,52 @@ test "--print prints the calculations, and needs no terminal" {
 test "--print doesn't make up a workbook" {
   Env.arguments.push("--print")
   expect main() == 1 and Log.lines.any(line => line.contains("can't read the workbook"))
+}
+
+fn saved_outline() -> Text {
+  sketch_of(saved.decode(io.read("book.json")).states[0].outline)
+}
+
+const with_ipi = "IPI 10; .Goods; .Freight; .Discount"
+
+test "work is saved however the program ends" {
+  run_as_written()
+  Stdin.after(1s, "tIPI\r10\r")
+  match each("q", "\x03", "signal") {
+    "signal" => Signals.after(1010ms, :term)
+    key => Stdin.after(1010ms, key)
+  }
+
+  _ = main()
+  expect saved_outline() == with_ipi
+}
+
+test "the next run has the work, and the previous arrangement" {
+  run_as_written()
+  Stdin.after(1s, "tIPI\r10\rq")
+  expect main() == 0
+  Stdout.out.clear()
+  Stdin.after(1s, "q")
+  expect main() == 0 and Stdout.out.contains("+105,00")
+}
+
+test "looking doesn't create a file" {
+  run_as_written()
+  Stdin.after(1s, "q")
+  expect main() == 0 and not io.exists("book.json")
+}
+
+test "a damaged file is left as it is" {
+  io.save("book.json", "\{")
+  expect main() == 1 and Log.lines.any(line => line.contains("isn't a valid workbook"))
+  expect io.read_text("book.json") == "\{"
+}
+
+test "work that can't be saved is flagged, and printed at the end" {
+  run_as_written()
+  Fs.free_bytes = 0
+  Stdin.after(1s, "tIPI\r10\r")
+  Stdin.after(2s, "q")
+  expect main() == 1
+  expect Stdout.out.contains("Not saved") and Stdout.out.contains(`"name": "IPI"`)
 }

@@ -111,3 +111,7 @@ fn state_bar(app: App) {
 
   ui.styled_text(runs, wraps: false)
 }
+
+pub fn show_save_problem(problem: Str) {
+  ui.text("Not saved: {problem}", style: Style { color: :red, bold: true, reverse: true })
+}

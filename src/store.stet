@@ -1,0 +1,58 @@
+// Loads the workbook from its file, and saves it there.
+import io
+import json
+import ./outline
+import ./saved
+import ./workbook { Workbook }
+
+pub data Failure { message: Text }
+
+pub type Store {
+  pub readonly saved_book: Frozen<Workbook>,
+  // What the file may hold if nobody else has written to it, where none is no file. A save that
+  // reports a failure may still have happened, so there can be several.
+  own_contents: List<List<u8>?>,
+}
+
+// Only a file that's missing gives a new workbook, which isn't saved until it's changed.
+pub fn Store.open(path: Path) -> Store {
+  bytes = io.read(path) catch e {
+    if e.reason is not :missing { fail Failure { message: "can't read the workbook: {e}" } }
+    return Store { saved_book: Frozen.of(Workbook.starter()), own_contents: [none] }
+  }
+
+  book = saved.decode(bytes) catch e {
+    reason = match e {
+      json.Error(problem) => "{problem}"
+      outline.Refusal(problem) => "{problem}"
+      workbook.Conflict(problem) => "{problem}"
+    }
+
+    fail Failure { message: "that file isn't a valid workbook: {reason}" }
+  }
+
+  Store { saved_book: Frozen.of(book), own_contents: [bytes] }
+}
+
+pub fn Store.is_new(self) -> Bool { @own_contents.has(none) }
+
+pub fn Store.is_behind(self, book: Workbook) -> Bool {
+  book != @saved_book.value or @own_contents.size > 1
+}
+
+// Saves the workbook, unless that would overwrite what someone else has saved.
+pub fn Store.save(edit self, path: Path, book: Frozen<Workbook>) {
+  bytes = saved.encode(book.value).into_bytes()
+  @own_contents.push_unique(bytes)
+  io.update(path, had => {
+    if had is some(found) and not @own_contents.any(own => own == found) {
+      fail Failure { message: "the file was changed by someone else" }
+    }
+
+    bytes
+  }) catch io.Error(e) {
+    fail Failure { message: "{e}" }
+  }
+
+  self = Store { saved_book: book, own_contents: [bytes] }
+}
