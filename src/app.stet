@@ -4,6 +4,7 @@ import ./form { Form }
 import ./names { Name }
 import ./numbers { Money }
 import ./outline { Line, Mark, Outline, Tax }
+import ./pages { Page }
 import ./workbook { Charge, Conflict, State, Workbook }
 
 // What the line at the foot of the screen says about the last key.
@@ -23,6 +24,9 @@ pub data App {
   cursor: Spot? = none,
   held: Held? = none,
   form: Form? = none,
+  page: Page? = none,
+  // How far the page is scrolled sideways.
+  first_column: Size = 0,
   notice: Notice = :quiet,
   past: List<Version> = [],
   undone: List<Version> = [],
@@ -348,4 +352,10 @@ pub fn App.remove_state(edit self) {
   @commit(@book.without_state(@state), "Removed {@book.states[@state].name}. Press u to undo.")
   @state = min(@state, @book.states.size - 1)
   @cursor = none
+}
+
+pub fn App.open_page(edit self, page: Page?) {
+  @page = page
+  @first_column = 0
+  @notice = :quiet
 }

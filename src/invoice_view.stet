@@ -2,6 +2,7 @@
 import extra/term_ui as ui
 import extra/tui { Style }
 import ./comparison { Pair, aligned }
+import ./pages
 import ./workbook { Workbook }
 
 const min_width = 40
@@ -52,9 +53,7 @@ fn table_row(text: Str, cells: [Text], is_heading: Bool, is_bold: Bool) {
   ui.label(text, style: Style { color: if has_changed { :yellow } else { :usual }, bold: is_bold })
 }
 
-fn width_of(rows: [List<Text>]) -> Size {
-  aligned(rows).map(line => tui.display_width(line)).max() else 0
-}
+fn width_of(rows: [List<Text>]) -> Size { pages.width_of(aligned(rows)) }
 
 // Lines up the rows, with their titles shortened if they'd be wider than `width`.
 fn fitted(rows: [List<Text>], width: Int) -> List<Text> {

@@ -6,15 +6,20 @@ import ./form
 import ./form_view
 import ./invoice_view
 import ./outline_view
+import ./pages { Page }
 import ./workbook { Workbook }
+import ./worked
 
 // The invoices leave this many columns for the outline, or half of a narrow screen.
 const outline_width = 32
+
+const sideways_step = 20
 
 // This runs again after every key or timer, so change the state only inside a handler, such as
 // `if ui.is_pressed(…)` or `if ui.every(…)`.
 pub fn show(edit app: App) {
   state_bar(app)
+  if app.page is some(page) { return page_screen(edit app, page) }
   if app.held is some(held) { placing_screen(edit app, held) } else { outline_screen(edit app) }
   form_view.show(edit app)
 }
@@ -23,8 +28,8 @@ fn outline_screen(edit app: App) {
   book = copy app.book
   panels(edit app, book.value)
   footer(outline_view.describe(app), app.notice, [
-    "←→ nest  m move  c count again  i self-inclusive  r rounding  j share base",
-    "t tax  Enter edit  x remove  u undo  Tab state  [ ] invoice  q quit",
+    "←→ nest  m move  t tax  i self-inclusive  r rounding  Enter edit  u undo",
+    "[ ] invoice  Tab state  w worked  v all states  p print  ? all keys  q quit",
   ])
 
   if ui.is_pressed(:left) { app.attempt(draft => draft.move_out()) }
@@ -48,6 +53,9 @@ fn outline_screen(edit app: App) {
   if is_typed('X') { app.attempt(draft => draft.remove_state()) }
   if is_typed('u') { app.undo() }
   if is_typed('U') { app.redo() }
+  if is_typed('w') { app.open_page(:worked) }
+  if is_typed('v') { app.open_page(:states) }
+  if is_typed('?') { app.open_page(:help) }
   if is_typed('q') { ui.quit() }
   state_keys(edit app)
   sample_keys(edit app)
@@ -64,6 +72,26 @@ fn placing_screen(edit app: App, held: Held) {
 
   if ui.is_pressed(:enter) { app.attempt(draft => draft.put_down()) }
   if ui.is_pressed(:escape) { app.put_back() }
+  sample_keys(edit app)
+}
+
+fn page_screen(edit app: App, page: Page) {
+  ui.panel(page.title(app), height: :fill, () => ui.with_size((columns, _) => {
+    // The scrollbar takes a column.
+    width = columns - 1
+    lines = page.lines(app, width)
+    ui.scroll_list("page", lines.size, at => ui.label(lines[at], first_column: app.first_column))
+
+    if ui.is_pressed(:left) { app.first_column = max(app.first_column - sideways_step, 0) }
+    if ui.is_pressed(:right) and app.first_column + width < pages.width_of(lines) {
+      app.first_column += sideways_step
+    }
+  }))
+
+  if page is :worked { ui.label(worked.legend) }
+  ui.label("↑↓←→ scroll  [ ] invoice  Tab state  Esc back", style: Style { dim: true })
+  if ui.is_pressed(:escape) or is_typed('q') { app.open_page(none) }
+  state_keys(edit app)
   sample_keys(edit app)
 }
 

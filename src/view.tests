@@ -12,8 +12,8 @@ const escape = "\x1b"
 fn example_app() -> App { App.new(saved.decode(example)) }
 
 // Types the keys, and returns the text on the screen.
-fn press(edit app: App, keys: Str) -> Text {
-  var session = ui.Session.new((80, 24))
+fn press(edit app: App, keys: Str, size: (Int, Int) = (80, 24)) -> Text {
+  var session = ui.Session.new(size)
   session.send_keys(keys, uses_alt: false)
   session.render((edit provider) => with ui.View = edit provider { show(edit app) }).text()
 }
@@ -176,4 +176,29 @@ test "a new state starts as a copy, and then changes alone" {
   expect app.book.states[0].outline != app.book.states[1].outline
   _ = press(edit app, "X")
   expect app.book.value == workbook_of(nested)
+}
+
+test "the worked calculation scrolls, and follows the selected invoice" {
+  expect screen_after("w").contains("Base = 950,00 ÷ (100% - 1,65% - 7,6%)")
+  expect has_row(screen_after("w]\x1b[F"), "= Total 69.898,09")
+  expect screen_after("w{escape}") == screen_after("")
+}
+
+test "a wide screen has the previous calculation beside the new one" {
+  var app = example_app()
+  screen = press(edit app, "{down.repeat(7)}{right}w", (140, 60))
+  expect has_row(screen, "PREVIOUS NOW") and has_row(screen, "= Total 1.504,28 = Total 1.514,28")
+  expect screen.contains("IPI = 10% × 1.276,62") and screen.contains("IPI = 10% × 1.376,62")
+}
+
+test "the states are side by side, and scroll if there are many" {
+  expect has_row(screen_after("v\x1b[F"), "Total 1.504,28 1.627,77")
+  many = "sAcre\rsPará\rsGoiás\rv"
+  expect not screen_after(many).lines()[2].contains("Goiás")
+  expect screen_after("{many}{right.repeat(9)}").lines()[2].contains("Goiás")
+}
+
+test "the help fits an ordinary terminal's width" {
+  expect screen_after("?").contains("Arranging")
+  expect pages.width_of(Page.help.lines(example_app(), 77)) <= 77
 }

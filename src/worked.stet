@@ -7,8 +7,7 @@ import ./outline { Line, Outline, end_of }
 import ./steps { Item, Levy, Step, amounts_of }
 import ./workbook { Workbook }
 
-pub const legend =
-  "≈ marks a step that rounds. Every other number is exact, and … means that it goes on."
+pub const legend = "≈ marks a step that rounds, and … an exact number with more places."
 
 // Returns the calculation of one invoice under one outline.
 pub fn calculation(arrangement: Outline, items: [Item]) -> List<Text> {

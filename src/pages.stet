@@ -1,0 +1,96 @@
+// The pages that are only for reading: a worked calculation, the states side by side, and help.
+import extra/tui
+import ./app { App }
+import ./comparison { Pair, across_states, aligned }
+import ./worked { calculation }
+
+pub type Page = worked | states | help
+
+const gap = 4
+
+const help = """
+  A tax's base is everything nested under it, charges and other taxes alike.
+  A charge under several taxes counts once in each base, and is billed once.
+
+  Arranging
+    ↑ ↓      select a row
+    ← →      take it out of its tax, or nest it under the tax beside it
+    m        move it under any tax, with a preview
+    c        count a charge under another tax as well
+    u U      undo, redo
+  Taxes
+    t        add a tax over the selected row (over everything, on the total)
+    i        mark it as calculated on a total that includes itself (incl.)
+    r        round it half up (≈), half even or down, or keep it exact
+    j        share one base (&) with the tax under it, or stop sharing
+  Charges
+    g f d    add a price of goods, a freight or a discount
+    Enter    edit the selected tax or charge
+    x        remove it
+  Sample invoices and states
+    [ ]      another invoice       n N D    add, edit or remove one
+    Tab      another state         s S X    copy, rename or remove one
+  Results
+    w        the worked calculation of this invoice
+    v        this invoice in every state
+    p        print every worked calculation to a text file
+  """
+
+pub fn Page.title(self, app: App) -> Text {
+  sample = app.book.samples[app.sample]
+  match self {
+    :worked => "Worked calculation: {sample}"
+    :states => "{sample}, in every state"
+    :help => "Keys"
+  }
+}
+
+pub fn Page.lines(self, app: App, width: Int) -> List<Text> {
+  match self {
+    :worked => worked_lines(app, width)
+    :states => aligned(across_states(app.book.value, app.sample, app.state))
+    :help => help.lines().map(line => Text(line))
+  }
+}
+
+// The two arrangements are side by side if they fit, and otherwise the present one comes first.
+fn worked_lines(app: App, width: Int) -> List<Text> {
+  state = app.book.states[app.state]
+  items = app.book.items(app.sample)
+  now = calculation(state.outline, items)
+  previous = state.previous else return now
+
+  left = headed("PREVIOUS", calculation(previous, items))
+  right = headed("NOW", now)
+  changes = headed("WHAT CHANGED", aligned(Pair.of(app.book.value, app.state, app.sample).rows()))
+  if width_of(left) + gap + width_of(right) > width {
+    return right + [Text()] + left + [Text()] + changes
+  }
+
+  side_by_side(left, right) + changes
+}
+
+fn headed(title: Str, lines: [Text]) -> List<Text> { [Text(title)] + lines }
+
+pub fn width_of(lines: [Text]) -> Size { lines.map(line => tui.display_width(line)).max() else 0 }
+
+// Steps are separated by empty lines, and each starts level with the one beside it.
+fn side_by_side(left: [Text], right: [Text]) -> List<Text> {
+  column = width_of(left) + gap
+  left_steps = left.split_where(line => line.is_empty()).map(step => copy step)
+  right_steps = right.split_where(line => line.is_empty()).map(step => copy step)
+  var lines = List<Text>()
+  for step in 0..max(left_steps.size, right_steps.size) {
+    (left_step, right_step) = (left_steps.get(step) else [], right_steps.get(step) else [])
+    for at in 0..max(left_step.size, right_step.size) {
+      start = left_step.get(at) else ""
+      lines.push(
+        "{start}{" ".repeat(column - tui.display_width(start))}{right_step.get(at) else ""}"
+      )
+    }
+
+    lines.push("")
+  }
+
+  lines
+}
