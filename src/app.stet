@@ -28,6 +28,8 @@ pub data App {
   // How far the page is scrolled sideways.
   first_column: Size = 0,
   notice: Notice = :quiet,
+  // The view uses no files, so it leaves printing to main.
+  wants_report: Bool = false,
   past: List<Version> = [],
   undone: List<Version> = [],
 }

@@ -1,4 +1,4 @@
-// taxnest FILE [--print]
+// taxnest FILE [--print] [--report FILE]
 //
 // Shows the workbook in FILE on the terminal until the user quits, or prints its calculations.
 import cli
@@ -15,8 +15,9 @@ import ./worked
 
 // Shows how the nesting of charges and taxes decides an invoice's total.
 data Options {
-  file: cli.File,  // the workbook, which is saved as it changes
-  print: Bool,     // print the worked calculations, and exit
+  file: cli.File,     // the workbook, which is saved as it changes
+  print: Bool,        // print the worked calculations, and exit
+  report: cli.File?,  // where the p key prints them (default: worked-calculations.txt)
 }
 
 Options is cli.Cli { file as "FILE" }
@@ -54,11 +55,20 @@ fn autosave(path: Path, edit state: State) {
   if state.save_problem is some(problem) { view.show_save_problem(problem) }
 }
 
+fn print_to_file(path: Path, edit app: App) {
+  app.wants_report = false
+  app.notice = :done("Printed every worked calculation to {path.display()}.")
+  store.save_report(path, app.book.value) catch failure {
+    app.notice = :refused("Not printed: {failure.message}.")
+  }
+}
+
 // Takes over the terminal, runs the view until it ends, and then puts the terminal back.
-fn run_on_screen(path: Path, edit state: State) -> ui.Ending {
+fn run_on_screen(path: Path, report: Path, edit state: State) -> ui.Ending {
   (ending, received) = terminal.full_screen(time_to_stop, screen => with ScreenIo = screen.io() {
     ui.run(edit state, (edit draft, edit provider) => with ui.View = edit provider {
       view.show(edit draft.app)
+      if draft.app.wants_report { print_to_file(report, edit draft.app) }
       autosave(path, edit draft)
     })
   }) catch e {
@@ -89,7 +99,8 @@ fn run(options: Options) -> u8 {
   }
 
   var state = State { app: App.new(file.saved_book.value), file }
-  match run_on_screen(path, edit state) {
+  report: Path = options.report?.path() else "worked-calculations.txt"
+  match run_on_screen(path, report, edit state) {
     :quit => 0
     :interrupted => 130  // as a shell reports Ctrl-C
   }

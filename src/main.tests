@@ -98,3 +98,21 @@ test "work that can't be saved is flagged, and printed at the end" {
   expect main() == 1
   expect Stdout.out.contains("Not saved") and Stdout.out.contains(`"name": "IPI"`)
 }
+
+test "p prints the calculations to a file, and prints over them later" {
+  run_as_written()
+  Stdin.after(1s, "ptIPI\r10\rwp")
+  Stdin.after(2s, "qq")
+  expect main() == 0 and Stdout.out.contains("Printed every worked calculation")
+  expect io.read_text("worked-calculations.txt")
+    == worked.report(saved.decode(io.read("book.json")))
+}
+
+test "p doesn't print over another file, such as the workbook" {
+  run_as_written()
+  io.save("book.json", saved.encode(workbook_of(with_ipi)))
+  Env.arguments.extend(["--report", "book.json"])
+  Stdin.after(1s, "p")
+  Stdin.after(2s, "q")
+  expect main() == 0 and Stdout.out.contains("Not printed") and saved_outline() == with_ipi
+}

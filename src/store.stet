@@ -1,9 +1,10 @@
-// Loads the workbook from its file, and saves it there.
+// The program's files: the workbook, and the printed report.
 import io
 import json
 import ./outline
 import ./saved
 import ./workbook { Workbook }
+import ./worked
 
 pub data Failure { message: Text }
 
@@ -55,4 +56,20 @@ pub fn Store.save(edit self, path: Path, book: Frozen<Workbook>) {
   }
 
   self = Store { saved_book: book, own_contents: [bytes] }
+}
+
+// Writes the worked calculations to a text file. It replaces an earlier report, but nothing else.
+pub fn save_report(path: Path, book: Workbook) {
+  report = worked.report(book).into_bytes()
+  io.update(path, had => {
+    if had is some(found) and not found.starts_with(worked.heading) {
+      fail Failure {
+        message: "{path.display()} holds something else, so name another file with --report",
+      }
+    }
+
+    report
+  }) catch io.Error(e) {
+    fail Failure { message: "{e}" }
+  }
 }

@@ -55,6 +55,7 @@ fn outline_screen(edit app: App) {
   if is_typed('U') { app.redo() }
   if is_typed('w') { app.open_page(:worked) }
   if is_typed('v') { app.open_page(:states) }
+  if is_typed('p') { app.wants_report = true }
   if is_typed('?') { app.open_page(:help) }
   if is_typed('q') { ui.quit() }
   state_keys(edit app)
@@ -88,8 +89,9 @@ fn page_screen(edit app: App, page: Page) {
     }
   }))
 
-  if page is :worked { ui.label(worked.legend) }
-  ui.label("↑↓←→ scroll  [ ] invoice  Tab state  Esc back", style: Style { dim: true })
+  show_notice(app.notice, if page is :worked { worked.legend } else { "" })
+  ui.label("↑↓←→ scroll  [ ] invoice  Tab state  p print  Esc back", style: Style { dim: true })
+  if is_typed('p') { app.wants_report = true }
   if ui.is_pressed(:escape) or is_typed('q') { app.open_page(none) }
   state_keys(edit app)
   sample_keys(edit app)
@@ -102,15 +104,18 @@ fn panels(edit app: App, book: Workbook) {
   }))
 }
 
-// The notice takes the place of the description, and may need a second row.
 fn footer(description: Str, notice: Notice, keys: [Str]) {
-  ui.column(height: :fixed(2), () => match notice {
-    :quiet => ui.text(description)
+  // The text may need a second row, and the panels shouldn't jump when it does.
+  ui.column(height: :fixed(2), () => show_notice(notice, description))
+  for line in keys { ui.label(line, style: Style { dim: true }) }
+}
+
+fn show_notice(notice: Notice, otherwise: Str) {
+  match notice {
+    :quiet => ui.text(otherwise)
     :done(message) => ui.text(message, style: Style { color: :green })
     :refused(message) => ui.text(message, style: Style { color: :red, bold: true })
-  })
-
-  for line in keys { ui.label(line, style: Style { dim: true }) }
+  }
 }
 
 fn is_typed(char: Char) -> Bool { ui.is_pressed(:char(char)) }

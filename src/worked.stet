@@ -7,6 +7,7 @@ import ./outline { Line, Outline, end_of }
 import ./steps { Item, Levy, Step, amounts_of }
 import ./workbook { Workbook }
 
+pub const heading = "Worked calculations, in R$"
 pub const legend = "≈ marks a step that rounds, and … an exact number with more places."
 
 // Returns the calculation of one invoice under one outline.
@@ -97,7 +98,7 @@ fn section(edit text: List<Text>, title: Str, body: [Text]) {
 
 // Returns the calculation of every sample invoice in every state, under both of its arrangements.
 pub fn report(book: Workbook) -> Text {
-  var text: List<Text> = ["Worked calculations, in R$", legend]
+  var text: List<Text> = [heading, legend]
   for sample, sample_name in book.samples {
     items = book.items(sample)
     if book.states.size > 1 {
