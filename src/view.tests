@@ -202,3 +202,58 @@ test "the help fits an ordinary terminal's width" {
   expect screen_after("?").contains("Arranging")
   expect pages.width_of(Page.help.lines(example_app(), 77)) <= 77
 }
+
+const gestures = [
+  up,
+  down,
+  "{down}{down}{down}",
+  left,
+  right,
+  escape,
+  "\r",
+  "\t",
+  "\x1b[F",
+  "[",
+  "]",
+  "m",
+  "m{down}\r",
+  "c{down}\r",
+  "i",
+  "r",
+  "j",
+  "x",
+  "u",
+  "U",
+  "D",
+  "X",
+  "w",
+  "v",
+  "?",
+  "tA\r45\r",
+  "tB\r55\ri",
+  "\r\r70\r",
+  "dCoupon\r2000\r\r\r",
+  "gBolts\r1\r2\r3\r",
+  "nOther\r\r\r\r",
+  "sAcre\r",
+]
+
+type Key = Int where 0 <= it < 32
+type Side = Int where 0 <= it <= 120
+
+test "whatever keys are typed, the workbook can be saved, and undo goes back to the start" (
+  choices: List<Key>,
+  size: (Side, Side),
+) {
+  set_time_limit(120s)
+  var app = example_app()
+  for choice in choices.first_items(40) {
+    before = copy app.book
+    _ = press(edit app, gestures[choice], size)
+    expect saved.decode(saved.encode(app.book.value)) == app.book.value
+    if gestures[choice].size == 1 and app.notice is :refused(_) { expect app.book == before }
+  }
+
+  _ = press(edit app, "{escape}{escape}{"u".repeat(app.past.size)}")
+  expect app.book.value == saved.decode(example)
+}

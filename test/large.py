@@ -1,0 +1,76 @@
+#!/usr/bin/env python3
+"""Runs the built program, $PROGRAM, on a workbook that's far larger than a real one.
+
+Each state nests self-inclusive taxes one inside another and rounds none, so the fractions grow to
+hundreds of digits. The workbook is printed, and then changed on a pseudo-terminal.
+"""
+import fcntl
+import json
+import os
+import pty
+import struct
+import subprocess
+import termios
+import time
+from fractions import Fraction
+
+STATES, SAMPLES, CHARGES, TAXES = 27, 20, 50, 40
+
+
+def tax(n):
+    return {"name": f"Tax {n}", "rate": (1000003 + 7 * n) / 10**6, "is_self_inclusive": True, "mark": "exact"}
+
+
+outline = [{"depth": n, "entry": {"taxes": [tax(n)]}} for n in range(TAXES)]
+outline += [{"depth": TAXES, "entry": {"charge": f"Part {n}"}} for n in range(CHARGES)]
+with open("book.json", "w") as file:
+    json.dump(
+        {
+            "samples": [f"Order {n}" for n in range(SAMPLES)],
+            "charges": [{"name": f"Part {n}", "kind": "price", "amounts": [10**9] * SAMPLES} for n in range(CHARGES)],
+            "states": [{"name": f"State {n}", "outline": outline} for n in range(STATES)],
+        },
+        file,
+    )
+
+total = Fraction(CHARGES * 10**11)
+for n in range(TAXES):
+    total /= 1 - Fraction(str(tax(n)["rate"])) / 100
+
+start = time.monotonic()
+report = subprocess.run([os.environ["PROGRAM"], "book.json", "--print"], capture_output=True, check=True).stdout
+totals = [line.split()[-1] for line in report.splitlines() if line.startswith(b"  = Total")]
+assert [int(t.translate(None, b".,")) for t in totals] == [round(total)] * (STATES * SAMPLES)
+print(f"printed {len(report)} bytes in {time.monotonic() - start:.1f} s")
+
+keyboard, terminal = pty.openpty()
+fcntl.ioctl(terminal, termios.TIOCSWINSZ, struct.pack("4H", 40, 140, 0, 0))
+program = subprocess.Popen([os.environ["PROGRAM"], "book.json"], stdin=terminal, stdout=terminal)
+os.close(terminal)
+
+
+def press(keys, expected):
+    start = time.monotonic()
+    os.write(keyboard, keys)
+    screen = b""
+    while expected not in screen:
+        screen += os.read(keyboard, 65536)
+    print(f"{keys} took {time.monotonic() - start:.2f} s")
+
+
+press(b"", b"Invoice total")
+press(b"\x1b[F", b"Part 49 (price)")
+press(b"\x1b[D", b"Moved Part 49")
+press(b"w", b"Step 1")
+press(b"qv", b"in every state")
+os.write(keyboard, b"qq")
+try:
+    while os.read(keyboard, 65536):
+        pass
+except OSError:
+    pass  # On Linux, this is how a read says that the program has closed the terminal.
+
+assert program.wait() == 0
+with open("book.json") as file:
+    changed = json.load(file)["states"][0]
+assert changed["outline"][-1]["depth"] == TAXES - 1 and changed["previous"] == outline
