@@ -10,11 +10,16 @@ const min_width = 40
 // Titles are shortened to this many columns before any amount is cut off.
 const min_title_width = 6
 
+// The two panels' borders, and the heading of the totals.
+const frame_rows = 5
+
 // Shows the lines of one sample invoice, and the totals of as many as fit.
 pub fn show(book: Workbook, state: Size, sample: Size, max_width: Size, height: Size) {
   pair = Pair.of(book, state, sample)
-  lines = pair.rows()
-  count = min(book.samples.size, max(height - lines.size - 5, height.ceil_div(6)))
+  all_lines = pair.rows()
+  count = min(book.samples.size, max(height - all_lines.size - frame_rows, height.ceil_div(6)))
+  problem_rows = if pair.now is :no_total(_) { 2 } else { 0 }
+  lines = shortened(all_lines, height - count - frame_rows - problem_rows)
   first = (sample - count / 2).clamp(0, book.samples.size - count)
   var totals: List<List<Text>> = [pair.heading("Total")]
   for at in first..first + count {
@@ -45,6 +50,15 @@ pub fn show(book: Workbook, state: Size, sample: Size, max_width: Size, height: 
       }
     })
   })
+}
+
+// If the invoice is too long, its first lines are left out, since the taxes and the total come
+// last.
+fn shortened(rows: [List<Text>], room: Int) -> List<List<Text>> {
+  kept = max(room - 2, 1)
+  if rows.size <= kept + 2 { return copy rows }
+  more: List<Text> = ["… {rows.size - kept - 1} more"]
+  [rows[0], more] + rows.last_items(kept)
 }
 
 fn table_row(text: Str, cells: [Text], is_heading: Bool, is_bold: Bool) {

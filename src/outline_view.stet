@@ -7,6 +7,7 @@ import ./numbers { show_rate }
 import ./outline { Line, Mark, Tax }
 
 const muted = Style { dim: true }
+const max_indent = 5
 
 table short_mark(mark: Mark) -> Str {
   :half_up   => "≈"
@@ -32,9 +33,9 @@ fn runs(app: App, row: Spot?) -> List<Run> {
   ]
   line = app.lines()[spot.line]
   guide = if app.held?.line == spot.line {
-    Run { text: "{"│ ".repeat(line.depth)}» ", style: Style { color: :yellow, bold: true } }
+    Run { text: "{indent(line.depth)}» ", style: Style { color: :yellow, bold: true } }
   } else {
-    Run { text: "│ ".repeat(line.depth + 1), style: muted }
+    Run { text: "{indent(line.depth)}│ ", style: muted }
   }
 
   match line.entry {
@@ -60,6 +61,12 @@ fn runs(app: App, row: Spot?) -> List<Run> {
       ]
     }
   }
+}
+
+// Past a few levels, the depth is shown as a number, so that the names stay in sight.
+fn indent(depth: Size) -> Text {
+  if depth <= max_indent { return "│ ".repeat(depth) }
+  "{"│ ".repeat(max_indent)}{depth} "
 }
 
 pub fn describe(app: App) -> Text {

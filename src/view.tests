@@ -203,6 +203,25 @@ test "the help fits an ordinary terminal's width" {
   expect pages.width_of(Page.help.lines(example_app(), 77)) <= 77
 }
 
+test "a long invoice keeps its total in sight, and a long form its refusal" {
+  var app = App.new(workbook_of(nested))
+  for part in 0..30 { _ = press(edit app, "gPart {part}\r1\r") }
+  screen = press(edit app, "")
+  expect has_row(screen, "Total 1.450,00")
+    and has_row(screen, "B 250,00")
+    and screen.contains(" more")
+
+  screen_with_form = press(edit app, "n{"\r".repeat(34)}")
+  expect screen_with_form.contains("it needs a name")
+    and has_row(screen_with_form, "│ Part 29 1,00")
+}
+
+test "a deep line's name stays in sight" {
+  var app = App.new(workbook_of(nested))
+  for tax in 0..20 { _ = press(edit app, "tT{tax}\r1\r") }
+  expect press(edit app, "\x1b[F").contains("22 │ Goods")
+}
+
 const gestures = [
   up,
   down,
