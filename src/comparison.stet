@@ -27,14 +27,13 @@ fn Outcome.amount_cell(self, subject: Subject) -> Text {
   @amount_of(subject).map(show_centavos) else "-"
 }
 
-// Returns the lines that any of the invoices has: charges, then taxes, then a difference.
-fn subjects_of(outcomes: [Outcome]) -> List<Subject> {
-  var subjects = Set<Subject>()
-  for outcome in outcomes {
-    if outcome is :billed(invoice) { subjects.extend(invoice.lines.map(line => line.subject)) }
-  }
+fn Outcome.subjects(self) -> List<Subject> {
+  if self is :billed(invoice) { invoice.lines.map(line => line.subject) } else { [] }
+}
 
-  subjects.keys().sorted_by(subject => match subject {
+// Returns each subject once: charges, then taxes, then a difference.
+fn in_order(subjects: [Subject]) -> List<Subject> {
+  Set.of(subjects).keys().sorted_by(subject => match subject {
     :charge(_) => 0
     :tax(_) => 1
     :difference => 2
@@ -77,7 +76,7 @@ pub fn Pair.total_row(self, title: Str) -> List<Text> {
 // Returns a heading, a row for each line, and the total.
 pub fn Pair.rows(self) -> List<List<Text>> {
   var rows: List<List<Text>> = [@heading("R$")]
-  for subject in subjects_of([@now, @previous else @now]) {
+  for subject in in_order(@now.subjects() + (@previous?.subjects() else [])) {
     rows.push(
       if @previous is some(previous) {
         [
@@ -112,7 +111,7 @@ fn Outcome.terms_of(self, tax: Str) -> (Text, Text)? {
 pub fn across_states(book: Workbook, sample: Size, home: Size) -> List<List<Text>> {
   outcomes = book.states.map(state => Outcome.of(state.outline, book.items(sample)))
   var rows: List<List<Text>> = [row("R$", book.states.map(state => Text(state.name)))]
-  for subject in subjects_of(outcomes) {
+  for subject in in_order(outcomes.flat_map(outcome => outcome.subjects())) {
     rows.push(row(subject.title(), outcomes.map(outcome => outcome.amount_cell(subject))))
     :tax(name) = subject else continue
     terms = outcomes.map(outcome => outcome.terms_of(name) else ("", ""))
