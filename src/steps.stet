@@ -26,6 +26,11 @@ pub data Step {
 pub data NegativeBase { tax: Name }
 
 pub fn amounts_of(items: [Item], levies: [Levy]) -> List<Fraction> {
+  // Other claims add these up, so this one says that nothing is left out, changed or repeated.
+  claim result.size == items.size + levies.size
+  claim every at, item in items { result[at].equals(item.centavos, 1) }
+  claim every at, levy in levies { result[items.size + at] == levy.amount }
+
   items.map(item => Fraction.whole(Integer.from_int(item.centavos)))
     + levies.map(levy => levy.amount)
 }
