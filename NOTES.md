@@ -19,3 +19,24 @@
 5. A charge is billed once, however many tax bases it's in.
 6. Self-inclusive rates that together reach 100% are refused, and a refused change changes nothing.
 7. My saved work is never lost or overwritten without my being told.
+
+## Other rules that a user would notice
+- Every state has the same charges and sample invoices, and its own outline and rates.
+- A new charge starts outside every tax in the other states and in the previous arrangements. Removing a
+  charge's last line in one state removes the charge everywhere.
+- Removing a tax keeps what was nested under it. Taxes that share a base move together.
+- The previous arrangement is the state's outline before its last change, whether that was to the
+  nesting, a rate, a mark or a tax's name. It's saved, and is calculated on today's amounts.
+- A new tax is rounded half up, and isn't self-inclusive. A base is never rounded.
+- A tax that shares a base with a self-inclusive one is taken of the whole base, even if it isn't
+  self-inclusive itself. A rate that isn't self-inclusive may be 100% or more.
+- A discount is an amount, and not a percentage. An invoice whose discounts exceed all the rest has no total.
+- Amounts have up to two places and no sign, and rates up to six. Either a comma or a point can be the
+  decimal mark, but the amount 1.234 is in thousands, and 1,234 is refused.
+- Two charges, two states, two sample invoices or two taxes of one state can't have the same name, even
+  in different case. There's always at least one state and one sample invoice.
+- Undo goes back to the start of the session, and isn't saved.
+- If a save fails, or someone else has changed the file, the screen says so and the file is left alone.
+  Work that's still unsaved at the end is printed as JSON, and the exit code is 1.
+- A file that isn't a valid workbook is refused, and left alone.
+- Printing replaces an earlier report, but no other file.
