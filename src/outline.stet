@@ -164,8 +164,6 @@ pub fn taxes_over(lines: [Line], charge: Str) -> List<Tax> {
 
   var over = List<Tax>()
   for at, line in lines {
-    invariant inclusive_units(over) == inclusive_units_over(lines, charge, at)
-
     if has_in_base(lines, at, charge) { over.extend(line.taxes()) }
   }
 

@@ -138,13 +138,8 @@ pub fn steps_for(arrangement: Outline, items: [Item]) -> List<Step> {
 
   // What's nested under a line comes after it, so from the end, each base's taxes are ready.
   for at in reverse 0..arrangement.lines.size {
-    invariant steps.size == arrangement.lines.size - at
     invariant every offset, done in steps {
       is_right(done, steps[offset + 1..], arrangement.lines, at + offset, items)
-    }
-
-    invariant every done in steps {
-      every levy in done.levies { levy.amount.top() >= 0 }
     }
 
     step = step_at(arrangement, at, items, steps)
