@@ -4,6 +4,7 @@
 - **Which self-inclusive rates count "together"?** Those that share one base have no answer at 100%.
   Those that are nested one inside another, or that stand side by side over the same charge, do have
   one, but the spec's words cover them too. The program takes the safer reading, and refuses all three.
+  Nested rates count together only once some charge is under them all, since an empty base adds nothing.
 - **Who marks the rounding steps?** The user does, on each tax. The total is always a marked step,
   since an invoice is paid in whole centavos.
 - **What is the tax on a negative base?** The spec doesn't say whether it's nothing or a credit. The

@@ -9,8 +9,15 @@ pub fn is_name(text: Str) -> Bool {
 
 pub fn read_name(typed: Str) -> Name? { Name.of(Text(unicode.trim(typed))) }
 
+// Whether a reader could tell all of these names apart.
+pub spec fn are_distinct(names: [Name]) -> Bool {
+  names.all_distinct(name => unicode.name_key(name))
+}
+
 // Returns a name that a reader couldn't tell from an earlier one.
 pub fn first_repeat(names: [Name]) -> Name? {
+  claim (result is none) == are_distinct(names)
+
   var seen = Set<Text>()
   for name in names {
     if not seen.add(unicode.name_key(name)) { return name }

@@ -1,5 +1,5 @@
 // An outline of charges and taxes. A tax's base is everything that's nested under it.
-import ./names { Name, first_repeat }
+import ./names { Name, are_distinct, first_repeat }
 import ./numbers { Rate, show_rate, whole_rate }
 
 // Whether a tax is a marked step, at which its amount is rounded to a centavo.
@@ -37,6 +37,9 @@ pub Refusal is Shown {
 }
 
 pub type Outline { pub readonly lines: List<Line> }
+  claim is_well_nested(@lines)
+  claim are_distinct(tax_names(@lines))
+
   // Every base leaves something for what's nested under it.
   claim every line in @lines { inclusive_units(line.taxes()) < whole_rate }
 
@@ -44,6 +47,29 @@ pub type Outline { pub readonly lines: List<Line> }
   claim every line in @lines {
     if line.entry is :charge(name) { inclusive_units_over(@lines, name, @lines.size) < whole_rate }
   }
+
+// Whether every line is at the top of the outline, or one level under a tax.
+pub spec fn is_well_nested(lines: [Line]) -> Bool {
+  every at, line in lines { line.depth <= max_depth_at(lines, at) }
+}
+
+pub spec fn max_depth_at(lines: [Line], at: Int) -> Int {
+  above = lines.get(at - 1) else return 0
+  if above.entry is :taxes(_) { above.depth + 1 } else { above.depth }
+}
+
+pub spec fn tax_names(lines: [Line]) -> List<Name> {
+  lines.flat_map(line => copy line.taxes()).map(tax => tax.name)
+}
+
+// Whether self-inclusive rates reach 100% on one base, or over one charge.
+pub spec fn reaches_whole(lines: [Line]) -> Bool {
+  any line in lines {
+    inclusive_units(line.taxes()) >= whole_rate
+      or (line.entry is :charge(name)
+        and inclusive_units_over(lines, name, lines.size) >= whole_rate)
+  }
+}
 
 // The sum of the self-inclusive rates among `taxes`, in a Rate's units.
 pub spec fn inclusive_units(taxes: [Tax]) -> Int {
@@ -83,9 +109,20 @@ pub fn Line.is_charge(self, name: Str) -> Bool { @entry is :charge(own) and own 
 // Every outline is made here, so every change and every file goes through these rules.
 pub fn Outline.of(take lines: List<Line>) -> Outline {
   claim if succeeds { result.lines == old lines }
+  claim succeeds
+    == (is_well_nested(old lines)
+      and are_distinct(tax_names(old lines))
+      and not reaches_whole(old lines))
+
+  // The reason that's given is a true one.
+  claim if fails Refusal.under_no_tax { not is_well_nested(old lines) }
+  claim if fails Refusal.repeated_tax(_) { not are_distinct(tax_names(old lines)) }
+  claim if fails Refusal.reaches_whole(_) { reaches_whole(old lines) }
 
   var max_depth = 0
-  for line in lines {
+  for at, line in lines {
+    invariant max_depth == max_depth_at(lines, at)
+
     if line.depth > max_depth { fail Refusal.under_no_tax }
     max_depth = if line.entry is :taxes(_) { line.depth + 1 } else { line.depth }
   }
@@ -149,6 +186,8 @@ pub fn charges_in(lines: [Line]) -> List<Name> {
   claim every line in lines {
     if line.entry is :charge(name) { result.has(name) }
   }
+
+  claim every name in result { lines.any(line => line.is_charge(name)) }
 
   var found = Set<Name>()
   for line in lines {

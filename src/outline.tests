@@ -31,6 +31,11 @@ test "other rates are accepted, however near or high" {
   expect sketch_of(outline_of(sketch)) == sketch
 }
 
+test "nested rates count together once a charge is under them all" {
+  expect outline_of("A 60 in; .Goods; .B 40 in") succeeds
+  expect outline_of("A 60 in; .Goods; .B 40 in; ..Freight") fails :reaches_whole(_)
+}
+
 test "a refusal names the rates that are to blame" {
   _ = outline_of("A 60 in & C 5; .B 40 in; ..Goods") catch refusal {
     expect "{refusal}".contains("A 60% + B 40% wouldn't")
