@@ -65,6 +65,16 @@ pub spec fn Fraction.is_sum_of(self, parts: [Fraction]) -> Bool {
   @equals(sum_top(parts), sum_bottom(parts))
 }
 
+pub proof fn sum_is_at_least(parts: [Fraction], floors: [Int]) {
+  require parts.size == floors.size
+  require every at, part in parts { part.top() >= floors[at] * part.bottom() }
+  claim sum_top(parts) >= floors.sum() * sum_bottom(parts)
+
+  if parts.size > 0 {
+    sum_is_at_least(parts[..parts.size - 1], floors[..parts.size - 1])
+  }
+}
+
 pub fn sum(parts: [Fraction]) -> Fraction {
   claim result.is_sum_of(parts)
 

@@ -3,7 +3,9 @@ import big { Integer }
 import ./fraction { Fraction }
 import ./names { Name }
 import ./outline { Outline }
-import ./steps { Item, Levy, Step, amounts_of, levies_of }
+import ./steps {
+  Item, Levy, Step, amounts_of, covers_discounts, has_no_refund, levies_of, steps_for,
+}
 
 pub type Subject =
   | charge(Name)
@@ -33,6 +35,9 @@ pub type Invoice {
   claim big.is_rounded_quotient(@total.value(), @exact_total.top(), @exact_total.bottom(), :half_up)
   claim @total.value() >= 0
 
+  // No tax pays the customer.
+  claim every step in @steps { has_no_refund(step.levies) }
+
 // Why an invoice has no total.
 pub type Problem = negative_base(Name) | negative_total
 
@@ -54,9 +59,32 @@ pub fn Invoice.of(arrangement: Outline, items: [Item]) -> Invoice {
 
   claim if succeeds { steps.are_right(result.steps, arrangement.lines, items) }
 
-  worked = steps.steps_for(arrangement, items) catch e { fail Problem.negative_base(e.tax) }
+  // There's a total unless a base or the whole sum is negative, and the reason given is a true one.
+  spec right = steps_for(arrangement, items)
+  spec is_sum_negative = fraction.sum_top(amounts_of(items, levies_of(right))) < 0
+  claim fails == (is_sum_negative or any step in right { step.base.top() < 0 })
+  claim if fails Problem.negative_total { is_sum_negative }
+  claim if fails Problem.negative_base(name) {
+    any step in right {
+      step.base.top() < 0 and step.levies.any(levy => levy.tax.name == name)
+    }
+  }
+
+  // Only discounts that exceed the other charges can cost an invoice its total. No rate or mark
+  // can.
+  claim if covers_discounts(arrangement.lines, items) and items.sum(item => item.centavos) >= 0 {
+    succeeds
+  }
+
+  worked = steps_for(arrangement, items)
+
+  // The last negative base has no other under it, so its own discounts are to blame.
+  if worked.last_where(step => step.base.is_negative()) is some(step) {
+    fail Problem.negative_base(step.levies[0].tax.name)
+  }
+
   levies = levies_of(worked)
-  exact_total = fraction.sum(amounts_of(items, levies))
+  exact_total = steps.sum_of(items, levies)
   if exact_total.is_negative() { fail Problem.negative_total }
 
   total = exact_total.rounded(:half_up)

@@ -38,6 +38,16 @@ test "discounts that exceed a base or the invoice leave it with no total" {
   expect billed("A 10; .Goods; .Discount", items_of(100, 0, 100)) == "A 0,00 = 0,00"
 }
 
+test "there's no tax on a negative base, and the innermost one is blamed" {
+  items = items_of(1000_00, 100_00, 50_00)
+  expect billed("IPI 10; .Discount; Goods", items) fails :negative_base("IPI")
+  expect billed("A 10; .Freight; .B 900; ..Discount; Goods", items) fails :negative_base("B")
+}
+
+test "taxes can make up for a discount that exceeds the charges" {
+  expect billed("A 10; .B 50; ..Goods; .Discount", items_of(100, 0, 140)) == "A 0,01; B 0,50 = 0,11"
+}
+
 test "the largest amounts and the nearest rate give an exact total" {
   most = Int.max_value()
   expect billed("A 99,999999 in; .Goods; .Freight", items_of(most, most, 0))

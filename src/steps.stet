@@ -23,8 +23,6 @@ pub data Step {
   levies: List<Levy>,
 }
 
-pub data NegativeBase { tax: Name }
-
 pub fn amounts_of(items: [Item], levies: [Levy]) -> List<Fraction> {
   // Other claims add these up, so this one says that nothing is left out, changed or repeated.
   claim result.size == items.size + levies.size
@@ -33,6 +31,27 @@ pub fn amounts_of(items: [Item], levies: [Levy]) -> List<Fraction> {
 
   items.map(item => Fraction.whole(Integer.from_int(item.centavos)))
     + levies.map(levy => levy.amount)
+}
+
+// Whether none of these taxes pays the customer.
+pub spec fn has_no_refund(levies: [Levy]) -> Bool {
+  every levy in levies { levy.amount.top() >= 0 }
+}
+
+pub fn sum_of(items: [Item], levies: [Levy]) -> Fraction {
+  claim result.is_sum_of(amounts_of(items, levies))
+  claim if items.sum(item => item.centavos) >= 0 and has_no_refund(levies) { result.top() >= 0 }
+
+  amounts = amounts_of(items, levies)
+  spec floors = items.map(item => item.centavos) + levies.map(_ => 0)
+  prove floors.sum() == items.sum(item => item.centavos)
+  prove if has_no_refund(levies) {
+    fraction.sum_top(amounts) >= floors.sum() * fraction.sum_bottom(amounts)
+  } by {
+    fraction.sum_is_at_least(amounts, floors)
+  }
+
+  fraction.sum(amounts)
 }
 
 // Whether taking the self-inclusive taxes out of `base` leaves exactly `nested`.
@@ -81,17 +100,28 @@ fn work_out(taxes: [Tax], take items: List<Item>, take inner_levies: List<Levy>)
   proved require inclusive_units(taxes) < whole_rate
   claim result.items == old items and result.inner_levies == old inner_levies
   claim is_worked_out(result, taxes)
-  claim if result.base.top() >= 0 {
-    every levy in result.levies { levy.amount.top() >= 0 }
+  claim if result.base.top() >= 0 { has_no_refund(result.levies) }
+  claim if result.items.sum(item => item.centavos) >= 0 and has_no_refund(result.inner_levies) {
+    result.base.top() >= 0
   }
 
   inclusive = outline.inclusive_rate(taxes) catch _ { panic("an Outline has no such rates") }
-  nested = fraction.sum(amounts_of(items, inner_levies))
+  nested = sum_of(items, inner_levies)
   base = nested.scaled(whole_rate, whole_rate - inclusive)
   Step { items, inner_levies, nested, base, levies: taxes.map(tax => levy_on(base, tax)) }
 }
 
-pub fn levies_of(steps: [Step]) -> List<Levy> { steps.flat_map(step => step.levies) }
+pub fn levies_of(steps: [Step]) -> List<Levy> {
+  // Other claims find a base's taxes and an invoice's with this, so it can't drop or repeat one.
+  claim result.size == steps.sum(step => step.levies.size)
+  claim every step in steps {
+    every levy in step.levies { result.has(levy) }
+  }
+
+  claim if every step in steps { has_no_refund(step.levies) } { has_no_refund(result) }
+
+  steps.flat_map(step => step.levies)
+}
 
 // Whether the base of the line at `at` has just the charges and the taxes that are nested under it,
 // each of them once, and its arithmetic is right. `later` has the steps of the lines below it.
@@ -111,8 +141,10 @@ pub spec fn are_right(steps: [Step], lines: [Line], items: [Item]) -> Bool {
 fn step_at(arrangement: Outline, at: Size, items: [Item], later: [Step]) -> Step {
   proved require at < arrangement.lines.size and later.size == arrangement.lines.size - at - 1
   claim is_right(result, later, arrangement.lines, at, items)
-  claim if result.base.top() >= 0 {
-    every levy in result.levies { levy.amount.top() >= 0 }
+  claim if result.base.top() >= 0 { has_no_refund(result.levies) }
+  claim if covers_discounts(arrangement.lines, items)
+      and (every step in later { has_no_refund(step.levies) }) {
+    result.base.top() >= 0
   }
 
   lines = arrangement.lines
@@ -123,15 +155,19 @@ fn step_at(arrangement: Outline, at: Size, items: [Item], later: [Step]) -> Step
   )
 }
 
-// Returns a step for each of the outline's lines.
-pub fn steps_for(arrangement: Outline, items: [Item]) -> List<Step> {
-  claim if succeeds { are_right(result, arrangement.lines, items) }
+// Whether the charges under each line add up to at least nothing, once its discounts are taken off.
+pub spec fn covers_discounts(lines: [Line], items: [Item]) -> Bool {
+  every at in 0..lines.size {
+    items.filter(item => holds_charge(lines, at, item.name)).sum(item => item.centavos) >= 0
+  }
+}
 
-  // No tax pays the customer.
-  claim if succeeds {
-    every step in result {
-      every levy in step.levies { levy.amount.top() >= 0 }
-    }
+// Returns a step for each of the outline's lines, even if its base is negative.
+pub fn steps_for(arrangement: Outline, items: [Item]) -> List<Step> {
+  claim are_right(result, arrangement.lines, items)
+  claim every step in result { step.base.top() < 0 or has_no_refund(step.levies) }
+  claim if covers_discounts(arrangement.lines, items) {
+    every step in result { step.base.top() >= 0 }
   }
 
   var steps = List<Step>()
@@ -142,9 +178,7 @@ pub fn steps_for(arrangement: Outline, items: [Item]) -> List<Step> {
       is_right(done, steps[offset + 1..], arrangement.lines, at + offset, items)
     }
 
-    step = step_at(arrangement, at, items, steps)
-    if step.base.is_negative() { fail NegativeBase { tax: step.levies[0].tax.name } }
-    steps.insert(0, step)
+    steps.insert(0, step_at(arrangement, at, items, steps))
   }
 
   steps

@@ -51,7 +51,3 @@ test "each mark treats half a centavo in its own way" {
   expect taxes("A 0,025 & B 0,025 half_even & C 0,035 down & D 0,025 exact; .Freight")
     == ["A 0,03 of 100,00", "B 0,02 of 100,00", "C 0,03 of 100,00", "D 0,025 of 100,00"]
 }
-
-test "there's no tax on a negative base" {
-  expect taxes("IPI 10; .Discount; Goods") fails NegativeBase { tax: "IPI" }
-}
