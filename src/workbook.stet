@@ -1,7 +1,7 @@
 // All of the user's work: the charges, their amounts on each sample invoice, and an outline for
 // each state. The states share the charges, so that they're compared on the same goods.
 import ./edits
-import ./names { Name, first_repeat }
+import ./names { Name, are_distinct, first_repeat }
 import ./numbers { Money }
 import ./outline { Line, Outline, charges_in }
 import ./steps { Item }
@@ -25,6 +25,26 @@ pub type Workbook {
 }
   claim @samples.size > 0 and @states.size > 0
   claim every charge in @charges { charge.amounts.size == @samples.size }
+  claim have_own_names(@samples, @charges, @states)
+  claim every state in @states { state.has_just(@charges) }
+
+pub spec fn have_own_names(samples: [Name], charges: [Charge], states: [State]) -> Bool {
+  are_distinct(samples)
+    and are_distinct(charges.map(charge => charge.name))
+    and are_distinct(states.map(state => state.name))
+}
+
+// Whether the outline has a line for each of these charges, and for no other.
+pub spec fn lists_just(arrangement: Outline, charges: [Charge]) -> Bool {
+  (every charge in charges { arrangement.lines.any(line => line.is_charge(charge.name)) })
+    and every line in arrangement.lines {
+      if line.entry is :charge(name) { charges.any(charge => charge.name == name) }
+    }
+}
+
+pub spec fn State.has_just(self, charges: [Charge]) -> Bool {
+  lists_just(@outline, charges) and if @previous is some(previous) { lists_just(previous, charges) }
+}
 
 pub type Conflict = none_left | repeated(Name) | missing_amounts(Name) | other_charges(Name)
 
@@ -45,6 +65,21 @@ pub fn Workbook.of(
   take charges: List<Charge>,
   take states: List<State>,
 ) -> Workbook {
+  claim if succeeds {
+    result.samples == old samples and result.charges == old charges and result.states == old states
+  }
+
+  // A workbook is refused for these reasons alone, and the one that's given is a true one.
+  spec has_enough = (old samples).size > 0 and (old states).size > 0
+  spec has_own_names = have_own_names(old samples, old charges, old states)
+  spec has_amounts = every charge in old charges { charge.amounts.size == (old samples).size }
+  spec outlines_fit = every state in old states { state.has_just(old charges) }
+  claim succeeds == (has_enough and has_own_names and has_amounts and outlines_fit)
+  claim if fails Conflict.none_left { not has_enough }
+  claim if fails Conflict.repeated(_) { not has_own_names }
+  claim if fails Conflict.missing_amounts(_) { not has_amounts }
+  claim if fails Conflict.other_charges(_) { not outlines_fit }
+
   if samples.is_empty() or states.is_empty() { fail Conflict.none_left }
 
   charge_names = charges.map(charge => charge.name)
@@ -58,14 +93,19 @@ pub fn Workbook.of(
   }
 
   for state in states {
-    for arrangement in [state.outline, state.previous else state.outline] {
-      if Set.of(charges_in(arrangement.lines)) != Set.of(charge_names) {
-        fail Conflict.other_charges(state.name)
-      }
+    if not has_charges(state.outline, charges)
+        or (state.previous is some(previous) and not has_charges(previous, charges)) {
+      fail Conflict.other_charges(state.name)
     }
   }
 
   Workbook { samples, charges, states }
+}
+
+fn has_charges(arrangement: Outline, charges: [Charge]) -> Bool {
+  claim result == lists_just(arrangement, charges)
+
+  Set.of(charges_in(arrangement.lines)) == Set.of(charges.map(charge => charge.name))
 }
 
 // A new workbook has charges to practice on, but no taxes, since the user enters every rate.

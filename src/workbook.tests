@@ -21,6 +21,13 @@ test "an outline can't drop a charge or invent one" {
   expect Workbook.starter().rearranged(0, arrangement) fails Conflict.other_charges(_)
 }
 
+test "nor can a previous one" {
+  previous =
+    outline_of(each("Goods; Freight", "Goods; Freight; Discount; Tip", "goods; Freight; Discount"))
+  state = State { name: "Bahia", outline: outline_of(untaxed), previous }
+  expect Workbook.starter().with_state(1, state) fails Conflict.other_charges("Bahia")
+}
+
 test "a charge is added, renamed and removed in every arrangement" {
   before = Workbook.starter().rearranged(0, outline_of(taxed))
   added = before.with_charge(3, Charge { name: "Crate", kind: :price, amounts: [5] })
