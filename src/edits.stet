@@ -1,6 +1,8 @@
 // The changes that can be made to an outline. Each returns a new one, or fails and leaves the old.
+part proofs/edits
+
 import ./names { Name }
-import ./outline { Line, Outline, Tax, end_of }
+import ./outline { Line, Outline, Tax, end_of, is_under, is_well_nested }
 
 // A row of the outline. Taxes that share a base share a line, and `tax` says which of them it is.
 pub data Spot { line: Size, tax: Size = 0 }
@@ -21,12 +23,38 @@ pub Misfit is Shown {
   }
 }
 
-// Returns the line that this one is directly under. Here and below, none is the top of the outline.
+// Whether `line` is the one at `outer`, or is nested under it. Here and below, none is the top of
+// the outline.
+pub spec fn is_within(lines: [Line], line: Int?, outer: Int) -> Bool {
+  line is some(at) and (at == outer or is_under(lines, at, outer))
+}
+
+// Returns the line that this one is directly under.
 pub fn parent_of(lines: [Line], at: Size) -> Size? {
+  require at < lines.size
+  claim every outer in 0..lines.size {
+    is_under(lines, at, outer) == is_within(lines, result, outer)
+  }
+
   lines[..at].find_last_where(line => line.depth < lines[at].depth)
 }
 
+pub spec fn depth_under(lines: [Line], parent: Int?) -> Int {
+  if parent is some(at) and 0 <= at < lines.size { lines[at].depth + 1 } else { 0 }
+}
+
+pub spec fn is_child(lines: [Line], at: Int, parent: Int?) -> Bool {
+  0 <= at < lines.size
+    and lines[at].depth == depth_under(lines, parent)
+    and if parent is some(outer) { is_under(lines, at, outer) }
+}
+
 pub fn children_of(lines: [Line], parent: Size?) -> List<Size> {
+  claim every child in result { is_child(lines, child, parent) }
+  claim every at in 0..lines.size {
+    if is_child(lines, at, parent) { result.has(at) }
+  }
+
   (first, end, depth) = inside(lines, parent)
   var children = List<Size>()
   for at in first..end {
@@ -51,24 +79,79 @@ fn spliced(lines: [Line], first: Size, end: Size, new: [Line]) -> Edited {
   Edited { outline: Outline.of(lines[..first] + new + lines[end..]), spot: Spot { line: first } }
 }
 
-// Moves a line, with all that's under it. One that moves outward stays next to the tax that it
-// left.
+// Where the line at `line` is, once those from `first` up to `end` have been moved to `to`.
+pub spec fn after_move(line: Int, first: Int, end: Int, to: Int) -> Int {
+  if first <= line < end { return to + line - first }
+  closed = if line < first { line } else { line - (end - first) }
+  if closed < to { closed } else { closed + (end - first) }
+}
+
+// Whether `after` has the same lines as `before`, with those from `first` up to `end` now at `to`.
+// They've left the taxes that they were under for `parent` and those over it, and nothing else has
+// entered or left any base.
+pub spec fn is_move(
+  before: [Line],
+  after: [Line],
+  first: Int,
+  end: Int,
+  to: Int,
+  parent: Int?,
+) -> Bool {
+  after.size == before.size
+    and 0 <= first < end <= before.size
+    and 0 <= to <= before.size - (end - first)
+    and (every at, line in before { after[after_move(at, first, end, to)].entry == line.entry })
+    and every inner in 0..before.size {
+      every outer in 0..before.size {
+        is_under(after, after_move(inner, first, end, to), after_move(outer, first, end, to))
+          == if first <= inner < end and not first <= outer < end {
+            is_within(before, parent, outer)
+          } else {
+            is_under(before, inner, outer)
+          }
+      }
+    }
+}
+
+// Moves a line, with all that's under it.
 pub fn move(from: Outline, at: Size, parent: Size?) -> Edited {
+  claim if succeeds {
+    result.spot is some(spot)
+      and is_move(from.lines, result.outline.lines, at, end_of(from.lines, at), spot.line, parent)
+  }
+
+  claim (fails Misfit.into_itself) == is_within(from.lines, parent, at)
+  claim (fails Misfit.already_there) == (parent == parent_of(from.lines, at))
+
   lines = from.lines
   end = end_of(lines, at)
   if parent is some(target) and at <= target < end { fail Misfit.into_itself }
   if parent == parent_of(lines, at) { fail Misfit.already_there }
 
-  (_, last, depth) = inside(lines, parent)
-  holder = children_of(lines, parent).first_where(child => child < at < end_of(lines, child))
-  position = if holder is some(child) { end_of(lines, child) } else { last }
+  (position, depth) = landing(lines, at, parent)
   new_at = if position > at { position - (end - at) } else { position }
-  spliced(
+  moved = spliced(
     lines[..at] + lines[end..],
     new_at,
     new_at,
     shifted(lines[at..end], depth - lines[at].depth),
   )
+
+  proof move_keeps_nesting(lines, moved.outline.lines, at, end, position, new_at, parent)
+  moved
+}
+
+// Returns where the line at `at` goes under `parent`, and how deep. It goes last, but one that
+// moves outward stays next to the tax that it left.
+fn landing(lines: [Line], at: Size, parent: Size?) -> (Size, Size) {
+  claim is_gap_under(lines, result.0, parent) and result.1 == depth_under(lines, parent)
+  claim if at < lines.size and not is_within(lines, parent, at) {
+    not is_under(lines, result.0, at)
+  }
+
+  (_, last, depth) = inside(lines, parent)
+  holder = children_of(lines, parent).first_where(child => child < at < end_of(lines, child))
+  (if holder is some(child) { end_of(lines, child) } else { last }, depth)
 }
 
 // Adds a line for a charge, which may have others.
