@@ -2,7 +2,7 @@
 part proofs/edits
 
 import ./names { Name }
-import ./outline { Line, Outline, Tax, end_of, is_under, is_well_nested }
+import ./outline { Entry, Line, Outline, Tax, end_of, is_under, is_well_nested }
 
 // A row of the outline. Taxes that share a base share a line, and `tax` says which of them it is.
 pub data Spot { line: Size, tax: Size = 0 }
@@ -50,6 +50,7 @@ pub spec fn is_child(lines: [Line], at: Int, parent: Int?) -> Bool {
 }
 
 pub fn children_of(lines: [Line], parent: Size?) -> List<Size> {
+  claim every at in 1..result.size { result[at - 1] < result[at] }
   claim every child in result { is_child(lines, child, parent) }
   claim every at in 0..lines.size {
     if is_child(lines, at, parent) { result.has(at) }
@@ -154,18 +155,72 @@ fn landing(lines: [Line], at: Size, parent: Size?) -> (Size, Size) {
   (if holder is some(child) { end_of(lines, child) } else { last }, depth)
 }
 
+pub spec fn entries(lines: [Line]) -> List<Entry> { lines.map(line => line.entry) }
+pub spec fn depths(lines: [Line]) -> List<Size> { lines.map(line => line.depth) }
+
+// Where the line at `line` is, once another has been put in at `added`.
+pub spec fn after_adding(line: Int, added: Int) -> Int {
+  if line < added { line } else { line + 1 }
+}
+
+// Whether `longer` has one more line, at `added`, and all the others are nested as in `shorter`.
+pub spec fn nests_alike(shorter: [Line], longer: [Line], added: Int) -> Bool {
+  longer.size == shorter.size + 1 and 0 <= added < longer.size and every inner in 0..shorter.size {
+    every outer in 0..shorter.size {
+      is_under(longer, after_adding(inner, added), after_adding(outer, added))
+        == is_under(shorter, inner, outer)
+    }
+  }
+}
+
+// Whether the line at `added` is all that's different about `longer`.
+pub spec fn has_one_more(shorter: [Line], longer: [Line], added: Int) -> Bool {
+  nests_alike(shorter, longer, added) and entries(longer).without(added) == entries(shorter)
+}
+
 // Adds a line for a charge, which may have others.
 pub fn add_charge(to: Outline, name: Name, parent: Size?) -> Edited {
+  // The charge enters the base of `parent` and of those over it, and no other.
+  claim if succeeds {
+    after = result.outline.lines
+    result.spot is some(spot)
+      and has_one_more(to.lines, after, spot.line)
+      and after[spot.line].entry == :charge(name)
+      and every outer in 0..to.lines.size {
+        is_under(after, spot.line, after_adding(outer, spot.line))
+          == is_within(to.lines, parent, outer)
+      }
+  }
+
+  claim (fails Misfit.already_there) == any at, line in to.lines {
+    is_child(to.lines, at, parent) and line.entry == :charge(name)
+  }
+
   if children_of(to.lines, parent).any(child => to.lines[child].is_charge(name)) {
     fail Misfit.already_there
   }
 
   (_, end, depth) = inside(to.lines, parent)
-  spliced(to.lines, end, end, [Line { depth, entry: :charge(name) }])
+  added = spliced(to.lines, end, end, [Line { depth, entry: :charge(name) }])
+  proof wrapping_keeps_nesting(to.lines, added.outline.lines, end, end)
+  proof leaf_is_within(to.lines, added.outline.lines, end, parent)
+  added
 }
 
 // Adds a tax over the line at `at`, or over the whole outline.
 pub fn add_tax(to: Outline, tax: Tax, at: Size?) -> Edited {
+  // The tax takes that line's place in other bases, and its own has just that line's branch.
+  claim if succeeds {
+    (after, added) = (result.outline.lines, at else 0)
+    has_one_more(to.lines, after, added)
+      and after[added].taxes() == [tax]
+      and every other in 0..to.lines.size {
+        now = after_adding(other, added)
+        is_under(after, now, added) == (at is none or is_within(to.lines, other, added))
+          and is_under(after, added, now) == is_under(to.lines, added, other)
+      }
+  }
+
   lines = to.lines
   (first, end, depth) = if at is some(inner) {
     (inner, end_of(lines, inner), lines[inner].depth)
@@ -173,10 +228,32 @@ pub fn add_tax(to: Outline, tax: Tax, at: Size?) -> Edited {
     (0, lines.size, 0)
   }
 
-  spliced(lines, first, end, [Line { depth, entry: :taxes([tax]) }] + shifted(lines[first..end], 1))
+  branch = [Line { depth, entry: :taxes([tax]) }] + shifted(lines[first..end], 1)
+  taxed = spliced(lines, first, end, branch)
+  prove every inner in first + 1..=end {
+    taxed.outline.lines[inner].depth == lines[inner - 1].depth + 1
+  }
+
+  prove end == lines.size or taxed.outline.lines[end + 1] == lines[end]
+  prove is_branch(taxed.outline.lines, first, end + 1)
+  proof wrapping_keeps_nesting(lines, taxed.outline.lines, first, end)
+  taxed
+}
+
+// Whether the line at `at` now has these taxes, and all else is as it was.
+pub spec fn has_other_taxes(before: [Line], after: [Line], at: Int, taxes: [Tax]) -> Bool {
+  0 <= at < before.size
+    and depths(after) == depths(before)
+    and after.without(at) == before.without(at)
+    and after[at].taxes() == taxes
 }
 
 pub fn replace_tax(from: Outline, spot: Spot, tax: Tax) -> Edited {
+  claim if succeeds {
+    changed = from.lines[spot.line].taxes().with_item_at(spot.tax, tax)
+    has_other_taxes(from.lines, result.outline.lines, spot.line, changed)
+  }
+
   line = from.lines[spot.line]
   var taxes = copy line.taxes()
   taxes[spot.tax] = tax
@@ -188,6 +265,15 @@ pub fn replace_tax(from: Outline, spot: Spot, tax: Tax) -> Edited {
 
 // Removes one row. What was nested under a tax stays in the outline.
 pub fn remove(from: Outline, spot: Spot) -> Edited {
+  claim if succeeds {
+    sharing = from.lines[spot.line].taxes()
+    if sharing.size > 1 {
+      has_other_taxes(from.lines, result.outline.lines, spot.line, sharing.without(spot.tax))
+    } else {
+      has_one_more(result.outline.lines, from.lines, spot.line)
+    }
+  }
+
   (at, line) = (spot.line, from.lines[spot.line])
   if line.taxes().size > 1 {
     others = line.taxes()[..spot.tax] + line.taxes()[spot.tax + 1..]
@@ -195,21 +281,57 @@ pub fn remove(from: Outline, spot: Spot) -> Edited {
   }
 
   end = end_of(from.lines, at)
-  spliced(from.lines, at, end, shifted(from.lines[at + 1..end], -1))
+  removed = spliced(from.lines, at, end, shifted(from.lines[at + 1..end], -1))
+  proof wrapping_keeps_nesting(removed.outline.lines, from.lines, at, end - 1)
+  removed
 }
 
 // Makes the taxes at `at` share one base with those that are directly under them.
 pub fn join(from: Outline, at: Size) -> Edited {
+  claim if succeeds {
+    (before, after) = (from.lines, result.outline.lines)
+    is_merged(before, after, at)
+      and after[at].taxes() == before[at].taxes() + before[at + 1].taxes()
+  }
+
+  // There's something to join just if the next line has taxes, and holds all the rest of this base.
+  claim (fails Misfit.nothing_to_join)
+    == not (is_under(from.lines, at + 1, at)
+      and from.lines[at + 1].entry is :taxes(_)
+      and end_of(from.lines, at + 1) == end_of(from.lines, at))
+
   lines = from.lines
   [child] = children_of(lines, at) else fail Misfit.nothing_to_join
   :taxes(inner) = lines[child].entry else fail Misfit.nothing_to_join
   joined = Line { ..lines[at], entry: :taxes(lines[at].taxes() + inner) }
   end = end_of(lines, at)
-  spliced(lines, at, end, [joined] + shifted(lines[child + 1..end], -1))
+  prove is_child(lines, at + 1, at)
+  prove child == at + 1
+  prove every other in child + 1..end { not is_child(lines, other, at) }
+  prove is_branch(lines, at + 1, end)
+  merged = spliced(lines, at, end, [joined] + shifted(lines[child + 1..end], -1))
+  proof wrapping_keeps_nesting(merged.outline.lines, lines, at, end - 1)
+  proof wrapping_keeps_nesting(merged.outline.lines, lines, at + 1, end - 1)
+  merged
+}
+
+// Whether the lines at `at` and just after it in `apart` are one line in `together`, which holds
+// what each of them held, and is under what each was under.
+pub spec fn is_merged(apart: [Line], together: [Line], at: Int) -> Bool {
+  nests_alike(together, apart, at)
+    and nests_alike(together, apart, at + 1)
+    and entries(apart).without(at).without(at) == entries(together).without(at)
 }
 
 // Takes a tax out of the base that it shares, and nests the others under it.
 pub fn split(from: Outline, spot: Spot) -> Edited {
+  claim if succeeds {
+    (sharing, after) = (from.lines[spot.line].taxes(), result.outline.lines)
+    is_merged(after, from.lines, spot.line)
+      and after[spot.line].taxes() == [sharing[spot.tax]]
+      and after[spot.line + 1].taxes() == sharing.without(spot.tax)
+  }
+
   taxes = from.lines[spot.line].taxes()
   if taxes.size < 2 { panic("only a shared base is split") }
 
@@ -217,10 +339,21 @@ pub fn split(from: Outline, spot: Spot) -> Edited {
 }
 
 pub fn without_charge(from: Outline, name: Str) -> Outline {
+  claim if succeeds {
+    result.lines == from.lines.filter(line => not (line.entry is :charge(own) and own == name))
+  }
+
   Outline.of(from.lines.filter(line => not line.is_charge(name)))
 }
 
 pub fn rename_charge(from: Outline, name: Str, new_name: Name) -> Outline {
+  claim if succeeds {
+    depths(result.lines) == depths(from.lines) and every at, line in from.lines {
+      is_renamed = line.entry is :charge(own) and own == name
+      result.lines[at].entry == if is_renamed { :charge(new_name) } else { line.entry }
+    }
+  }
+
   Outline.of(from.lines.map(line => if line.is_charge(name) {
     Line { ..line, entry: :charge(new_name) }
   } else {

@@ -113,3 +113,57 @@ proof fn move_keeps_pair(
     prove every at in outer + 1..position { before[at].depth > before[outer].depth }
   }
 }
+
+// Whether `longer` is `shorter` with a new line at `first`, over the old ones up to `end`.
+spec fn has_wrapped_depths(shorter: [Line], longer: [Line], first: Int, end: Int) -> Bool {
+  longer.size == shorter.size + 1
+    and is_branch(longer, first, end + 1)
+    and (first == end or shorter[first].depth == longer[first].depth)
+    and every at, line in shorter {
+      longer[after_adding(at, first)].depth == line.depth + if first <= at < end { 1 } else { 0 }
+    }
+}
+
+proof fn wrapping_keeps_nesting(shorter: [Line], longer: [Line], first: Int, end: Int) {
+  require has_wrapped_depths(shorter, longer, first, end)
+  claim nests_alike(shorter, longer, first)
+
+  prove every inner in 0..shorter.size {
+    every outer in 0..shorter.size {
+      is_under(longer, after_adding(inner, first), after_adding(outer, first))
+        == is_under(shorter, inner, outer)
+    }
+  } by {
+    wrapping_keeps_pair(shorter, longer, first, end, inner, outer)
+  }
+}
+
+proof fn wrapping_keeps_pair(
+  shorter: [Line],
+  longer: [Line],
+  first: Int,
+  end: Int,
+  inner: Int,
+  outer: Int,
+) {
+  require has_wrapped_depths(shorter, longer, first, end)
+  require 0 <= inner < shorter.size and 0 <= outer < shorter.size
+  claim is_under(longer, after_adding(inner, first), after_adding(outer, first))
+    == is_under(shorter, inner, outer)
+
+  // If the new line divides the two, so did the old one whose place it took.
+  new_divider = divider(longer, after_adding(inner, first), after_adding(outer, first))
+  origin = if new_divider <= first { new_divider } else { new_divider - 1 }
+  if 0 <= origin < shorter.size {
+    prove longer[new_divider].depth
+      == shorter[origin].depth + if first < new_divider <= end { 1 } else { 0 }
+  }
+}
+
+proof fn leaf_is_within(shorter: [Line], longer: [Line], added: Int, parent: Int?) {
+  require has_wrapped_depths(shorter, longer, added, added) and is_gap_under(shorter, added, parent)
+  require longer[added].depth == depth_under(shorter, parent)
+  claim every outer in 0..shorter.size {
+    is_under(longer, added, after_adding(outer, added)) == is_within(shorter, parent, outer)
+  }
+}
