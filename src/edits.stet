@@ -338,21 +338,26 @@ pub fn split(from: Outline, spot: Spot) -> Edited {
   add_tax(remove(from, spot).outline, taxes[spot.tax], spot.line)
 }
 
+pub spec fn is_without(before: [Line], after: [Line], name: Str) -> Bool {
+  opaque
+  after == before.filter(line => not (line.entry is :charge(own) and own == name))
+}
+
 pub fn without_charge(from: Outline, name: Str) -> Outline {
-  claim if succeeds {
-    result.lines == from.lines.filter(line => not (line.entry is :charge(own) and own == name))
-  }
+  claim if succeeds { is_without(from.lines, result.lines, name) }
 
   Outline.of(from.lines.filter(line => not line.is_charge(name)))
 }
 
-pub fn rename_charge(from: Outline, name: Str, new_name: Name) -> Outline {
-  claim if succeeds {
-    depths(result.lines) == depths(from.lines) and every at, line in from.lines {
-      is_renamed = line.entry is :charge(own) and own == name
-      result.lines[at].entry == if is_renamed { :charge(new_name) } else { line.entry }
-    }
+pub spec fn is_renamed(before: [Line], after: [Line], name: Str, new_name: Name) -> Bool {
+  depths(after) == depths(before) and every at, line in before {
+    has_name = line.entry is :charge(own) and own == name
+    after[at].entry == if has_name { :charge(new_name) } else { line.entry }
   }
+}
+
+pub fn rename_charge(from: Outline, name: Str, new_name: Name) -> Outline {
+  claim if succeeds { is_renamed(from.lines, result.lines, name, new_name) }
 
   Outline.of(from.lines.map(line => if line.is_charge(name) {
     Line { ..line, entry: :charge(new_name) }

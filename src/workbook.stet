@@ -143,24 +143,73 @@ pub fn Workbook.find_charge(self, name: Str) -> Size {
   @charges.find_where(charge => charge.name == name) else panic("an outline has only these charges")
 }
 
+pub spec fn Workbook.has_invoices_of(self, other: Workbook) -> Bool {
+  @samples == other.samples and @charges == other.charges
+}
+
+// Whether this state now has `arrangement`, and if that's new, has its old outline as the previous
+// one. No other state has changed, and no amount has.
+pub spec fn is_rearranged(
+  before: Workbook,
+  after: Workbook,
+  state: Int,
+  arrangement: Outline,
+) -> Bool {
+  (some(was), some(now)) = (before.states.get(state), after.states.get(state)) else return false
+  after.has_invoices_of(before)
+    and after.states.without(state) == before.states.without(state)
+    and now.name == was.name
+    and now.outline == arrangement
+    and now.previous == if arrangement == was.outline { was.previous } else { was.outline }
+}
+
 // Gives a state a new outline, and keeps the old one to compare it with.
 pub fn Workbook.rearranged(self, state: Size, arrangement: Outline) -> Workbook {
+  claim succeeds == lists_just(arrangement, @charges)
+  claim if succeeds { is_rearranged(self, result, state, arrangement) }
+
   was = @states[state]
   if arrangement == was.outline { return self }
   @with_state(state, State { ..was, outline: arrangement, previous: was.outline })
 }
 
-// Here and below, a position just past the end adds one.
+// Whether `item` has been put at `at`, and the rest are as they were. Here and below, a position
+// just past the end adds one.
+pub spec fn is_put<T: Exact + Equal>(before: [T], after: [T], at: Int, item: T) -> Bool {
+  after == if at == before.size { before + [item] } else { before.with_item_at(at, item) }
+}
+
 pub fn Workbook.with_state(self, at: Size, state: State) -> Workbook {
+  claim if succeeds {
+    result.has_invoices_of(self) and is_put(@states, result.states, at, state)
+  }
+
   Workbook.of(@samples, @charges, with_item(@states, at, state))
 }
 
 pub fn Workbook.without_state(self, at: Size) -> Workbook {
+  claim succeeds == (@states.size > 1)
+  claim if succeeds {
+    result.has_invoices_of(self) and result.states == @states.without(at)
+  }
+
   Workbook.of(@samples, @charges, without_item(@states, at))
 }
 
 // `amounts` has one for each charge.
 pub fn Workbook.with_sample(self, at: Size, name: Name, amounts: [Money]) -> Workbook {
+  claim if succeeds {
+    result.states == @states
+      and is_put(@samples, result.samples, at, name)
+      and result.charges.size == @charges.size
+      and every index, charge in @charges {
+        now = result.charges[index]
+        now.name == charge.name
+          and now.kind == charge.kind
+          and is_put(charge.amounts, now.amounts, at, amounts[index])
+      }
+  }
+
   var charges = copy @charges
   for index, edit charge in charges {
     charge.amounts = with_item(charge.amounts, at, amounts[index])
@@ -170,12 +219,55 @@ pub fn Workbook.with_sample(self, at: Size, name: Name, amounts: [Money]) -> Wor
 }
 
 pub fn Workbook.without_sample(self, at: Size) -> Workbook {
+  claim succeeds == (@samples.size > 1)
+  claim if succeeds {
+    result.states == @states
+      and result.samples == @samples.without(at)
+      and result.charges.size == @charges.size
+      and every index, charge in @charges {
+        now = result.charges[index]
+        now.name == charge.name
+          and now.kind == charge.kind
+          and now.amounts == charge.amounts.without(at)
+      }
+  }
+
   charges = @charges.map(charge => Charge { ..charge, amounts: without_item(charge.amounts, at) })
   Workbook.of(without_item(@samples, at), charges, @states)
 }
 
+// Whether the states are the same ones, and every outline, previous ones too, has changed this way.
+pub spec fn all_change(
+  before: [State],
+  after: [State],
+  has_changed: fn([Line], [Line]) -> Bool,
+) -> Bool {
+  after.size == before.size and every at, was in before {
+    now = after[at]
+    now.name == was.name
+      and has_changed(was.outline.lines, now.outline.lines)
+      and if was.previous is some(earlier) {
+        now.previous is some(kept) and has_changed(earlier.lines, kept.lines)
+      } else {
+        now.previous is none
+      }
+  }
+}
+
 // A new charge starts outside every tax, in every state.
 pub fn Workbook.with_charge(self, at: Size, charge: Charge) -> Workbook {
+  claim if succeeds {
+    result.samples == @samples and is_put(@charges, result.charges, at, charge)
+  }
+
+  claim if succeeds {
+    all_change(@states, result.states, (before, after) => if at < @charges.size {
+      edits.is_renamed(before, after, @charges[at].name, charge.name)
+    } else {
+      after == before + [Line { depth: 0, entry: :charge(charge.name) }]
+    })
+  }
+
   states = @states_after(arrangement => if @charges.get(at) is some(was) {
     edits.rename_charge(arrangement, was.name, charge.name)
   } else {
@@ -186,6 +278,18 @@ pub fn Workbook.with_charge(self, at: Size, charge: Charge) -> Workbook {
 }
 
 pub fn Workbook.without_charge(self, at: Size) -> Workbook {
+  claim if succeeds {
+    result.samples == @samples and result.charges == @charges.without(at)
+  }
+
+  claim if succeeds {
+    all_change(
+      @states,
+      result.states,
+      (before, after) => edits.is_without(before, after, @charges[at].name),
+    )
+  }
+
   states = @states_after(arrangement => edits.without_charge(arrangement, @charges[at].name))
   Workbook.of(@samples, without_item(@charges, at), states)
 }
