@@ -110,6 +110,8 @@ pub fn App.attempt(
   edit self,
   action: fn(edit App) fails outline.Refusal | Misfit | Conflict | Unfit,
 ) {
+  claim if @notice is :refused(_) { identical(self, App { ..old self, notice: @notice }) }
+
   var draft = App { ..self, notice: :quiet }
   action(edit draft) catch reason {
     @notice = :refused("Refused: {reason}.")
@@ -120,6 +122,8 @@ pub fn App.attempt(
 }
 
 fn App.version(self) -> Version {
+  claim result.book == @book
+
   Version { book: @book, state: @state, sample: @sample, cursor: @cursor }
 }
 
@@ -133,8 +137,25 @@ fn App.restore(edit self, version: Version) {
   }
 }
 
+// Whether one undo would bring back the workbook of `earlier`, if that's a different one.
+pub spec fn App.can_undo_to(self, earlier: App) -> Bool {
+  if @book == earlier.book { return @past == earlier.past and @undone == earlier.undone }
+  @past == earlier.past + [earlier.version()] and @undone.is_empty()
+}
+
+// Whether only the selected state has changed since `earlier`, and in one step, so that the outline
+// which it had then is its previous arrangement.
+pub spec fn App.is_rearranged_from(self, earlier: App) -> Bool {
+  state = @book.states.get(@state) else return false
+  @state == earlier.state
+    and workbook.is_rearranged(earlier.book.value, @book.value, @state, state.outline)
+    and @can_undo_to(earlier)
+}
+
 // Every change to the workbook comes through here, so that it can be undone.
 pub fn App.commit(edit self, book: Workbook, summary: Str) {
+  claim @book.value == book and @can_undo_to(old self)
+
   if book == @book.value { return }
   @past.push(@version())
   @undone.clear()
@@ -143,6 +164,10 @@ pub fn App.commit(edit self, book: Workbook, summary: Str) {
 }
 
 pub fn App.rearrange(edit self, edited: Edited, summary: Str) {
+  claim if succeeds {
+    @is_rearranged_from(old self) and @outline() == edited.outline
+  }
+
   @commit(@book.rearranged(@state, edited.outline), summary)
 
   // The last row may be the one that was removed.
@@ -150,6 +175,14 @@ pub fn App.rearrange(edit self, edited: Edited, summary: Str) {
 }
 
 pub fn App.undo(edit self) {
+  claim if (old @past).last() is some(last) {
+    @book == last.book
+      and @past + [last] == old @past
+      and @undone == old @undone + [(old self).version()]
+  } else {
+    @book == old @book
+  }
+
   version = @past.pop() else {
     @notice = :refused("There's nothing to undo.")
     return
@@ -161,6 +194,14 @@ pub fn App.undo(edit self) {
 }
 
 pub fn App.redo(edit self) {
+  claim if (old @undone).last() is some(last) {
+    @book == last.book
+      and @undone + [last] == old @undone
+      and @past == old @past + [(old self).version()]
+  } else {
+    @book == old @book
+  }
+
   version = @undone.pop() else {
     @notice = :refused("There's nothing to redo.")
     return
@@ -188,6 +229,8 @@ fn App.move(edit self, at: Size, parent: Size?) {
 }
 
 pub fn App.move_out(edit self) {
+  claim if succeeds { @is_rearranged_from(old self) }
+
   at = @cursor?.line else fail Unfit.needs_line
   parent = parent_of(@lines(), at) else fail Unfit.is_outermost
   @move(at, parent_of(@lines(), parent))
@@ -195,6 +238,8 @@ pub fn App.move_out(edit self) {
 
 // Nests the selected line under the nearest tax at its level, looking up first.
 pub fn App.move_in(edit self) {
+  claim if succeeds { @is_rearranged_from(old self) }
+
   at = @cursor?.line else fail Unfit.needs_line
   beside = children_of(@lines(), parent_of(@lines(), at))
     .filter(other => other != at and @lines()[other].entry is :taxes(_))
@@ -221,6 +266,8 @@ fn App.placed(self, held: Held) -> Edited {
 
 // Returns the workbook as it would be with the held line put down here, and a line that says so.
 pub fn App.preview(self, held: Held) -> (Workbook, Notice) {
+  claim result.0 == @book.value or result.0.states[@state].previous == @outline()
+
   verb = if held.is_repeat { "Also count" } else { "Move" }
   question = "{verb} {@title_of(held.line)} {@place_of(@cursor?.line)}?"
   was = @book.states[@state]
@@ -237,6 +284,13 @@ pub fn App.preview(self, held: Held) -> (Workbook, Notice) {
 }
 
 pub fn App.put_down(edit self) {
+  claim if succeeds and old @held is not none { @is_rearranged_from(old self) }
+
+  // What's put down is what was previewed.
+  claim if succeeds and old @held is some(held) and (old self).preview(held) returns (shown, _) {
+    @outline() == shown.states[@state].outline
+  }
+
   held = @held.take() else return
   verb = if held.is_repeat { "Also counted" } else { "Moved" }
   @rearrange(@placed(held), "{verb} {@title_of(held.line)} {@place_of(@cursor?.line)}.")
@@ -252,6 +306,8 @@ pub fn App.replace_tax(edit self, tax: Tax, summary: Str) {
 }
 
 pub fn App.toggle_inclusion(edit self) {
+  claim if succeeds { @is_rearranged_from(old self) }
+
   tax = @selected_tax() else fail Unfit.needs_tax
   now = if tax.is_self_inclusive { "no longer counts" } else { "now counts" }
   @replace_tax(
@@ -261,12 +317,16 @@ pub fn App.toggle_inclusion(edit self) {
 }
 
 pub fn App.turn_mark(edit self) {
+  claim if succeeds { @is_rearranged_from(old self) }
+
   tax = @selected_tax() else fail Unfit.needs_tax
   mark = Mark.all[(Int(tax.mark) + 1) % Mark.all.size]
   @replace_tax(Tax { ..tax, mark }, "Rounding of {tax.name}: {mark.title}.")
 }
 
 pub fn App.join_or_split(edit self) {
+  claim if succeeds { @is_rearranged_from(old self) }
+
   (some(spot), some(tax)) = (@cursor, @selected_tax()) else fail Unfit.needs_tax
   if @lines()[spot.line].taxes().size > 1 {
     @rearrange(edits.split(@outline(), spot), "{tax.name} now has a base of its own.")

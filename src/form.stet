@@ -99,6 +99,9 @@ pub fn for_state(app: App, is_new: Bool) -> Form {
 // Makes the change that the form asks for, and closes it. If that's refused, the form stays open
 // with the reason, and nothing else changes.
 pub fn submit(edit app: App) {
+  claim if app.form is not none { identical(app, App { ..old app, form: app.form }) }
+  claim app.can_undo_to(old app)
+
   filled = app.form else return
   var draft = App { ..app, form: none }
   filled.apply(edit draft) catch reason {
