@@ -11,6 +11,7 @@ import ./app { App }
 import ./saved
 import ./store { Failure, Store }
 import ./view
+import ./workbook { Workbook }
 import ./worked
 
 // Shows how the nesting of charges and taxes decides an invoice's total.
@@ -30,6 +31,11 @@ const save_interval = 250ms
 // `save_problem` is why the last save failed, if it did.
 type State { app: App, file: Store, save_problem: Text? = none }
 
+spec fn State.is_saved(self) -> Bool { @file.saved_book == @app.book }
+
+// A file is only written by an update, which first looks at what's there.
+claim never uses files except [io.read, io.update]
+
 fn print_report(file: Store) {
   if file.is_new() {
     fail Failure { message: "can't read the workbook: there's no such file" }
@@ -41,6 +47,9 @@ fn print_report(file: Store) {
 }
 
 fn save_changes(path: Path, edit state: State) {
+  claim state.app.book == old state.app.book
+  claim state.is_saved() or state.save_problem is not none
+
   state.save_problem = none
   if not state.file.is_behind(state.app.book.value) { return }
   state.file.save(path, state.app.book) catch failure { state.save_problem = failure.message }
@@ -65,6 +74,9 @@ fn print_to_file(path: Path, edit app: App) {
 
 // Takes over the terminal, runs the view until it ends, and then puts the terminal back.
 fn run_on_screen(path: Path, report: Path, edit state: State) -> ui.Ending {
+  // However it ends, the work has been saved, or else it's printed and the program fails.
+  claim state.is_saved() or (fails and print_unsaved(state.app.book.value) called)
+
   (ending, received) = terminal.full_screen(time_to_stop, screen => with ScreenIo = screen.io() {
     ui.run(edit state, (edit draft, edit provider) => with ui.View = edit provider {
       view.show(edit draft.app)
@@ -82,11 +94,13 @@ fn run_on_screen(path: Path, report: Path, edit state: State) -> ui.Ending {
   ending
 }
 
+fn print_unsaved(book: Workbook) { Console.print(saved.encode(book)) }
+
 // This is the last chance to keep the user's work, however the program is ending.
 fn save_or_print(path: Path, edit state: State) {
   save_changes(path, edit state)
   problem = state.save_problem else return
-  Console.print(saved.encode(state.app.book.value))
+  print_unsaved(state.app.book.value)
   fail Failure { message: "can't save the workbook, so it's printed above: {problem}" }
 }
 

@@ -1,8 +1,9 @@
 // These tests run the real main on a fake terminal. Time is simulated, so waiting takes no time.
 import sockets { FakeSignals }
 import system { FakeDisk, FakeEnv, FakeLog, FakeStdin, FakeStdout }
+import tasks
 import unix { FakeTerminal }
-import ./sketch { sketch_of, workbook_of }
+import ./sketch { outline_of, sketch_of, workbook_of }
 
 with Env = FakeEnv { vars: Map(), arguments: ["book.json"] },
   Fs, Disk = FakeDisk.new(),
@@ -67,6 +68,36 @@ test "work is saved however the program ends" {
 
   _ = main()
   expect saved_outline() == with_ipi
+}
+
+test "work is saved within a second, while the program is still running" {
+  run_as_written()
+  Stdin.after(1s, "tIPI\r10\r")
+  Stdin.after(1m, "q")
+  (code, meanwhile) = tasks.all(
+    () => main(),
+    () => {
+      _ = tasks.sleep(2s)
+      saved_outline()
+    },
+  )
+  expect code == 0 and meanwhile == with_ipi
+}
+
+test "if someone else changes the file meanwhile, theirs is kept and this work is printed" {
+  run_as_written()
+  theirs = saved.encode(workbook_of("Goods; Freight; Discount"))
+  Stdin.after(2s, "tIPI\r10\r")
+  Stdin.after(3s, "q")
+  (code, _) = tasks.all(
+    () => main(),
+    () => {
+      _ = tasks.sleep(1s)
+      io.save("book.json", theirs)
+    },
+  )
+  expect code == 1 and io.read_text("book.json") == theirs
+  expect Stdout.out.contains(saved.encode(Workbook.starter().rearranged(0, outline_of(with_ipi))))
 }
 
 test "the next run has the work, and the previous arrangement" {

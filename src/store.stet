@@ -43,6 +43,9 @@ pub fn Store.is_behind(self, book: Workbook) -> Bool {
 
 // Saves the workbook, unless that would overwrite what someone else has saved.
 pub fn Store.save(edit self, path: Path, book: Frozen<Workbook>) {
+  claim if succeeds { io.update returned _ }
+  claim @saved_book == if succeeds { book } else { old @saved_book }
+
   bytes = saved.encode(book.value).into_bytes()
   @own_contents.push_unique(bytes)
   io.update(path, had => {

@@ -42,3 +42,23 @@ test "of two runs that save at once, one that's told it has saved is the one on 
   expect not first or on_disk() == version(1)
   expect not second or on_disk() == version(2)
 }
+
+test "of three runs that save at once on a sound disk, just one succeeds" {
+  opened = Store.open("book.json")
+  results = simulate(only: [], () => tasks.map([0, 1, 2], rate => try_save(opened, rate)))
+  expect results.count(has_saved => has_saved) == 1
+  expect results.find(true) is some(rate) and on_disk() == version(rate)
+}
+
+test "a crash during a save, and then a power cut, leave a whole workbook" {
+  expect try_save(Store.open("book.json"), 1)
+  opened = Store.open("book.json")
+  has_saved = simulate(() => sim.with_crashes(() => try_save(opened, 2)))
+  Disk.restart(Sim.below(9))
+  expect on_disk() == version(2) or (not has_saved and on_disk() == version(1))
+}
+
+test "a file that can't be read isn't taken for a new workbook" {
+  io.make_folders("book.json")
+  expect Store.open("book.json") fails Failure { .. }
+}
