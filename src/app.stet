@@ -337,6 +337,17 @@ pub fn App.join_or_split(edit self) {
 
 // Removes a tax, or one of a charge's lines. With its last line, the charge itself goes.
 pub fn App.remove(edit self) {
+  claim if succeeds { @can_undo_to(old self) }
+  claim if succeeds and old @cursor is some(spot) {
+    lines = (old self).lines()
+    entry = lines[spot.line].entry
+    if entry is :charge(name) and lines.count(line => line.entry == entry) == 1 {
+      @book.charges == (old @book).charges.without((old @book).find_charge(name))
+    } else {
+      @is_rearranged_from(old self)
+    }
+  }
+
   spot = @cursor else fail Unfit.needs_line
   name = match @lines()[spot.line].entry {
     :taxes(taxes) =>
@@ -406,11 +417,19 @@ pub fn App.set_state(edit self, at: Size, name: Name) {
 }
 
 pub fn App.remove_sample(edit self) {
+  claim if succeeds {
+    @can_undo_to(old self) and @book.samples == (old @book).samples.without(old @sample)
+  }
+
   @commit(@book.without_sample(@sample), "Removed {@book.samples[@sample]}. Press u to undo.")
   @sample = min(@sample, @book.samples.size - 1)
 }
 
 pub fn App.remove_state(edit self) {
+  claim if succeeds {
+    @can_undo_to(old self) and @book.states == (old @book).states.without(old @state)
+  }
+
   @commit(@book.without_state(@state), "Removed {@book.states[@state].name}. Press u to undo.")
   @state = min(@state, @book.states.size - 1)
   @cursor = none

@@ -101,6 +101,9 @@ pub fn for_state(app: App, is_new: Bool) -> Form {
 pub fn submit(edit app: App) {
   claim if app.form is not none { identical(app, App { ..old app, form: app.form }) }
   claim app.can_undo_to(old app)
+  claim if app.form is none and (old app).form is some(filled) and filled.topic is :new_tax | :tax {
+    app.is_rearranged_from(old app)
+  }
 
   filled = app.form else return
   var draft = App { ..app, form: none }
