@@ -1,0 +1,216 @@
+// Types long runs of keys. After each, the workbook may only have changed as that key allows, and
+// every screen has to show the right invoices in the right columns.
+import big { Integer }
+import random
+import extra/term_ui as ui
+import ./app { App }
+import ./edits
+import ./invoice { Invoice }
+import ./numbers { show_centavos, show_change }
+import ./outline { Outline }
+import ./saved
+import ./view
+import ./workbook { State, Workbook }
+import ./worked
+
+const example: [u8] = embed "../examples/two-states.json"
+
+type Effect =
+  | looks
+  | arranges
+  | removes_row
+  | adds_charge
+  | edits_samples
+  | adds_state
+  | renames_state
+  | removes_state
+
+// A # stands for a number that makes the name a new one.
+table Gesture   | keys: Str                         | effect: Effect {
+  up            | "\x1b[A"                          | :looks
+  down          | "\x1b[B"                          | :looks
+  far_down      | "\x1b[B\x1b[B\x1b[B"              | :looks
+  end           | "\x1b[F"                          | :looks
+  next_state    | "\t\x1b[B"                        | :looks
+  next_sample   | "]"                               | :looks
+  canceled_move | "m\x1b[B"                         | :looks
+  take_out      | "\x1b[D"                          | :arranges
+  nest          | "\x1b[C"                          | :arranges
+  move_down     | "m\x1b[B\r"                       | :arranges
+  move_up       | "m\x1b[A\r"                       | :arranges
+  count_again   | "c\x1b[A\r"                       | :arranges
+  inclusion     | "i"                               | :arranges
+  rounding      | "r"                               | :arranges
+  join          | "j"                               | :arranges
+  new_tax       | "tT#\r17,5\r"                     | :arranges
+  remove        | "x"                               | :removes_row
+  new_discount  | "dCoupon #\r700\r1\r2\r3\r4\r5\r" | :adds_charge
+  new_sample    | "nOrder #\r123,45\r\r\r\r\r\r"    | :edits_samples
+  remove_sample | "D"                               | :edits_samples
+  new_state     | "sState #\r"                      | :adds_state
+  rename_state  | "SState #\r"                      | :renames_state
+  remove_state  | "X"                               | :removes_state
+}
+
+// Types the keys, and returns each stretch of text between the screen's borders, singly spaced.
+fn press(edit app: App, keys: Str) -> List<Text> {
+  var session = ui.Session.new((200, 200))
+  session.send_keys(keys, uses_alt: false)
+  frame = session.render((edit provider) => with ui.View = edit provider { view.show(edit app) })
+  frame.text().replace("│", "\n").lines().map(spaced).filter(row => not row.is_empty())
+}
+
+fn spaced(text: Str) -> Text { text.words().list().join(" ") }
+
+// Returns the states that there should be after a key that changed the workbook.
+fn expected_states(before: App, after: App, effect: Effect) -> List<State> {
+  var states = copy before.book.states
+  was = before.book.states[before.state]
+  match effect {
+    :looks | :edits_samples => {}
+    :removes_row if after.book.charges != before.book.charges => {
+      at = before.selected_charge() else panic("a charge went that wasn't selected")
+      return without_charge(states, before.book.charges[at].name)
+    }
+    :arranges | :removes_row => states[before.state] = State {
+      ..was,
+      outline: after.outline(),
+      previous: was.outline,
+    }
+    // A charge that's added under a tax is compared with the same charge outside every tax.
+    :adds_charge => if after.lines()
+        .any(line => line.depth > 0 and line.is_charge(newest_charge(after))) {
+      states[before.state].previous = was.outline
+    }
+    :adds_state =>
+      states.push(State { name: after.book.states[after.state].name, outline: was.outline })
+    :renames_state => states[before.state].name = after.book.states[after.state].name
+    :removes_state => _ = states.remove(before.state)
+  }
+
+  states
+}
+
+fn newest_charge(app: App) -> Str { app.book.charges[app.book.charges.size - 1].name }
+
+fn without_charge(states: [State], name: Str) -> List<State> {
+  states.map(state => State {
+    name: state.name,
+    outline: edits.without_charge(state.outline, name),
+    previous: state.previous.map(previous => edits.without_charge(previous, name)),
+  })
+}
+
+fn expect_effect(before: App, after: App, effect: Effect) {
+  expect effect is not :looks
+  expect effect is :edits_samples or after.book.samples == before.book.samples
+  expect effect is :edits_samples | :adds_charge | :removes_row
+    or after.book.charges == before.book.charges
+  states = if effect is :adds_charge {
+    without_charge(after.book.states, newest_charge(after))
+  } else {
+    after.book.states
+  }
+
+  expect states == expected_states(before, after, effect)
+}
+
+fn invoice_for(book: Workbook, arrangement: Outline?, sample: Size) -> Invoice? {
+  Invoice.of(try arrangement, book.items(sample)) catch _ { return none }
+}
+
+fn total_of(billed: Invoice?) -> Text {
+  billed.map(found => show_centavos(found.total)) else "no total"
+}
+
+fn change_of(from: Invoice?, to: Invoice?) -> Text {
+  (some(earlier), some(later)) = (from, to) else return ""
+  show_change(later.total.sub(earlier.total))
+}
+
+fn expect_invoices(app: App, screen: [Text]) {
+  state = app.book.states[app.state]
+  for sample, name in app.book.samples {
+    previous = invoice_for(app.book.value, state.previous, sample)
+    now = invoice_for(app.book.value, state.outline, sample)
+    totals = if state.previous is none {
+      total_of(now)
+    } else {
+      "{total_of(previous)} {total_of(now)} {change_of(previous, now)}"
+    }
+
+    expect screen.has(spaced("{name} {totals}"))
+    if sample != app.sample { continue }
+
+    expect screen.has(spaced("Total {totals}"))
+    for line in now?.lines else [] {
+      was = previous?.lines.first_where(other => other.subject == line.subject)?.centavos
+      earlier = if state.previous is none { "" } else { was.map(show_centavos) else "-" }
+      change = if previous is none {
+        ""
+      } else {
+        show_change(line.centavos.sub(was else Integer.from_int(0)))
+      }
+
+      expect screen.has(
+        spaced("{line.subject.title()} {earlier} {show_centavos(line.centavos)} {change}")
+      )
+    }
+  }
+}
+
+fn expect_states_page(app: App, screen: [Text]) {
+  invoices = app.book.states.map(state => invoice_for(app.book.value, state.outline, app.sample))
+  changes = invoices.map(other => change_of(invoices[app.state], other))
+  expect screen.has("Total {invoices.map(total_of).join(" ")}")
+  expect screen.has(spaced("against {app.book.states[app.state].name} {changes.join(" ")}"))
+}
+
+// The previous calculation is on the left, and the present one on the right.
+fn expect_worked_page(app: App, screen: [Text]) {
+  (state, items) = (app.book.states[app.state], app.book.items(app.sample))
+  for line in worked.calculation(state.outline, items).map(spaced) {
+    expect screen.any(row => row.ends_with(line))
+  }
+
+  previous = state.previous else return
+  expect screen.has("PREVIOUS NOW")
+  for line in worked.calculation(previous, items).map(spaced) {
+    expect screen.any(row => row.starts_with(line))
+  }
+
+  (earlier, now) = (
+    invoice_for(app.book.value, previous, app.sample),
+    invoice_for(app.book.value, state.outline, app.sample),
+  )
+  expect screen.has(spaced("Total {total_of(earlier)} {total_of(now)} {change_of(earlier, now)}"))
+}
+
+test "each key changes only what it should, and every screen follows" {
+  set_time_limit(120s)
+  var changed_by = Set<Gesture>()
+  for seed in 0..12 {
+    var app = App.new(saved.decode(example)), rng = random.new(u64(seed))
+    for turn in 0..40 {
+      gesture = Gesture.all[rng.below(Gesture.all.size)]
+      before = copy app
+
+      // Escape closes a form that was refused, and puts back a line that's still held.
+      screen = press(edit app, gesture.keys.replace("#", "{turn}") + "\x1b")
+      if app.book != before.book {
+        changed_by.add(gesture)
+        expect_effect(before, app, gesture.effect)
+      }
+
+      expect_invoices(app, screen)
+      states_page = press(edit app, "v")
+      worked_page = press(edit app, "qw")
+      app.open_page(none)
+      expect_states_page(app, states_page)
+      expect_worked_page(app, worked_page)
+    }
+  }
+
+  expect Gesture.all.filter(gesture => gesture.effect is not :looks and not changed_by.has(gesture))
+    == []
+}
