@@ -62,17 +62,6 @@ proof fn one_item_for_each_charge(book: Workbook, sample: Size, name: Name) {
     items.count(item => item.name == name)
       == if book.charges.any(charge => charge.name == name) { 1 } else { 0 }
   }
-
-  if book.items(sample) returns items {
-    prove book.charges.all_distinct(charge => charge.name)
-    prove items.all_distinct(item => item.name)
-    at_most_one(items, name)
-  }
-}
-
-proof fn at_most_one(items: [Item], name: Name) {
-  require items.all_distinct(item => item.name)
-  claim items.count(item => item.name == name) <= 1
 }
 
 proof fn count_in_base(items: [Item], lines: [Line], tax: Size, name: Name) {

@@ -201,10 +201,7 @@ pub fn add_charge(to: Outline, name: Name, parent: Size?) -> Edited {
   }
 
   (_, end, depth) = inside(to.lines, parent)
-  added = spliced(to.lines, end, end, [Line { depth, entry: :charge(name) }])
-  proof wrapping_keeps_nesting(to.lines, added.outline.lines, end, end)
-  proof leaf_is_within(to.lines, added.outline.lines, end, parent)
-  added
+  spliced(to.lines, end, end, [Line { depth, entry: :charge(name) }])
 }
 
 // Adds a tax over the line at `at`, or over the whole outline.
@@ -234,7 +231,6 @@ pub fn add_tax(to: Outline, tax: Tax, at: Size?) -> Edited {
     taxed.outline.lines[inner].depth == lines[inner - 1].depth + 1
   }
 
-  prove end == lines.size or taxed.outline.lines[end + 1] == lines[end]
   prove is_branch(taxed.outline.lines, first, end + 1)
   proof wrapping_keeps_nesting(lines, taxed.outline.lines, first, end)
   taxed
@@ -305,9 +301,7 @@ pub fn join(from: Outline, at: Size) -> Edited {
   :taxes(inner) = lines[child].entry else fail Misfit.nothing_to_join
   joined = Line { ..lines[at], entry: :taxes(lines[at].taxes() + inner) }
   end = end_of(lines, at)
-  prove is_child(lines, at + 1, at)
   prove child == at + 1
-  prove every other in child + 1..end { not is_child(lines, other, at) }
   prove is_branch(lines, at + 1, end)
   merged = spliced(lines, at, end, [joined] + shifted(lines[child + 1..end], -1))
   proof wrapping_keeps_nesting(merged.outline.lines, lines, at, end - 1)

@@ -44,7 +44,6 @@ pub fn sum_of(items: [Item], levies: [Levy]) -> Fraction {
 
   amounts = amounts_of(items, levies)
   spec floors = items.map(item => item.centavos) + levies.map(_ => 0)
-  prove floors.sum() == items.sum(item => item.centavos)
   prove if has_no_refund(levies) {
     fraction.sum_top(amounts) >= floors.sum() * fraction.sum_bottom(amounts)
   } by {

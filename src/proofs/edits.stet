@@ -107,11 +107,6 @@ proof fn move_keeps_pair(
       after[new_divider].depth == before[origin].depth
     }
   }
-
-  if is_within(before, parent, outer) {
-    prove depth_under(before, parent) > before[outer].depth
-    prove every at in outer + 1..position { before[at].depth > before[outer].depth }
-  }
 }
 
 // Whether `longer` is `shorter` with a new line at `first`, over the old ones up to `end`.
@@ -133,37 +128,5 @@ proof fn wrapping_keeps_nesting(shorter: [Line], longer: [Line], first: Int, end
       is_under(longer, after_adding(inner, first), after_adding(outer, first))
         == is_under(shorter, inner, outer)
     }
-  } by {
-    wrapping_keeps_pair(shorter, longer, first, end, inner, outer)
-  }
-}
-
-proof fn wrapping_keeps_pair(
-  shorter: [Line],
-  longer: [Line],
-  first: Int,
-  end: Int,
-  inner: Int,
-  outer: Int,
-) {
-  require has_wrapped_depths(shorter, longer, first, end)
-  require 0 <= inner < shorter.size and 0 <= outer < shorter.size
-  claim is_under(longer, after_adding(inner, first), after_adding(outer, first))
-    == is_under(shorter, inner, outer)
-
-  // If the new line divides the two, so did the old one whose place it took.
-  new_divider = divider(longer, after_adding(inner, first), after_adding(outer, first))
-  origin = if new_divider <= first { new_divider } else { new_divider - 1 }
-  if 0 <= origin < shorter.size {
-    prove longer[new_divider].depth
-      == shorter[origin].depth + if first < new_divider <= end { 1 } else { 0 }
-  }
-}
-
-proof fn leaf_is_within(shorter: [Line], longer: [Line], added: Int, parent: Int?) {
-  require has_wrapped_depths(shorter, longer, added, added) and is_gap_under(shorter, added, parent)
-  require longer[added].depth == depth_under(shorter, parent)
-  claim every outer in 0..shorter.size {
-    is_under(longer, added, after_adding(outer, added)) == is_within(shorter, parent, outer)
   }
 }
