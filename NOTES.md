@@ -20,6 +20,9 @@
 5. A charge is billed once, however many tax bases it's in.
 6. Self-inclusive rates that together reach 100% are refused, and a refused change changes nothing.
 7. My saved work is never lost or overwritten without my being told.
+8. An outline is refused, or an invoice left with no total, only for a reason that I'm told and that's true.
+9. A move changes the bases of what I moved and nothing else, in that state alone, and is compared with
+   the arrangement just before it.
 
 ## Other rules that a user would notice
 - Every state has the same charges and sample invoices, and its own outline and rates.
@@ -31,6 +34,7 @@
 - A new tax is rounded half up, and isn't self-inclusive. A base is never rounded.
 - A tax that shares a base with a self-inclusive one is taken of the whole base, even if it isn't
   self-inclusive itself. A rate that isn't self-inclusive may be 100% or more.
+- If several bases are negative, the one that's named is the last in the outline.
 - A discount is an amount, and not a percentage. An invoice whose discounts exceed all the rest has no total.
 - Amounts have up to two places and no sign, and rates up to six. Either a comma or a point can be the
   decimal mark, but the amount 1.234 is in thousands, and 1,234 is refused.

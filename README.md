@@ -42,33 +42,68 @@ The example's rates are only illustrations. In it, press End to select Freight, 
 | `?`, `q` | Help; quit. The workbook is saved as it changes |
 
 ## What's proved
-For every invoice that the calculation returns:
+**The calculation.** On every invoice that has a total:
 - A tax's base has just the charges and taxes that are nested under it, each once, and the
   self-inclusive taxes on that base. The tax is exactly its rate of that base.
 - A tax goes into other bases and the total unrounded, unless it's marked, and then it's rounded as
   marked. The total is the exact sum, rounded half up.
-- Each charge has one line, at the amount that was entered.
+- Each charge has one line, at the amount that was entered, however many lines it has in the outline.
 - The lines, with any rounding difference, add up to the total.
 - No tax and no total is negative.
 
-No outline can have self-inclusive rates that reach 100% on one base, or over one charge. That holds
-because every change and every file is checked, and the check is proved to catch them all.
+An invoice has a total unless a tax's base or the whole sum is negative, and then the reason given is
+true. If the discounts don't exceed the other charges, under any tax or overall, there's always a total.
+
+**What's refused.** Every change and every file is checked. The checks are proved to refuse just these,
+and to give a kind of reason that's true:
+- An outline whose self-inclusive rates reach 100% on one base or over one charge, that has two taxes
+  of one name, or that nests a line under anything but a tax.
+- A workbook with no state or no sample invoice; with two charges, states or sample invoices of one
+  name; with a charge that hasn't one amount for each invoice; or with an outline, present or previous,
+  that lacks one of the charges or has another.
+
+**Editing.** When an edit is accepted:
+- A move takes a row and what's under it out of their old outer bases and into the new ones. Nothing
+  else enters or leaves any base, and no name, rate or mark changes.
+- Adding, removing or editing a row, and joining or splitting a base, leave the other rows nested as
+  they were. Adding, renaming or removing a charge touches only that charge's lines, in every outline.
+- A change to a state's nesting or taxes changes no other state and no amount, and the outline from
+  just before it becomes the previous arrangement. A move gives the outline that was previewed.
+- One undo brings back the workbook from before it.
+
+A key or a form that's refused changes nothing but the message.
+
+**Saving.** A workbook's JSON reads back as the same workbook. When the screen closes, by a key, a signal
+or a failure of the terminal, either any changes have had a save that reported success, or the
+workbook is printed and the program fails.
+
+## Where the proofs stop
+- They cover calls that finish, so they don't rule out a panic or running out of memory.
+- They end at an invoice's numbers, and begin at an editing action. The text that shows the numbers,
+  and which key calls which action, are only tested.
+- They take as given which rounding each mark names, how many of a rate's units make 100%, and which
+  names the Unicode library counts as the same.
 
 ## What's only tested, or checked as it runs
-- That fair outlines are accepted and get a total, and that the printed text has the right numbers.
-  test/model.py compares the built program's output for 1,500 random workbooks with a separate model.
+- The printed report. test/model.py works out 1,500 random workbooks with a separate model, and compares
+  every line that the built program prints: the worked steps, the invoices, the Previous and Change
+  columns, and the table of all states.
+- That a fair edit isn't refused. src/small_outlines.tests tries moves, additions, removals, splits and
+  joins on some 13,000 outlines of up to five lines.
+- The keys and the screen. After each key of a random run, src/sessions.tests checks what changed, and
+  the numbers in the invoice panels, the worked page and the totals of all states.
 - That a rounding difference is at most half a centavo for each unrounded tax and for the total.
-- Reading and showing numbers, editing, undo, the comparisons and the screen. A refused change changes
-  nothing.
-- Saving, including a failing disk and two runs that save at once.
+- Reading typed numbers, and which names and rates a refusal quotes.
+- What reaches the disk: saving as you work, a failing disk, a crash, a power cut, several runs that
+  save at once, and leaving someone else's file alone.
 - That a fraction keeps its value when it's reduced is checked on every call.
 
 ## The code
 | In src/ | What it has |
 |-|-|
 | fraction, numbers, names | Exact arithmetic, and what the user may type |
-| outline, edits | The outline, its rules, and the changes to it |
-| steps, invoice | The calculation, and its claims |
+| outline, edits, proofs/edits | The outline, its rules, the changes to it, and their lemmas |
+| steps, invoice, billing | The calculation, and its claims |
 | workbook, saved, store | The states and sample invoices, their JSON, and the files |
 | comparison, worked | The tables and the worked calculations, as text |
 | app, form, pages | The state of the interface |
