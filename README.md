@@ -71,7 +71,7 @@ and to give a kind of reason that's true:
   just before it becomes the previous arrangement. A move gives the outline that was previewed.
 - One undo brings back the workbook from before it.
 
-A key or a form that's refused changes nothing but the message.
+An edit that's reported as refused, from a key or a form, changes nothing but the message.
 
 **Saving.** A workbook's JSON reads back as the same workbook. When the screen closes, by a key, a signal
 or a failure of the terminal, either any changes have had a save that reported success, or the
@@ -95,7 +95,7 @@ workbook is printed and the program fails.
 - That a rounding difference is at most half a centavo for each unrounded tax and for the total.
 - Reading typed numbers, and which names and rates a refusal quotes.
 - What reaches the disk: saving as you work, a failing disk, a crash, a power cut, several runs that
-  save at once, and leaving someone else's file alone.
+  save at once, and leaving someone else's file alone. Also the text that's printed for unsaved work.
 - That a fraction keeps its value when it's reduced is checked on every call.
 
 ## The code
