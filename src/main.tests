@@ -100,6 +100,24 @@ test "if someone else changes the file meanwhile, theirs is kept and this work i
   expect Stdout.out.contains(saved.encode(Workbook.starter().rearranged(0, outline_of(with_ipi))))
 }
 
+test "if someone replaces the file after the last save, the screen says so and the work is printed" {
+  run_as_written()
+  theirs = saved.encode(workbook_of("Goods; Freight; Discount"))
+  Stdin.after(1s, "tIPI\r10\r")
+  Stdin.after(1m, "q")
+  (code, was_warned) = tasks.all(
+    () => main(),
+    () => {
+      _ = tasks.sleep(2s)
+      io.save("book.json", theirs)
+      _ = tasks.sleep(2s)
+      Stdout.out.contains("Not saved: the file was changed by someone else")
+    },
+  )
+  expect was_warned and code == 1 and io.read_text("book.json") == theirs
+  expect Stdout.out.contains(saved.encode(Workbook.starter().rearranged(0, outline_of(with_ipi))))
+}
+
 test "the next run has the work, and the previous arrangement" {
   run_as_written()
   Stdin.after(1s, "tIPI\r10\rq")
