@@ -3,6 +3,8 @@ import sockets { FakeSignals }
 import system { FakeDisk, FakeEnv, FakeLog, FakeStdin, FakeStdout }
 import tasks
 import unix { FakeTerminal }
+import ./edits
+import ./outline { Tax }
 import ./sketch { outline_of, sketch_of, workbook_of }
 
 with Env = FakeEnv { vars: Map(), arguments: ["book.json"] },
@@ -116,6 +118,57 @@ test "if someone replaces the file after the last save, the screen says so and t
   )
   expect was_warned and code == 1 and io.read_text("book.json") == theirs
   expect Stdout.out.contains(saved.encode(Workbook.starter().rearranged(0, outline_of(with_ipi))))
+}
+
+// What I do at the keys, and what someone else does to the file.
+type Happening = i_edit | i_undo | they_replace | they_remove
+
+fn read_book() -> Text? {
+  io.read_text("book.json") catch io.Error { reason: :missing, .. } { none }
+}
+
+test "whoever does what to the file, my work ends up in it or printed, and theirs is kept" {
+  run_as_written()
+  set_time_limit(120s)
+  happenings = [each(Happening.all), each(Happening.all), each(Happening.all)]
+  ending = each("q", "\x03", "signal")
+  theirs = saved.encode(workbook_of("Goods; Freight; Discount"))
+  var versions: List<Workbook> = [Workbook.starter()], is_theirs = false
+  for at, happening in happenings {
+    match happening {
+      :i_edit => {
+        Stdin.after(1s * (at + 1), "tT{at}\r1\r\x1b[H")
+        book = versions[versions.size - 1]
+        taxed = edits.add_tax(book.states[0].outline, Tax { name: "T{at}", rate: 1 }, none)
+        versions.push(book.rearranged(0, taxed.outline))
+      }
+      :i_undo => {
+        Stdin.after(1s * (at + 1), "u")
+        versions.truncate(max(versions.size - 1, 1))
+      }
+      :they_replace | :they_remove => is_theirs = happening is :they_replace
+    }
+  }
+
+  // The end comes too soon after the last happening for a timer to notice that.
+  if ending == "signal" { Signals.after(3010ms, :term) } else { Stdin.after(3010ms, ending) }
+  (code, _) = tasks.all(
+    () => main(),
+    () => for happening in happenings {
+      _ = tasks.sleep(1s)
+      if happening is :they_replace { io.save("book.json", theirs) }
+      if happening is :they_remove { io.remove("book.json") }
+    },
+  )
+
+  mine = if happenings.has(:i_edit) { saved.encode(versions[versions.size - 1]) } else { none }
+  expect read_book() == if is_theirs { theirs } else { mine }
+  if is_theirs and mine is some(work) {
+    expect code == 1 and Stdout.out.contains(work)
+  } else {
+    expect code == if ending == "q" { 0 } else { 130 }
+    expect not Stdout.out.contains(`"samples"`)
+  }
 }
 
 test "the next run has the work, and the previous arrangement" {
