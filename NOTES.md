@@ -43,5 +43,7 @@
 - Undo goes back to the start of the session, and isn't saved.
 - If a save fails, or someone else has changed the file, the screen says so and the file is left alone.
   Work that's still unsaved at the end is printed as JSON, and the exit code is 1.
+- Once a run has saved, it checks the file every second and at the end. Work that someone has replaced
+  counts as unsaved, and a file that was removed is saved again. A run that only looks isn't warned.
 - A file that isn't a valid workbook is refused, and left alone.
 - Printing replaces an earlier report, but no other file.

@@ -28,10 +28,15 @@ const time_to_stop = 5s
 
 const save_interval = 250ms
 
+// How often the file is read, to see that what was saved is still in it.
+const check_interval = 1s
+
 // `save_problem` is why the last save failed, if it did.
 type State { app: App, file: Store, save_problem: Text? = none }
 
-spec fn State.is_saved(self) -> Bool { @file.saved_book == @app.book }
+spec fn State.is_saved(self) -> Bool {
+  @file.saved_book == @app.book and @file.last_save is not :gone
+}
 
 // A file is only written by an update, which first looks at what's there.
 claim never uses files except [io.read, io.update]
@@ -57,6 +62,10 @@ fn save_changes(path: Path, edit state: State) {
 
 // Work goes on after a save has failed. The warning stays up, and the save is tried again.
 fn autosave(path: Path, edit state: State) {
+  if state.file.last_save is :in_file and ui.every("check", check_interval) {
+    state.file.check_last_save(path)
+  }
+
   if state.file.is_behind(state.app.book.value) and ui.every("save", save_interval) {
     save_changes(path, edit state)
   }
@@ -98,6 +107,7 @@ fn print_unsaved(book: Workbook) { Console.print(saved.encode(book)) }
 
 // This is the last chance to keep the user's work, however the program is ending.
 fn save_or_print(path: Path, edit state: State) {
+  state.file.check_last_save(path)
   save_changes(path, edit state)
   problem = state.save_problem else return
   print_unsaved(state.app.book.value)

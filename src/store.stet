@@ -8,8 +8,12 @@ import ./worked
 
 pub data Failure { message: Text }
 
+// What has become of the work that this run last saved.
+pub type LastSave = none_yet | in_file | gone
+
 pub type Store {
   pub readonly saved_book: Frozen<Workbook>,
+  pub readonly last_save: LastSave = :none_yet,
   // What the file may hold if nobody else has written to it, where none is no file. A save that
   // reports a failure may still have happened, so there can be several.
   own_contents: List<List<u8>?>,
@@ -38,18 +42,31 @@ pub fn Store.open(path: Path) -> Store {
 pub fn Store.is_new(self) -> Bool { @own_contents.has(none) }
 
 pub fn Store.is_behind(self, book: Workbook) -> Bool {
-  book != @saved_book.value or @own_contents.size > 1
+  book != @saved_book.value or @own_contents.size > 1 or @last_save is :gone
 }
+
+// Notices if the last save has since been replaced or removed. A file that can't be read counts as
+// gone too, and the next save then says what's wrong with it.
+pub fn Store.check_last_save(edit self, path: Path) {
+  claim @saved_book == old @saved_book
+  claim if @last_save is :in_file { io.read returned _ }
+
+  if @last_save is not :in_file { return }
+  is_there = @is_own(io.read(path)) catch _ { false }
+  if not is_there { @last_save = :gone }
+}
+
+fn Store.is_own(self, contents: [u8]) -> Bool { @own_contents.any(own => own == contents) }
 
 // Saves the workbook, unless that would overwrite what someone else has saved.
 pub fn Store.save(edit self, path: Path, book: Frozen<Workbook>) {
-  claim if succeeds { io.update returned _ }
+  claim if succeeds { io.update returned _ and @last_save is :in_file }
   claim @saved_book == if succeeds { book } else { old @saved_book }
 
   bytes = saved.encode(book.value).into_bytes()
   @own_contents.push_unique(bytes)
   io.update(path, had => {
-    if had is some(found) and not @own_contents.any(own => own == found) {
+    if had is some(found) and not @is_own(found) {
       fail Failure { message: "the file was changed by someone else" }
     }
 
@@ -58,7 +75,7 @@ pub fn Store.save(edit self, path: Path, book: Frozen<Workbook>) {
     fail Failure { message: "{e}" }
   }
 
-  self = Store { saved_book: book, own_contents: [bytes] }
+  self = Store { saved_book: book, last_save: :in_file, own_contents: [bytes] }
 }
 
 // Writes the worked calculations to a text file. It replaces an earlier report, but nothing else.
