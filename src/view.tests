@@ -216,6 +216,12 @@ test "a long invoice keeps its total in sight, and a long form its refusal" {
     and has_row(screen_with_form, "│ Part 29 1,00")
 }
 
+test "a large invoice doesn't cut off the changes on an ordinary terminal" {
+  screen = screen_after("]N\r12.000.000\r900.000\r\r[\x1b[Fm{down}{down}")
+  expect has_row(screen, "Total 1.504,28 1.538,43 +34,15")
+  expect has_row(screen, "18.634.792,97 18.942.110,04 +307.317,07")
+}
+
 test "a deep line's name stays in sight" {
   var app = App.new(workbook_of(nested))
   for tax in 0..20 { _ = press(edit app, "tT{tax}\r1\r") }
