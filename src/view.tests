@@ -1,4 +1,5 @@
 // A Session runs the view with no terminal.
+import ./comparison { Pair }
 import ./saved
 import ./sketch { sketch_of, workbook_of }
 
@@ -220,6 +221,27 @@ test "a large invoice doesn't cut off the changes on an ordinary terminal" {
   screen = screen_after("]N\r12.000.000\r900.000\r\r[\x1b[Fm{down}{down}")
   expect has_row(screen, "Total 1.504,28 1.538,43 +34,15")
   expect has_row(screen, "18.634.792,97 18.942.110,04 +307.317,07")
+}
+
+test "an amount is shown whole or not at all, and 80 columns show all that are under a billion" {
+  (digits, columns, rate) = (each(1..=16), each(60, 72, 80, 100), each("0", "11", "900"))
+  var app = App.new(workbook_of(nested))
+  screen = press(edit app, "N\r{"7".repeat(digits)}\r\r0\r{down}\r\r{rate}\r", (columns, 24))
+  pair = Pair.of(app.book.value, 0, 0)
+  rows = pair.rows()[1..] + [pair.total_row("Sample")]
+  amounts = rows.flat_map(row => copy row[1..])
+
+  // Any other number in the panels is just digits, or a rate.
+  for word in screen.lines()[1..20].join(" ").replace("│", " ").words() {
+    if word[0] is '+' | '-' | '0'..='9' and word.to_int() is none and not word.has('%') {
+      expect amounts.has(Text(word))
+    }
+  }
+
+  fits = columns >= 80 and amounts.all(amount => amount.trim_prefix("+").size <= 14)
+  for row in rows {
+    expect has_row(screen, if fits { row[1..].join(" ").trim() } else { row[2] })
+  }
 }
 
 test "a deep line's name stays in sight" {
