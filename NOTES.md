@@ -40,6 +40,8 @@
   decimal mark, but the amount 1.234 is in thousands, and 1,234 is refused.
 - Two charges, two states, two sample invoices or two taxes of one state can't have the same name, even
   in different case. There's always at least one state and one sample invoice.
+- If the invoice panels have no room for whole amounts, they leave out Previous, and then Change. At 80
+  columns that takes a billion reais. The worked page always has both.
 - Undo goes back to the start of the session, and isn't saved.
 - If a save fails, or someone else has changed the file, the screen says so and the file is left alone.
   Work that's still unsaved at the end is printed as JSON, and the exit code is 1.

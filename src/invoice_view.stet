@@ -7,14 +7,18 @@ import ./workbook { Workbook }
 
 const min_width = 40
 
-// Titles are shortened to this many columns before any amount is cut off.
+// The invoices leave this many columns for the outline, or half of a narrow screen.
+const outline_width = 32
+
+// To make room for large amounts, the titles are shortened this far, and then the outline is.
 const min_title_width = 6
+const min_outline_width = 20
 
 // The two panels' borders, and the heading of the totals.
 const frame_rows = 5
 
 // Shows the lines of one sample invoice, and the totals of as many as fit.
-pub fn show(book: Workbook, state: Size, sample: Size, max_width: Size, height: Size) {
+pub fn show(book: Workbook, state: Size, sample: Size, screen_width: Size, height: Size) {
   pair = Pair.of(book, state, sample)
   all_lines = pair.rows()
   count = min(book.samples.size, max(height - all_lines.size - frame_rows, height.ceil_div(6)))
@@ -26,7 +30,7 @@ pub fn show(book: Workbook, state: Size, sample: Size, max_width: Size, height: 
     totals.push(Pair.of(book, state, at).total_row(book.samples[at]))
   }
 
-  width = min(max(width_of(lines + totals) + 2, min_width), max_width)
+  width = panel_width(lines + totals, screen_width)
   shown = fitted(lines + totals, width - 2)
   ui.column(width: :fixed(width), height: :fill, () => {
     ui.panel(book.samples[sample], height: :fill, () => {
@@ -69,9 +73,29 @@ fn table_row(text: Str, cells: [Text], is_heading: Bool, is_bold: Bool) {
 
 fn width_of(rows: [List<Text>]) -> Size { pages.width_of(aligned(rows)) }
 
-// Lines up the rows, with their titles shortened if they'd be wider than `width`.
+fn amounts_width(rows: [List<Text>]) -> Size { width_of(rows.map(row => [Text()] + row[1..])) }
+
+// Returns the width of the panels, with their borders.
+fn panel_width(rows: [List<Text>], screen_width: Size) -> Int {
+  wanted = max(width_of(rows) + 2, min_width)
+  needed = min_title_width + amounts_width(rows) + 2
+  max(
+    min(wanted, max(screen_width - outline_width, screen_width / 2)),
+    min(needed, screen_width - min_outline_width),
+  )
+}
+
+// Lines up the rows in `width`, with shorter titles if need be. An amount that's cut off can be
+// read as another, so if they still don't fit, Previous is left out, and then Change.
 fn fitted(rows: [List<Text>], width: Int) -> List<Text> {
-  amounts_width = width_of(rows.map(row => [Text()] + row[1..]))
-  title_width = max(width - amounts_width, min_title_width)
-  aligned(rows.map(row => [tui.truncate(row[0], title_width)] + row[1..]))
+  title_width = width - amounts_width(rows)
+  if title_width < min_title_width
+      and (rows[0].find("Previous") else rows[0].find("Change")) is some(column) {
+    return fitted(
+      rows.map(row => row.first_items(column) + row[min(column + 1, row.size)..]),
+      width,
+    )
+  }
+
+  aligned(rows.map(row => [tui.truncate(row[0], max(title_width, min_title_width))] + row[1..]))
 }

@@ -10,9 +10,6 @@ import ./pages { Page }
 import ./workbook { Workbook }
 import ./worked
 
-// The invoices leave this many columns for the outline, or half of a narrow screen.
-const outline_width = 32
-
 const sideways_step = 20
 
 // This runs again after every key or timer, so change the state only inside a handler, such as
@@ -100,7 +97,7 @@ fn page_screen(edit app: App, page: Page) {
 fn panels(edit app: App, book: Workbook) {
   ui.with_size((columns, rows) => ui.row(height: :fill, () => {
     outline_view.show(edit app)
-    invoice_view.show(book, app.state, app.sample, max(columns - outline_width, columns / 2), rows)
+    invoice_view.show(book, app.state, app.sample, columns, rows)
   }))
 }
 
