@@ -199,6 +199,11 @@ test "the states are side by side, and scroll if there are many" {
   expect screen_after("{many}{right.repeat(9)}").lines()[2].contains("Goiás")
 }
 
+test "the selected state is named, even after two long names" {
+  long_names = "sRio Grande do Sul (interestadual)\rsRio Grande do Norte (interestadual)\r"
+  expect screen_after("{long_names}sAcre\r").lines()[0].contains("Acre")
+}
+
 test "the help fits an ordinary terminal's width" {
   expect screen_after("?").contains("Arranging")
   expect pages.width_of(Page.help.lines(example_app(), 77)) <= 77
