@@ -204,6 +204,16 @@ test "the selected state is named, even after two long names" {
   expect screen_after("{long_names}sAcre\r").lines()[0].contains("Acre")
 }
 
+test "whatever the states are called, the bar has the selected one's whole name" {
+  (size, columns) = (each(1, 12, 19, 28, 29, 30, 38, 57), each(80, 100))
+  var app = App.new(Workbook.starter())
+  for letter in ["a", "é", "c", "d", "e"] { _ = press(edit app, "s{letter.repeat(size)}\r") }
+  for _ in 0..app.book.states.size {
+    bar = press(edit app, "\t", (columns, 24)).lines()[0]
+    expect bar.contains(" {app.book.states[app.state].name}")
+  }
+}
+
 test "the help fits an ordinary terminal's width" {
   expect screen_after("?").contains("Arranging")
   expect pages.width_of(Page.help.lines(example_app(), 77)) <= 77
