@@ -127,19 +127,33 @@ fn sample_keys(edit app: App) {
   if is_typed('[') { app.turn_sample(-1) }
 }
 
-// If there are many states, the bar starts near the selected one, so that it stays in sight.
+// The bar starts up to two states before the selected one, as long as that stays in sight.
 fn state_bar(app: App) {
+  ui.with_size(height: :fixed(1), (columns, _) => {
+    var first = max(app.state - 2, 0)
+
+    // The last column may be needed for an ellipsis.
+    while first < app.state
+        and bar_runs(app, first, app.state + 1).sum(run => tui.display_width(run.text)) >= columns {
+      first += 1
+    }
+
+    ui.styled_text(bar_runs(app, first, app.book.states.size), wraps: false)
+  })
+}
+
+// Returns the title, and the states from `first` up to `end`.
+fn bar_runs(app: App, first: Size, end: Size) -> List<Run> {
   var runs: List<Run> = [Run { text: "Tax Base Nesting ", style: Style { bold: true } }]
-  first = max(app.state - 2, 0)
   if first > 0 { runs.push(Run { text: " …" }) }
-  for at in first..app.book.states.size {
+  for at in first..end {
     runs.push(Run {
       text: " {app.book.states[at].name} ",
       style: Style { reverse: at == app.state },
     })
   }
 
-  ui.styled_text(runs, wraps: false)
+  runs
 }
 
 pub fn show_save_problem(problem: Str) {
