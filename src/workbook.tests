@@ -56,3 +56,10 @@ test "a name can't be used twice" {
   expect book.with_state(1, book.states[0]) fails Conflict.repeated(_)
   expect book.with_charge(each(0, 3), book.charges[1]) fails Conflict.repeated(_)
 }
+
+test "a charge that takes another's name is refused for that, and not for their rates" {
+  book = workbook_of("A 60 in; .Goods; B 60 in; .Freight; Discount")
+  expect book.with_charge(1, Charge { ..book.charges[1], name: "Goods" }) fails Conflict.repeated(
+    "Goods"
+  )
+}
