@@ -260,6 +260,10 @@ pub fn Workbook.with_charge(self, at: Size, charge: Charge) -> Workbook {
     result.samples == @samples and is_put(@charges, result.charges, at, charge)
   }
 
+  // A name that's taken is refused for that, whatever the outlines are.
+  spec names = with_item(@charges, at, charge).map(other => other.name)
+  claim (fails Conflict.repeated(_)) == not are_distinct(names)
+
   claim if succeeds {
     all_change(@states, result.states, (before, after) => if at < @charges.size {
       edits.is_renamed(before, after, @charges[at].name, charge.name)

@@ -63,3 +63,21 @@ test "a charge that takes another's name is refused for that, and not for their 
     "Goods"
   )
 }
+
+test "a charge is only ever refused for its name, in any outline" {
+  sketches = [
+    taxed,
+    "A 60 in; .Goods; B 60 in; .Freight; C 60 in; .Discount",
+    "A 50 in; .B 49 in; ..Goods; .C 49 in; ..Freight; ..Discount",
+    "A 99 in; .Goods; .Freight; B 99 in; .Discount; Goods; C 99 in; .D 99 in",
+  ]
+  book = workbook_of(each(sketches)).rearranged(0, outline_of(each(sketches)))
+  (at, name) = (each(0..=3), each("Goods", "Freight", "Discount", "goods", "A", "Bolts"))
+  charge = Charge { name, kind: :price, amounts: [1] }
+  owner = book.charges.find_where(other => other.name.equals_no_case_ascii(name))
+  if owner is none or owner == at {
+    expect book.with_charge(at, charge).charges[at] == charge
+  } else {
+    expect book.with_charge(at, charge) fails Conflict.repeated(_)
+  }
+}
