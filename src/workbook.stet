@@ -272,13 +272,17 @@ pub fn Workbook.with_charge(self, at: Size, charge: Charge) -> Workbook {
     })
   }
 
+  // An outline knows a charge by its name, so it would take two of one name for one charge.
+  charges = with_item(@charges, at, charge)
+  if first_repeat(charges.map(other => other.name)) is some(name) { fail Conflict.repeated(name) }
+
   states = @states_after(arrangement => if @charges.get(at) is some(was) {
     edits.rename_charge(arrangement, was.name, charge.name)
   } else {
     Outline.of(arrangement.lines + [Line { depth: 0, entry: :charge(charge.name) }])
   })
 
-  Workbook.of(@samples, with_item(@charges, at, charge), states)
+  Workbook.of(@samples, charges, states)
 }
 
 pub fn Workbook.without_charge(self, at: Size) -> Workbook {
