@@ -11,6 +11,14 @@
   program gives that invoice no total, and says which base the discounts exceed.
 - **Can two taxes on different bases each include the other,** as ICMS and IPI do on a sale to a final
   consumer? Nesting can't say that, so the program can't. Taxes include each other only by sharing a base.
+- **Is a printed report "my work"?** `p` replaces any earlier report without asking, even one that has
+  my own notes in it or came from another workbook. It could take a new file name each time instead.
+- **Should removing a state, a sample invoice or a charge ask first?** One key does it, and it's saved at
+  once, so after `X` and `q` the state is gone for good. It could ask, or keep a copy of the file.
+- **May a charge be called like a tax, "Total" or "Rounding difference"?** It may, and the invoice then
+  has two lines of one name, though its sums are right. Such names could be refused.
+- **How long are real names?** A form shows 18 columns of each, so "Frete rodoviário municipal" and
+  "Frete rodoviário interestadual" look alike there. Its labels could be wider, or wrap.
 
 ## Rules that must always hold
 1. A tax is charged on what I nested under it, and on nothing else.
@@ -41,7 +49,7 @@
 - Two charges, two states, two sample invoices or two taxes of one state can't have the same name, even
   in different case. There's always at least one state and one sample invoice.
 - If the invoice panels have no room for whole amounts, they leave out Previous, and then Change. At 80
-  columns that takes a billion reais. The worked page always has both.
+  columns, amounts under a billion reais always fit. The worked page has both columns.
 - Undo goes back to the start of the session, and isn't saved.
 - If a save fails, or someone else has changed the file, the screen says so and the file is left alone.
   Work that's still unsaved at the end is printed as JSON, and the exit code is 1.

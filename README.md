@@ -54,13 +54,14 @@ The example's rates are only illustrations. In it, press End to select Freight, 
 An invoice has a total unless a tax's base or the whole sum is negative, and then the reason given is
 true. If the discounts don't exceed the other charges, under any tax or overall, there's always a total.
 
-**What's refused.** Every change and every file is checked. The checks are proved to refuse just these,
-and to give a kind of reason that's true:
+**What's refused.** Every change and every file is checked, once its text has been read. The checks are
+proved to refuse just these, and to give a kind of reason that's true:
 - An outline whose self-inclusive rates reach 100% on one base or over one charge, that has two taxes
   of one name, or that nests a line under anything but a tax.
 - A workbook with no state or no sample invoice; with two charges, states or sample invoices of one
   name; with a charge that hasn't one amount for each invoice; or with an outline, present or previous,
   that lacks one of the charges or has another.
+- A charge that's given another's name, which is always refused for that reason.
 
 **Editing.** When an edit is accepted:
 - A move takes a row and what's under it out of their old outer bases and into the new ones. Nothing
@@ -74,13 +75,14 @@ and to give a kind of reason that's true:
 An edit that's reported as refused, from a key or a form, changes nothing but the message.
 
 **Saving.** A workbook's JSON reads back as the same workbook. When the screen closes, by a key, a signal
-or a failure of the terminal, either any changes have had a save that reported success, or the
-workbook is printed and the program fails.
+or a failure of the terminal, either any changes have had a save that reported success and isn't known
+to be gone, or the workbook is printed and the program fails. Noticing that it's gone is only tested.
 
 ## Where the proofs stop
 - They cover calls that finish, so they don't rule out a panic or running out of memory.
-- They end at an invoice's numbers, and begin at an editing action. The text that shows the numbers,
-  and which key calls which action, are only tested.
+- They end at an invoice's numbers. The text that shows them is only tested.
+- They say what an edit does to the row that it's given. That a key or a form makes the edit you meant,
+  to the row you selected and with the values you typed, is only tested.
 - They take as given which rounding each mark names, how many of a rate's units make 100%, and which
   names the Unicode library counts as the same.
 
@@ -91,11 +93,13 @@ workbook is printed and the program fails.
 - That a fair edit isn't refused. src/small_outlines.tests tries moves, additions, removals, splits and
   joins on some 13,000 outlines of up to five lines.
 - The keys and the screen. After each key of a random run, src/sessions.tests checks what changed, and
-  the numbers in the invoice panels, the worked page and the totals of all states.
+  the numbers in the invoice panels, the worked page and the totals of all states. src/view.tests
+  checks that amounts are shown whole, from 60 columns up, and that the selected state is named.
 - That a rounding difference is at most half a centavo for each unrounded tax and for the total.
 - Reading typed numbers, and which names and rates a refusal quotes.
 - What reaches the disk: saving as you work, a failing disk, a crash, a power cut, several runs that
-  save at once, and leaving someone else's file alone. Also the text that's printed for unsaved work.
+  save at once, a file that's replaced or removed meanwhile, and leaving someone else's file alone. Also
+  the text that's printed for unsaved work.
 - That a fraction keeps its value when it's reduced is checked on every call.
 
 ## The code
