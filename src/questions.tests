@@ -1,4 +1,5 @@
 // Runs the whole program on a simulated machine, to see what its questions do to the files.
+import random
 import tasks
 import extra/tui
 import server/scenarios { HostProcess, read_file, start_command, write_file }
@@ -50,5 +51,55 @@ test "p asks before it prints over my note" with scenarios {
     printed = press(run, "y")
     expect printed.contains("Printed every") and printed.contains("Worked calculation: Small order")
     expect read_file(report) == fresh_report()
+  })
+}
+
+// What I do at the keys, and what I do to the report in an editor.
+type Step = print | agree | edit_book | hang_up | add_a_note | change_a_word | write_other | remove
+
+test "whatever happens to the report, p replaces it unasked only if nothing of mine is lost"
+    with scenarios {
+  set_time_limit(120s)
+  seed = each(0..12)
+  scenarios.run(program.main, autostart: false, files: [("book.json", example)], () => {
+    steps = Step.all[..] + [:print, :print, :print, :print, :agree, :agree, :add_a_note, :remove]
+    var rng = random.new(u64(seed)), run = start()
+    var expected: Text? = none, last_printed: Text? = none, is_asking = false
+    for _ in 0..50 {
+      step = steps[rng.below(steps.size)]
+      is_other = expected is some(text) and not text.starts_with("Worked calculations")
+      var keys = "", prints = false
+      match step {
+        :print => {
+          is_safe = expected is none or expected == last_printed or expected == fresh_report()
+          (keys, prints) = ("p", not is_asking and is_safe)
+          is_asking = not is_asking and not is_safe and not is_other
+        }
+        :agree => (keys, prints, is_asking) = ("y", is_asking and not is_other, false)
+        :edit_book => (keys, is_asking) = ("\x1b[H\x1b[Br", false)
+        :hang_up => {
+          run.signal(:hup)
+          expect run.wait_for_exit(10s) is not none
+          (run, last_printed, is_asking) = (start(), none, false)
+        }
+        :add_a_note => expected = expected.map(text => "{text}My note\n")
+        :change_a_word => expected = expected.map(text => text.replace("Step", "Item"))
+        :write_other => expected = "Shopping list\n"
+        :remove => expected = none
+      }
+
+      if step is :add_a_note | :change_a_word | :write_other | :remove {
+        if expected is some(text) {
+          write_file(report, text)
+        } else {
+          scenarios.remove_file(report)
+        }
+      }
+
+      screen = press(run, keys)
+      if prints { (expected, last_printed) = (fresh_report(), fresh_report()) }
+      expect read_file(report) == expected
+      expect asks_to_replace(screen) == is_asking
+    }
   })
 }
