@@ -41,6 +41,11 @@ The example's rates are only illustrations. In it, press End to select Freight, 
 | `p` | Print every worked calculation to worked-calculations.txt, or the file that `--report` names |
 | `?`, `q` | Help; quit. The workbook is saved as it changes |
 
+`p` prints at once if there's no file, or it holds just what this run last printed or is about to print.
+It asks before replacing any other report, and never replaces a file that isn't a report.
+
+At a question, `y` or `Y` goes ahead and Ctrl-C quits. Any other key declines, and does nothing else.
+
 ## What's proved
 **The calculation.** On every invoice that has a total:
 - A tax's base has just the charges and taxes that are nested under it, each once, and the

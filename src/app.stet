@@ -13,6 +13,12 @@ pub type Notice = quiet | done(Text) | refused(Text)
 // A line that has been picked up, to be moved or repeated under the row that's selected next.
 pub data Held { line: Size, is_repeat: Bool }
 
+// Something that would destroy the user's work, and so waits for a yes.
+pub type Question = replace_report(file: Text)
+
+// `agreed` is a request to print even over a report that may have the user's notes in it.
+pub type ReportRequest = unasked | agreed
+
 // What undo goes back to.
 pub data Version { book: Frozen<Workbook>, state: Size, sample: Size, cursor: Spot? }
 
@@ -24,12 +30,13 @@ pub data App {
   cursor: Spot? = none,
   held: Held? = none,
   form: Form? = none,
+  question: Question? = none,
   page: Page? = none,
   // How far the page is scrolled sideways.
   first_column: Size = 0,
   notice: Notice = :quiet,
   // The view uses no files, so it leaves printing to main.
-  wants_report: Bool = false,
+  report_request: ReportRequest? = none,
   past: List<Version> = [],
   undone: List<Version> = [],
 }
@@ -433,6 +440,27 @@ pub fn App.remove_state(edit self) {
   @commit(@book.without_state(@state), "Removed {@book.states[@state].name}. Press u to undo.")
   @state = min(@state, @book.states.size - 1)
   @cursor = none
+}
+
+pub fn App.ask(edit self, question: Question) {
+  claim identical(self, App { ..old self, question, notice: :quiet })
+
+  @question = question
+  @notice = :quiet
+}
+
+pub fn App.decline(edit self) {
+  claim identical(self, App { ..old self, question: none })
+
+  @question = none
+}
+
+// Does what the open question asks about.
+pub fn App.agree(edit self) {
+  question = @question.take() else return
+  match question {
+    :replace_report(_) => @report_request = :agreed
+  }
 }
 
 pub fn App.open_page(edit self, page: Page?) {

@@ -9,7 +9,7 @@ import terminal
 import extra/term_ui as ui
 import ./app { App }
 import ./saved
-import ./store { Failure, Store }
+import ./store { Failure, Printer, Store }
 import ./view
 import ./workbook { Workbook }
 import ./worked
@@ -32,7 +32,7 @@ const save_interval = 250ms
 const check_interval = 1s
 
 // `save_problem` is why the last save failed, if it did.
-type State { app: App, file: Store, save_problem: Text? = none }
+type State { app: App, file: Store, printer: Printer, save_problem: Text? = none }
 
 spec fn State.is_saved(self) -> Bool {
   @file.saved_book == @app.book and @file.last_save is not :gone
@@ -73,11 +73,14 @@ fn autosave(path: Path, edit state: State) {
   if state.save_problem is some(problem) { view.show_save_problem(problem) }
 }
 
-fn print_to_file(path: Path, edit app: App) {
-  app.wants_report = false
+fn print_if_requested(path: Path, edit printer: Printer, edit app: App) {
+  request = app.report_request.take() else return
   app.notice = :done("Printed every worked calculation to {path.display()}.")
-  store.save_report(path, app.book.value) catch failure {
-    app.notice = :refused("Not printed: {failure.message}.")
+  printer.print(path, app.book.value, may_replace: request is :agreed) catch e {
+    match e {
+      store.OtherReport(_) => app.ask(:replace_report(path.display()))
+      Failure(failure) => app.notice = :refused("Not printed: {failure.message}.")
+    }
   }
 }
 
@@ -89,7 +92,7 @@ fn run_on_screen(path: Path, report: Path, edit state: State) -> ui.Ending {
   (ending, received) = terminal.full_screen(time_to_stop, screen => with ScreenIo = screen.io() {
     ui.run(edit state, (edit draft, edit provider) => with ui.View = edit provider {
       view.show(edit draft.app)
-      if draft.app.wants_report { print_to_file(report, edit draft.app) }
+      print_if_requested(report, edit draft.printer, edit draft.app)
       autosave(path, edit draft)
     })
   }) catch e {
@@ -122,7 +125,7 @@ fn run(options: Options) -> u8 {
     return 0
   }
 
-  var state = State { app: App.new(file.saved_book.value), file }
+  var state = State { app: App.new(file.saved_book.value), file, printer: Printer.new() }
   report: Path = options.report?.path() else "worked-calculations.txt"
   match run_on_screen(path, report, edit state) {
     :quit => 0

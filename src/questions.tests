@@ -54,6 +54,39 @@ test "p asks before it prints over my note" with scenarios {
   })
 }
 
+test "p prints at once over its own last report, or over the same one" with scenarios {
+  scenarios.run(program.main, autostart: false, files: [("book.json", example)], () => {
+    run = start()
+    expect press(run, "p").contains("Printed every") and read_file(report) == fresh_report()
+    expect press(run, "\x1b[Fm\x1b[B\x1b[B\rp").contains("Printed every")
+    expect read_file(report) == fresh_report() and fresh_report().contains("1.538,43")
+    run.type_text("q")
+    expect run.wait_for_exit(1s) == 0
+    expect press(start(), "p").contains("Printed every")
+  })
+}
+
+test "a file that stops being a report while the question is open is left alone" with scenarios {
+  scenarios.run(program.main, autostart: false, files: [("book.json", example)], () => {
+    run = start()
+    _ = press(run, "p")
+    _ = add_note()
+    expect asks_to_replace(press(run, "p"))
+    write_file(report, "Shopping list")
+    expect press(run, "y").contains("holds something else") and read_file(report) == "Shopping list"
+  })
+}
+
+test "of two runs that print different reports at once, one prints and the other asks"
+    with scenarios {
+  scenarios.run(program.main, autostart: false, files: [("book.json", example)], () => {
+    runs = [start(), start_command("new.json", has_terminal: true)]
+    for run in runs { run.type_text("p") }
+    asks = runs.map(run => asks_to_replace(press(run, "")))
+    expect asks[0] != asks[1] and (read_file(report) == fresh_report()) == asks[1]
+  })
+}
+
 // What I do at the keys, and what I do to the report in an editor.
 type Step = print | agree | edit_book | hang_up | add_a_note | change_a_word | write_other | remove
 

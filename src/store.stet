@@ -78,18 +78,32 @@ pub fn Store.save(edit self, path: Path, book: Frozen<Workbook>) {
   self = Store { saved_book: book, last_save: :in_file, own_contents: [bytes] }
 }
 
-// Writes the worked calculations to a text file. It replaces an earlier report, but nothing else.
-pub fn save_report(path: Path, book: Workbook) {
+// `last_printed` is shared, since it can be large and the screen's state is copied at every key.
+pub type Printer { last_printed: Frozen<List<u8>>? = none }
+
+pub fn Printer.new() -> Printer { Printer {} }
+
+// The file holds a report that may have the user's notes in it.
+pub data OtherReport {}
+
+// Writes the worked calculations to a text file. It never replaces a file that isn't a report, and
+// needs `may_replace` for a report that's neither this one nor the one that it last printed.
+pub fn Printer.print(edit self, path: Path, book: Workbook, may_replace: Bool) {
   report = worked.report(book).into_bytes()
   io.update(path, had => {
-    if had is some(found) and not found.starts_with(worked.heading) {
+    found = had else return report
+    if not found.starts_with(worked.heading) {
       fail Failure {
         message: "{path.display()} holds something else, so name another file with --report",
       }
     }
 
+    is_own = found == report or (@last_printed is some(last) and found == last.value)
+    if not is_own and not may_replace { fail OtherReport {} }
     report
   }) catch io.Error(e) {
     fail Failure { message: "{e}" }
   }
+
+  @last_printed = Frozen.of(report)
 }

@@ -7,6 +7,7 @@ import ./form_view
 import ./invoice_view
 import ./outline_view
 import ./pages { Page }
+import ./question_view
 import ./workbook { Workbook }
 import ./worked
 
@@ -16,9 +17,16 @@ const sideways_step = 20
 // `if ui.is_pressed(…)` or `if ui.every(…)`.
 pub fn show(edit app: App) {
   state_bar(app)
-  if app.page is some(page) { return page_screen(edit app, page) }
-  if app.held is some(held) { placing_screen(edit app, held) } else { outline_screen(edit app) }
+  if app.page is some(page) {
+    page_screen(edit app, page)
+  } else if app.held is some(held) {
+    placing_screen(edit app, held)
+  } else {
+    outline_screen(edit app)
+  }
+
   form_view.show(edit app)
+  question_view.show(edit app)
 }
 
 fn outline_screen(edit app: App) {
@@ -52,7 +60,7 @@ fn outline_screen(edit app: App) {
   if is_typed('U') { app.redo() }
   if is_typed('w') { app.open_page(:worked) }
   if is_typed('v') { app.open_page(:states) }
-  if is_typed('p') { app.wants_report = true }
+  if is_typed('p') { app.report_request = :unasked }
   if is_typed('?') { app.open_page(:help) }
   if is_typed('q') { ui.quit() }
   state_keys(edit app)
@@ -88,7 +96,7 @@ fn page_screen(edit app: App, page: Page) {
 
   show_notice(app.notice, if page is :worked { worked.legend } else { "" })
   ui.label("↑↓←→ scroll  [ ] invoice  Tab state  p print  Esc back", style: Style { dim: true })
-  if is_typed('p') { app.wants_report = true }
+  if is_typed('p') { app.report_request = :unasked }
   if ui.is_pressed(:escape) or is_typed('q') { app.open_page(none) }
   state_keys(edit app)
   sample_keys(edit app)
