@@ -136,3 +136,19 @@ test "whatever happens to the report, p replaces it unasked only if nothing of m
     }
   })
 }
+
+test "a removal that I never answer leaves the file as it was" with scenarios {
+  (keys, ending) = (each("X", "D", "\x1b[Fx"), each("qq", "\x03", "hangup"))
+  scenarios.run(program.main, autostart: false, files: [("book.json", example)], () => {
+    run = start()
+    _ = press(run, keys)
+    if ending == "hangup" { run.signal(:hup) } else { run.type_text(ending) }
+    code = run.wait_for_exit(10s)
+    expect read_file("book.json") == example.utf8()
+    expect code == match ending {
+      "qq" => 0
+      "hangup" => 129
+      else => 130
+    }
+  })
+}
