@@ -6,6 +6,7 @@ import extra/term_ui as ui
 import ./app { App }
 import ./edits
 import ./invoice { Invoice }
+import ./names { Name }
 import ./numbers { show_centavos, show_change }
 import ./outline { Outline }
 import ./saved
@@ -213,4 +214,47 @@ test "each key changes only what it should, and every screen follows" {
 
   expect Gesture.all.filter(gesture => gesture.effect is not :looks and not changed_by.has(gesture))
     == []
+}
+
+fn names_in(book: Workbook) -> List<Name> {
+  book.states.map(state => state.name) + book.samples + book.charges.map(charge => charge.name)
+}
+
+// Returns the state, sample invoice or charge that a removing key would take away.
+fn at_stake(app: App, key: Str) -> Name? {
+  if key == "X" {
+    return if app.book.states.size > 1 { app.book.states[app.state].name } else { none }
+  }
+
+  if key == "D" {
+    return if app.book.samples.size > 1 { app.book.samples[app.sample] } else { none }
+  }
+
+  :charge(name) = app.lines()[(try app.cursor).line].entry else return none
+  if app.lines().count(line => line.is_charge(name)) == 1 { name } else { none }
+}
+
+test "wherever I am, a removing key takes only what it named, and only after a yes" {
+  set_time_limit(120s)
+  var app = App.new(saved.decode(example)), rng = random.new(u64(each(0..6)))
+  for turn in 0..25 {
+    _ = press(
+      edit app,
+      Gesture.all[rng.below(Gesture.all.size)].keys.replace("#", "{turn}") + "\x1b",
+    )
+    for key in ["X", "D", "x", "\x1b[3~"] {
+      var trial = copy app
+      screen = press(edit trial, key)
+      expect names_in(trial.book.value) == names_in(app.book.value)
+      expect screen.any(row => row.starts_with("Press y")) == (at_stake(app, key) is not none)
+
+      name = at_stake(app, key) else continue
+      expect screen.any(row => row.starts_with("Remove") and row.ends_with(" {name}?"))
+      expect trial.book == app.book
+      _ = press(edit trial, "y")
+      expect names_in(trial.book.value) == names_in(app.book.value).filter(other => other != name)
+      trial.undo()
+      expect trial.book == app.book
+    }
+  }
 }
