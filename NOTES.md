@@ -11,8 +11,6 @@
   program gives that invoice no total, and says which base the discounts exceed.
 - **Can two taxes on different bases each include the other,** as ICMS and IPI do on a sale to a final
   consumer? Nesting can't say that, so the program can't. Taxes include each other only by sharing a base.
-- **Should removing a state, a sample invoice or a charge ask first?** One key does it, and it's saved at
-  once, so after `X` and `q` the state is gone for good. It could ask, or keep a copy of the file.
 - **May a charge be called like a tax, "Total" or "Rounding difference"?** It may, and the invoice then
   has two lines of one name, though its sums are right. Such names could be refused.
 - **How long are real names?** A form shows 18 columns of each, so "Frete rodoviário municipal" and
@@ -29,7 +27,8 @@
 8. An outline is refused, or an invoice left with no total, only for a reason that I'm told and that's true.
 9. A move changes the bases of what I moved and nothing else, in that state alone, and is compared with
    the arrangement just before it.
-10. Nothing that I wrote in a report is overwritten, unless I said yes to a question that named it.
+10. No state, sample invoice or charge is removed by a removing key, and nothing that I wrote in a report
+    is overwritten, unless I said yes to a question that named it.
 11. A question that I decline, or never answer, changes neither my workbook nor any file.
 
 ## Other rules that a user would notice
@@ -56,5 +55,6 @@
 - Once a run has saved, it checks the file every second and at the end. Work that someone has replaced
   counts as unsaved, and a file that was removed is saved again. A run that only looks isn't warned.
 - A file that isn't a valid workbook is refused, and left alone.
+- A paste declines a question, even if it's a y. The mouse doesn't answer one.
 - A report is any file that begins with the report's heading. A yes replaces the report that's in the
   named file by then, even if it was edited again while the question was open.

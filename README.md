@@ -44,6 +44,9 @@ The example's rates are only illustrations. In it, press End to select Freight, 
 `p` prints at once if there's no file, or it holds just what this run last printed or is about to print.
 It asks before replacing any other report, and never replaces a file that isn't a report.
 
+The program also asks before removing a state, a sample invoice, or a charge's last line in a state,
+which takes the charge from every state and invoice. One undo brings any of them back.
+
 At a question, `y` or `Y` goes ahead and Ctrl-C quits. Any other key declines, and does nothing else.
 
 ## What's proved

@@ -13,8 +13,10 @@ pub type Notice = quiet | done(Text) | refused(Text)
 // A line that has been picked up, to be moved or repeated under the row that's selected next.
 pub data Held { line: Size, is_repeat: Bool }
 
+pub type Removal = state(Size) | sample(Size) | charge(Size)
+
 // Something that would destroy the user's work, and so waits for a yes.
-pub type Question = replace_report(file: Text)
+pub type Question = remove(Removal) | replace_report(file: Text)
 
 // `agreed` is a request to print even over a report that may have the user's notes in it.
 pub type ReportRequest = unasked | agreed
@@ -342,16 +344,17 @@ pub fn App.join_or_split(edit self) {
   }
 }
 
-// Removes a tax, or one of a charge's lines. With its last line, the charge itself goes.
+// Removes a tax, or one of a charge's lines. The charge itself would go with its last line, so
+// then it only asks.
 pub fn App.remove(edit self) {
   claim if succeeds { @can_undo_to(old self) }
   claim if succeeds and old @cursor is some(spot) {
     lines = (old self).lines()
     entry = lines[spot.line].entry
     if entry is :charge(name) and lines.count(line => line.entry == entry) == 1 {
-      @book.charges == (old @book).charges.without((old @book).find_charge(name))
+      @book == old @book and @question == :remove(:charge(@book.find_charge(name)))
     } else {
-      @is_rearranged_from(old self)
+      @is_rearranged_from(old self) and @question == old @question
     }
   }
 
@@ -366,12 +369,7 @@ pub fn App.remove(edit self) {
     return @rearrange(edits.remove(@outline(), spot), "Removed one of the lines for {name}.")
   }
 
-  row = @cursor_row()
-  @commit(
-    @book.without_charge(@book.find_charge(name)),
-    "Removed {name} from every state and invoice. Press u to undo.",
-  )
-  @cursor = @rows()[row - 1]
+  @ask_to_remove(:charge(@book.find_charge(name)))
 }
 
 // Changes the charge at `at`, or adds one under the selected tax, or beside the selected charge.
@@ -423,23 +421,51 @@ pub fn App.set_state(edit self, at: Size, name: Name) {
   @state = at
 }
 
-pub fn App.remove_sample(edit self) {
-  claim if succeeds {
-    @can_undo_to(old self) and @book.samples == (old @book).samples.without(old @sample)
+// Whether this has gone, and no other state, sample invoice or charge has.
+spec fn is_all_that_went(removal: Removal, before: Workbook, after: Workbook) -> Bool {
+  match removal {
+    :state(at) => after.states == before.states.without(at) and after.has_invoices_of(before)
+    :sample(at) => after.samples == before.samples.without(at)
+      and after.states == before.states
+      and after.charges.size == before.charges.size
+    :charge(at) => after.charges == before.charges.without(at)
+      and after.samples == before.samples
+      and after.states.size == before.states.size
   }
-
-  @commit(@book.without_sample(@sample), "Removed {@book.samples[@sample]}. Press u to undo.")
-  @sample = min(@sample, @book.samples.size - 1)
 }
 
-pub fn App.remove_state(edit self) {
+// This is private so that a key can only reach it through a question.
+fn App.carry_out(edit self, removal: Removal) {
+  match removal {
+    :state(at) => {
+      @commit(@book.without_state(at), "Removed {@book.states[at].name}. Press u to undo.")
+      @state = min(@state, @book.states.size - 1)
+      @cursor = none
+    }
+    :sample(at) => {
+      @commit(@book.without_sample(at), "Removed {@book.samples[at]}. Press u to undo.")
+      @sample = min(@sample, @book.samples.size - 1)
+    }
+    :charge(at) => {
+      row = @cursor_row()
+      @commit(
+        @book.without_charge(at),
+        "Removed {@book.charges[at].name} from every state and invoice. Press u to undo.",
+      )
+      @cursor = @rows()[row - 1]
+    }
+  }
+}
+
+// The removal is tried on a copy first, so that one that would be refused is refused at once.
+pub fn App.ask_to_remove(edit self, removal: Removal) {
   claim if succeeds {
-    @can_undo_to(old self) and @book.states == (old @book).states.without(old @state)
+    identical(self, App { ..old self, question: :remove(removal), notice: :quiet })
   }
 
-  @commit(@book.without_state(@state), "Removed {@book.states[@state].name}. Press u to undo.")
-  @state = min(@state, @book.states.size - 1)
-  @cursor = none
+  var trial = copy self
+  trial.carry_out(removal)
+  @ask(:remove(removal))
 }
 
 pub fn App.ask(edit self, question: Question) {
@@ -457,8 +483,18 @@ pub fn App.decline(edit self) {
 
 // Does what the open question asks about.
 pub fn App.agree(edit self) {
+  claim if succeeds { @can_undo_to(old self) }
+  claim if old @question is some(:remove(removal)) {
+    if succeeds { is_all_that_went(removal, (old @book).value, @book.value) }
+  } else {
+    @book == old @book
+  }
+
+  claim @report_request == old @report_request or old @question is some(:replace_report(_))
+
   question = @question.take() else return
   match question {
+    :remove(removal) => @carry_out(removal)
     :replace_report(_) => @report_request = :agreed
   }
 }

@@ -2,11 +2,12 @@
 import extra/term_ui as ui
 import extra/tui { Style }
 import ./app { App, Question }
+import ./workbook { Workbook }
 
 pub fn show(edit app: App) {
   question = app.question else return
   ui.dialog("question", "Are you sure?", width: :fit, gap: 1, () => {
-    ui.text(wording(question))
+    ui.text(wording(question, app.book.value))
     ui.text("Press y to go ahead, or any other key to cancel.", style: Style { bold: true })
   })
 
@@ -22,8 +23,13 @@ pub fn show(edit app: App) {
   })
 }
 
-fn wording(question: Question) -> Text {
+fn wording(question: Question, book: Workbook) -> Text {
   match question {
+    :remove(:state(at)) =>
+      "Remove the state {book.states[at].name}?\nIts outline and its rates go with it."
+    :remove(:sample(at)) => "Remove the sample invoice {book.samples[at]}?\nIts amounts go with it."
+    :remove(:charge(at)) =>
+      "Remove the charge {book.charges[at].name}?\nIt goes from every state and invoice."
     :replace_report(file) =>
       "Replace {file}?\nIt holds a different report, and any notes in it will be lost."
   }

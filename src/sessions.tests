@@ -44,13 +44,13 @@ table Gesture   | keys: Str                         | effect: Effect {
   rounding      | "r"                               | :arranges
   join          | "j"                               | :arranges
   new_tax       | "tT#\r17,5\r"                     | :arranges
-  remove        | "x"                               | :removes_row
+  remove        | "xy"                              | :removes_row
   new_discount  | "dCoupon #\r700\r1\r2\r3\r4\r5\r" | :adds_charge
   new_sample    | "nOrder #\r123,45\r\r\r\r\r\r"    | :edits_samples
-  remove_sample | "D"                               | :edits_samples
+  remove_sample | "Dy"                              | :edits_samples
   new_state     | "sState #\r"                      | :adds_state
   rename_state  | "SState #\r"                      | :renames_state
-  remove_state  | "X"                               | :removes_state
+  remove_state  | "Xy"                              | :removes_state
 }
 
 // Types the keys, and returns each stretch of text between the screen's borders, singly spaced.

@@ -52,10 +52,16 @@ fn outline_screen(edit app: App) {
   if ui.is_pressed(:enter) { app.form = form.for_selection(app) }
   if is_typed('n') { app.form = form.for_sample(app, is_new: true) }
   if is_typed('N') { app.form = form.for_sample(app, is_new: false) }
-  if is_typed('D') { app.attempt(draft => draft.remove_sample()) }
+  if is_typed('D') {
+    app.attempt(draft => draft.ask_to_remove(:sample(draft.sample)))
+  }
+
   if is_typed('s') { app.form = form.for_state(app, is_new: true) }
   if is_typed('S') { app.form = form.for_state(app, is_new: false) }
-  if is_typed('X') { app.attempt(draft => draft.remove_state()) }
+  if is_typed('X') {
+    app.attempt(draft => draft.ask_to_remove(:state(draft.state)))
+  }
+
   if is_typed('u') { app.undo() }
   if is_typed('U') { app.redo() }
   if is_typed('w') { app.open_page(:worked) }

@@ -1,4 +1,5 @@
 // A Session runs the view with no terminal.
+import ./app { Question }
 import ./comparison { Pair }
 import ./saved
 import ./sketch { sketch_of, workbook_of }
@@ -119,12 +120,74 @@ test "a change that brings self-inclusive rates to 100% is refused, and changes 
 
 test "undo brings back a charge that was removed, and redo removes it again" {
   var app = example_app()
-  expect not press(edit app, "{down.repeat(7)}x").contains("│ Freight")
+  expect not press(edit app, "{down.repeat(7)}xy").contains("│ Freight")
   _ = press(edit app, "\tu")
   expect app.book.value == saved.decode(example) and app.state == 0
   expect press(edit app, "u").contains("nothing to undo")
   _ = press(edit app, "U")
   expect app.book.charges.size == 2
+}
+
+test "X asks about the state, and the last one is refused with no question" {
+  var app = example_app()
+  expect press(edit app, "X").contains("Remove the state São Paulo?")
+  expect press(edit app, "q") == screen_after("")
+  _ = press(edit app, "XY")
+  expect app.book.states.map(state => state.name) == ["Bahia"]
+  expect press(edit app, "X").contains("at least one state") and app.question is none
+  expect has_row(press(edit app, "u"), "Total 1.504,28") and app.book.value == saved.decode(example)
+}
+
+test "x asks about a charge's last line, but not about a tax" {
+  var app = example_app()
+  screen = press(edit app, "{down.repeat(7)}x", (each(60, 80), 24))
+  expect screen.contains("Remove the charge Freight?")
+    and screen.contains("every state and invoice")
+  expect screen.contains("Press y to go ahead, or any other key to cancel.")
+  expect has_row(press(edit app, "y"), "Total 1.404,28")
+  expect has_row(press(edit app, "u"), "Total 1.504,28")
+  expect has_row(screen_after("{down}x"), "Total 1.504,28 1.376,62")
+}
+
+test "any key but y declines a question, and does nothing else" {
+  question = each(
+    Question.remove(:state(0)),
+    :remove(:sample(0)),
+    :remove(:charge(1)),
+    :replace_report("report.txt"),
+  )
+
+  // After the arrows come Delete, Shift-Tab, Page Up, F1, Alt-Y and a pasted y.
+  var keys: List<Text> = [
+    up,
+    down,
+    left,
+    right,
+    "\x1b[3~",
+    "\x1b[Z",
+    "\x1b[5~",
+    "\x1bOP",
+    "\x1by",
+    "\x1b[200~y\x1b[201~",
+  ]
+  for code in 0..128 { keys.push("{Char(u8(code))}") }
+
+  var before = example_app()
+  _ = press(edit before, down.repeat(7))
+  for key in keys {
+    if key is "y" | "Y" | "\x03" { continue }
+    var app = App { ..before, question }, session = ui.Session.new((80, 24))
+    session.send_keys(key)
+    _ = session.render((edit provider) => with ui.View = edit provider { show(edit app) })
+    expect app == before and not session.has_quit()
+  }
+}
+
+test "the mouse neither answers a question nor selects another row behind it" {
+  click_or_wheel = each("\x1b[<0;5;3M\x1b[<0;5;3m", "\x1b[<64;5;3M")
+  asked = "{down.repeat(7)}x"
+  expect screen_after(asked + click_or_wheel) == screen_after(asked)
+  expect screen_after("{asked}{click_or_wheel}y") == screen_after("{asked}y")
 }
 
 test "an outline is built from the starter" {
@@ -167,7 +230,7 @@ test "a sample invoice is added, edited and removed" {
   var app = App.new(workbook_of(nested))
   expect has_row(press(edit app, "nLarge\r2.000\r\r0\r"), "Large 2.850,00")
   expect has_row(press(edit app, "N\r\r0\r\r"), "Large 2.750,00")
-  expect press(edit app, "DD").contains("at least one") and app.book.samples == ["Sample"]
+  expect press(edit app, "DyD").contains("at least one") and app.book.samples == ["Sample"]
 }
 
 test "a new state starts as a copy, and then changes alone" {
@@ -175,7 +238,7 @@ test "a new state starts as a copy, and then changes alone" {
   _ = press(edit app, "sBahia\r{down}xSCeará\r")
   expect app.book.states.map(state => state.name) == ["São Paulo", "Ceará"]
   expect app.book.states[0].outline != app.book.states[1].outline
-  _ = press(edit app, "X")
+  _ = press(edit app, "Xy")
   expect app.book.value == workbook_of(nested)
 }
 
@@ -288,6 +351,9 @@ const gestures = [
   "U",
   "D",
   "X",
+  "xy",
+  "Dy",
+  "Xy",
   "w",
   "v",
   "?",
@@ -300,7 +366,7 @@ const gestures = [
   "sAcre\r",
 ]
 
-type Key = Int where 0 <= it < 32
+type Key = Int where 0 <= it < 35
 type Side = Int where 0 <= it <= 120
 
 test "whatever keys are typed, the workbook can be saved, and undo goes back to the start" (
