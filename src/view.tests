@@ -295,6 +295,22 @@ test "a long invoice keeps its total in sight, and a long form its refusal" {
     and has_row(screen_with_form, "│ Part 29 1,00")
 }
 
+test "a form tells long names apart" {
+  var app = example_app()
+  _ = press(
+    edit app,
+    "\x1b[F\rFrete rodoviário municipal\r\r\r\rfFrete rodoviário interestadual\r\r\r\r",
+  )
+  screen = press(edit app, "N")
+  expect has_row(screen, "│ Frete rodoviário municipal 100,00")
+  expect has_row(screen, "│ Frete rodoviário interestadual 0,00")
+
+  long_name = "Pedido de revenda para Feira de Santana"
+  _ = press(edit app, escape)
+  _ = press(edit app, "]N{long_name}\r\r\r\r\r")
+  expect has_row(press(edit app, "\x1b[H{down.repeat(5)}\r"), "│ {long_name} 48.250,90")
+}
+
 test "a large invoice doesn't cut off the changes on an ordinary terminal" {
   screen = screen_after("]N\r12.000.000\r900.000\r\r[\x1b[Fm{down}{down}")
   expect has_row(screen, "Total 1.504,28 1.538,43 +34,15")
