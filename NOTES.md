@@ -13,8 +13,6 @@
   consumer? Nesting can't say that, so the program can't. Taxes include each other only by sharing a base.
 - **May a charge be called like a tax, "Total" or "Rounding difference"?** It may, and the invoice then
   has two lines of one name, though its sums are right. Such names could be refused.
-- **How long are real names?** A form shows 18 columns of each, so "Frete rodoviário municipal" and
-  "Frete rodoviário interestadual" look alike there. Its labels could be wider, or wrap.
 
 ## Rules that must always hold
 1. A tax is charged on what I nested under it, and on nothing else.

@@ -9,6 +9,8 @@ recalculates your sample invoices beside the previous arrangement. It knows no r
     out/taxnest book.json            # a file that isn't there yet starts a new workbook
     out/taxnest book.json --print    # prints every worked calculation, and exits
 
+The screen needs 60 columns. With 80 or more, every form shows a field's name whole, up to 40 columns.
+
 The example's rates are only illustrations. In it, press End to select Freight, `m` to pick it up, and
 ↓ twice to see what putting it under ICMS would do:
 
