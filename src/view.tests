@@ -227,6 +227,25 @@ test "a form that's refused stays open, and changes nothing" {
   expect app.form is none and app.book.value == workbook_of(nested)
 }
 
+// Returns the keys that rename the example's last row, which is its freight.
+fn rename_freight(name: Str) -> Text { "\x1b[F\r{name}\r\r\r\r" }
+
+test "a form refuses a name that another of an invoice's lines has" {
+  (keys, reason) = each(
+    (rename_freight("icms"), "ICMS is a tax in São Paulo."),
+    (rename_freight("total"), `"Total" is one of an invoice's own lines.`),
+    (rename_freight("Rounding difference"), `"Rounding difference" is one of`),
+    (rename_freight("FECP"), "FECP is a tax in Bahia."),
+    ("tGoods\r5\r", "Goods is a charge."),
+    ("t= Total\r5\r", `"= Total" is one of`),
+  )
+  var app = example_app()
+  screen = press(edit app, keys)
+  expect app.book.value == saved.decode(example)
+  expect screen.contains(reason) and app.form is not none
+  expect has_row(screen_after(rename_freight("Total freight")), "Total freight 100,00")
+}
+
 test "a sample invoice is added, edited and removed" {
   var app = App.new(workbook_of(nested))
   expect has_row(press(edit app, "nLarge\r2.000\r\r0\r"), "Large 2.850,00")
