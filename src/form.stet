@@ -1,5 +1,6 @@
 // The forms in which the user types names, rates and amounts.
 import ./app { App }
+import ./clashes { is_ambiguous }
 import ./edits
 import ./names { read_name }
 import ./numbers { Money, Rate, read_money, read_rate, show_money, show_rate }
@@ -103,6 +104,11 @@ pub fn submit(edit app: App) {
   claim app.can_undo_to(old app)
   claim if app.form is none and (old app).form is some(filled) and filled.topic is :new_tax | :tax {
     app.is_rearranged_from(old app)
+  }
+
+  // No form makes a name ambiguous that wasn't already.
+  claim every key: Text {
+    if is_ambiguous(app.book.value, key) { is_ambiguous((old app).book.value, key) }
   }
 
   filled = app.form else return
