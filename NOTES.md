@@ -11,8 +11,6 @@
   program gives that invoice no total, and says which base the discounts exceed.
 - **Can two taxes on different bases each include the other,** as ICMS and IPI do on a sale to a final
   consumer? Nesting can't say that, so the program can't. Taxes include each other only by sharing a base.
-- **May a charge be called like a tax, "Total" or "Rounding difference"?** It may, and the invoice then
-  has two lines of one name, though its sums are right. Such names could be refused.
 
 ## Rules that must always hold
 1. A tax is charged on what I nested under it, and on nothing else.
@@ -28,6 +26,7 @@
 10. No state, sample invoice or charge is removed by a removing key, and nothing that I wrote in a report
     is overwritten, unless I said yes to a question that named it.
 11. A question that I decline, or never answer, changes neither my workbook nor any file.
+12. Every workbook that an earlier version opened still opens, with the same amounts.
 
 ## Other rules that a user would notice
 - Every state has the same charges and sample invoices, and its own outline and rates.
@@ -45,6 +44,8 @@
   decimal mark, but the amount 1.234 is in thousands, and 1,234 is refused.
 - Two charges, two states, two sample invoices or two taxes of one state can't have the same name, even
   in different case. There's always at least one state and one sample invoice.
+- Changing only a name's case counts as leaving it as it was. Copying a state keeps its taxes' names, even
+  one that a form would refuse.
 - If the invoice panels have no room for whole amounts, they leave out Previous, and then Change. At 80
   columns, amounts under a billion reais always fit. The worked page has both columns.
 - Undo goes back to the start of the session, and isn't saved.

@@ -51,6 +51,10 @@ which takes the charge from every state and invoice. One undo brings any of them
 
 At a question, `y` or `Y` goes ahead and Ctrl-C quits. Any other key declines, and does nothing else.
 
+A form won't give a charge the name of a tax in any state's outline, present or previous, or a tax the
+name of a charge, or either of them "Total", "= Total" or "Rounding difference", whatever the case. A
+saved workbook that already has such a name still works, and a form may leave that name as it is.
+
 ## What's proved
 **The calculation.** On every invoice that has a total:
 - A tax's base has just the charges and taxes that are nested under it, each once, and the
@@ -71,7 +75,12 @@ proved to refuse just these, and to give a kind of reason that's true:
 - A workbook with no state or no sample invoice; with two charges, states or sample invoices of one
   name; with a charge that hasn't one amount for each invoice; or with an outline, present or previous,
   that lacks one of the charges or has another.
-- A charge that's given another's name, which is always refused for that reason.
+- A charge that's given another's name, which is always refused for its name and not for any rates.
+
+**Names.** No form makes a charge and a tax share a name that none shared before, or brings "Total",
+"= Total" or "Rounding difference" into use for either. The checks of a new name refuse just the names
+listed above, and give a kind of reason that's true. A state that they name has that tax, and they only
+name a previous arrangement if no present one has it.
 
 **Editing.** When an edit is accepted:
 - A move takes a row and what's under it out of their old outer bases and into the new ones. Nothing

@@ -1,4 +1,5 @@
 // The state of the interface, and what the user can do to it. It knows nothing about the terminal.
+import ./clashes { has_no_new_tax, has_tax, keeps_names_apart }
 import ./edits { Edited, Misfit, Spot, children_of, parent_of }
 import ./form { Form }
 import ./names { Name }
@@ -374,7 +375,14 @@ pub fn App.remove(edit self) {
 
 // Changes the charge at `at`, or adds one under the selected tax, or beside the selected charge.
 pub fn App.set_charge(edit self, at: Size, charge: Charge) {
+  claim if succeeds {
+    workbook.is_put((old @book).charges, @book.charges, at, charge)
+  }
+
+  claim if succeeds { has_no_new_tax((old @book).value, @book.value) }
+
   book = @book.with_charge(at, charge)
+  prove has_no_new_tax(@book.value, book)
   if at < @book.charges.size { return @commit(book, "Changed {charge.name}.") }
 
   // A new charge is on the last line, outside every tax.
@@ -392,6 +400,10 @@ pub fn App.set_charge(edit self, at: Size, charge: Charge) {
     edits.move(added, line, parent)
   }
 
+  prove every key: Text {
+    if has_tax(placed.outline, key) { has_tax(added, key) }
+  }
+
   elsewhere = if book.states.size > 1 {
     " In the other states, it's outside every tax."
   } else {
@@ -406,11 +418,15 @@ pub fn App.set_charge(edit self, at: Size, charge: Charge) {
 }
 
 pub fn App.set_sample(edit self, at: Size, name: Name, amounts: [Money]) {
+  claim if succeeds { keeps_names_apart((old @book).value, @book.value) }
+
   @commit(@book.with_sample(at, name, amounts), "Set the amounts for {name}.")
   @sample = at
 }
 
 pub fn App.set_state(edit self, at: Size, name: Name) {
+  claim if succeeds { keeps_names_apart((old @book).value, @book.value) }
+
   state = if @book.states.get(at) is some(was) {
     State { ..was, name }
   } else {

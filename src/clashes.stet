@@ -2,12 +2,31 @@
 // itself. This is a rule of the forms and not of a Workbook, since a file that breaks it still
 // opens.
 import unicode { name_key }
+import ./names { Name }
 import ./outline { Outline }
 import ./workbook { Workbook }
 
-// Here and below, `key` is a name's `name_key`.
+// What already has a name.
+pub type Clash =
+  | own_line(Text)
+  | charge(Name)
+  | tax(name: Name, state: Name)
+  | previous_tax(name: Name, state: Name)
+
+pub Clash is Shown {
+  fn text(self) -> Text {
+    match self {
+      :own_line(name) => "\"{name}\" is one of an invoice's own lines"
+      :charge(name) => "{name} is a charge"
+      :tax(name, state) => "{name} is a tax in {state}"
+      :previous_tax(name, state) => "{name} is a tax in {state}'s previous arrangement"
+    }
+  }
+}
+
+// Here and below, `key` is a name's `name_key`, which is in lower case.
 pub spec fn is_reserved(key: Str) -> Bool {
-  key == name_key("Total") or key == name_key("= Total") or key == name_key("Rounding difference")
+  key == "total" or key == "= total" or key == "rounding difference"
 }
 
 pub spec fn is_charge(book: Workbook, key: Str) -> Bool {
@@ -30,4 +49,78 @@ pub spec fn is_tax(book: Workbook, key: Str) -> Bool {
 pub spec fn is_ambiguous(book: Workbook, key: Str) -> Bool {
   (is_charge(book, key) and is_tax(book, key))
     or (is_reserved(key) and (is_charge(book, key) or is_tax(book, key)))
+}
+
+pub spec fn keeps_names_apart(before: Workbook, after: Workbook) -> Bool {
+  every key: Text {
+    if is_ambiguous(after, key) { is_ambiguous(before, key) }
+  }
+}
+
+pub spec fn has_no_new_tax(before: Workbook, after: Workbook) -> Bool {
+  every key: Text {
+    if is_tax(after, key) { is_tax(before, key) }
+  }
+}
+
+pub fn check_charge_name(book: Workbook, name: Name) {
+  spec wanted = name_key(name)
+  claim fails == (is_reserved(wanted) or is_tax(book, wanted))
+
+  // The reason is a true one, and a previous arrangement is only named if no present one would do.
+  claim if fails Clash.own_line(_) { is_reserved(wanted) }
+  claim if fails Clash.tax(_, owner) {
+    any state in book.states { state.name == owner and has_tax(state.outline, wanted) }
+  }
+
+  claim if fails Clash.previous_tax(_, owner) {
+    (every state in book.states { not has_tax(state.outline, wanted) })
+      and any state in book.states {
+        state.name == owner and state.previous is some(previous) and has_tax(previous, wanted)
+      }
+  }
+
+  key = name_key(name)
+  if own_line(key) is some(title) { fail Clash.own_line(title) }
+  for state in book.states {
+    if find_tax(state.outline, key) is some(tax) { fail Clash.tax(tax, state.name) }
+  }
+
+  for state in book.states {
+    if state.previous is some(previous) and find_tax(previous, key) is some(tax) {
+      fail Clash.previous_tax(tax, state.name)
+    }
+  }
+}
+
+pub fn check_tax_name(book: Workbook, name: Name) {
+  spec wanted = name_key(name)
+  claim fails == (is_reserved(wanted) or is_charge(book, wanted))
+  claim if fails Clash.own_line(_) { is_reserved(wanted) }
+  claim if fails Clash.charge(_) { is_charge(book, wanted) }
+
+  key = name_key(name)
+  if own_line(key) is some(title) { fail Clash.own_line(title) }
+  for charge in book.charges {
+    if name_key(charge.name) == key { fail Clash.charge(charge.name) }
+  }
+}
+
+table own_line(key: Str) -> Str? {
+  "total"               => "Total"
+  "= total"             => "= Total"
+  "rounding difference" => "Rounding difference"
+  else                  => none
+}
+
+fn find_tax(arrangement: Outline, key: Str) -> Name? {
+  claim (result is not none) == has_tax(arrangement, key)
+
+  for line in arrangement.lines {
+    for tax in line.taxes() {
+      if name_key(tax.name) == key { return tax.name }
+    }
+  }
+
+  none
 }

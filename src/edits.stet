@@ -121,6 +121,12 @@ pub fn move(from: Outline, at: Size, parent: Size?) -> Edited {
       and is_move(from.lines, result.outline.lines, at, end_of(from.lines, at), spot.line, parent)
   }
 
+  claim if succeeds {
+    every line in result.outline.lines {
+      any other in from.lines { other.entry == line.entry }
+    }
+  }
+
   claim (fails Misfit.into_itself) == is_within(from.lines, parent, at)
   claim (fails Misfit.already_there) == (parent == parent_of(from.lines, at))
 

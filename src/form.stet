@@ -1,8 +1,9 @@
 // The forms in which the user types names, rates and amounts.
+import unicode { name_key }
 import ./app { App }
-import ./clashes { is_ambiguous }
+import ./clashes { keeps_names_apart }
 import ./edits
-import ./names { read_name }
+import ./names { Name, read_name }
 import ./numbers { Money, Rate, read_money, read_rate, show_money, show_rate }
 import ./outline { Tax }
 import ./workbook { Charge, Kind }
@@ -107,9 +108,7 @@ pub fn submit(edit app: App) {
   }
 
   // No form makes a name ambiguous that wasn't already.
-  claim every key: Text {
-    if is_ambiguous(app.book.value, key) { is_ambiguous((old app).book.value, key) }
-  }
+  claim keeps_names_apart((old app).book.value, app.book.value)
 
   filled = app.form else return
   var draft = App { ..app, form: none }
@@ -122,20 +121,41 @@ pub fn submit(edit app: App) {
 }
 
 fn Form.apply(self, edit app: App) {
+  claim if succeeds { keeps_names_apart((old app).book.value, app.book.value) }
+
   name = read_name(@fields[0].value()) else fail Typo.no_name
   match @topic {
-    :new_tax => {
-      added = edits.add_tax(app.outline(), Tax { name, rate: @rate() }, app.cursor?.line)
-      app.rearrange(added, "Added {name}. Press i if it counts toward its own base.")
-    }
-    :tax => {
-      was = app.selected_tax() else panic("the cursor stays put while a form is open")
-      app.replace_tax(Tax { ..was, name, rate: @rate() }, "Changed {name}.")
-    }
-    :charge(at, kind) => app.set_charge(at, Charge { name, kind, amounts: @amounts() })
+    :new_tax => add_tax(edit app, Tax { name, rate: @rate() })
+    :tax => change_tax(edit app, name, @rate())
+    :charge(at, kind) => set_charge(edit app, at, Charge { name, kind, amounts: @amounts() })
     :sample(at) => app.set_sample(at, name, @amounts())
     :state(at) => app.set_state(at, name)
   }
+}
+
+fn add_tax(edit app: App, tax: Tax) {
+  claim if succeeds { keeps_names_apart((old app).book.value, app.book.value) }
+
+  clashes.check_tax_name(app.book.value, tax.name)
+  added = edits.add_tax(app.outline(), tax, app.cursor?.line)
+  proof edits.adding_keeps_entries(app.lines(), added.outline.lines, app.cursor?.line else 0)
+  app.rearrange(added, "Added {tax.name}. Press i if it counts toward its own base.")
+}
+
+fn change_tax(edit app: App, name: Name, rate: Rate) {
+  claim if succeeds { keeps_names_apart((old app).book.value, app.book.value) }
+
+  was = app.selected_tax() else panic("the cursor stays put while a form is open")
+  if name_key(name) != name_key(was.name) { clashes.check_tax_name(app.book.value, name) }
+  app.replace_tax(Tax { ..was, name, rate }, "Changed {name}.")
+}
+
+fn set_charge(edit app: App, at: Size, charge: Charge) {
+  claim if succeeds { keeps_names_apart((old app).book.value, app.book.value) }
+
+  keeps_name = app.book.charges.get(at) is some(was) and name_key(charge.name) == name_key(was.name)
+  if not keeps_name { clashes.check_charge_name(app.book.value, charge.name) }
+  app.set_charge(at, charge)
 }
 
 fn Form.rate(self) -> Rate { read_rate(@fields[1].value()) else fail Typo.not_a_rate }

@@ -246,6 +246,24 @@ test "a form refuses a name that another of an invoice's lines has" {
   expect has_row(screen_after(rename_freight("Total freight")), "Total freight 100,00")
 }
 
+test "a tax's name is taken for as long as a previous arrangement has it" {
+  var app = example_app()
+  screen = press(edit app, "\t{down.repeat(3)}x{rename_freight("FECP")}")
+  expect screen.contains("FECP is a tax in Bahia's previous arrangement.")
+  _ = press(edit app, escape)
+  expect has_row(press(edit app, "\x1b[H{down}r{rename_freight("FECP")}"), "FECP 100,00 100,00")
+}
+
+test "a saved charge with a tax's name opens, prints and is edited, but can't take that name back" {
+  var app = App.new(saved.decode(example.replace("Freight", "ICMS")))
+  expect has_row(press(edit app, ""), "Total 1.504,28")
+  expect has_row(worked.report(app.book.value), "= Total 1.504,28")
+  expect has_row(press(edit app, each("\x1b[F\r\r200\r\r\r", "N\r\r200\r\r")), "Total 1.604,28")
+  expect press(edit app, rename_freight("Freight")).contains("Changed Freight.")
+  expect press(edit app, rename_freight("ICMS")).contains("ICMS is a tax in São Paulo.")
+  expect app.book.charges[1].name == "Freight"
+}
+
 test "a sample invoice is added, edited and removed" {
   var app = App.new(workbook_of(nested))
   expect has_row(press(edit app, "nLarge\r2.000\r\r0\r"), "Large 2.850,00")

@@ -130,3 +130,9 @@ proof fn wrapping_keeps_nesting(shorter: [Line], longer: [Line], first: Int, end
     }
   }
 }
+
+pub proof fn adding_keeps_entries(shorter: [Line], longer: [Line], added: Int) {
+  require has_one_more(shorter, longer, added)
+  claim every at in 0..added { longer[at].entry == shorter[at].entry }
+  claim every at in added + 1..longer.size { longer[at].entry == shorter[at - 1].entry }
+}
