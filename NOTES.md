@@ -1,16 +1,7 @@
 # Notes
 
 ## Open questions about the spec
-- **Which self-inclusive rates count "together"?** Those that share one base have no answer at 100%.
-  Those that are nested one inside another, or that stand side by side over the same charge, do have
-  one, but the spec's words cover them too. The program takes the safer reading, and refuses all three.
-  Nested rates count together only once some charge is under them all, since an empty base adds nothing.
-- **Who marks the rounding steps?** The user does, on each tax. The total is always a marked step,
-  since an invoice is paid in whole centavos.
-- **What is the tax on a negative base?** The spec doesn't say whether it's nothing or a credit. The
-  program gives that invoice no total, and says which base the discounts exceed.
-- **Can two taxes on different bases each include the other,** as ICMS and IPI do on a sale to a final
-  consumer? Nesting can't say that, so the program can't. Taxes include each other only by sharing a base.
+None.
 
 ## Rules that must always hold
 1. A tax is charged on what I nested under it, and on nothing else.
@@ -29,6 +20,11 @@
 12. Every workbook that an earlier version opened still opens, with the same amounts.
 
 ## Other rules that a user would notice
+- Self-inclusive rates count together on one base, nested, or side by side over one charge. Nested rates
+  count together only once a charge is under them all.
+- I mark each tax's rounding, and the total is always rounded.
+- A negative base gives no total, and I'm told which base the discounts exceed.
+- Taxes include each other only by sharing a base.
 - Every state has the same charges and sample invoices, and its own outline and rates.
 - A new charge starts outside every tax in the other states and in the previous arrangements. Removing a
   charge's last line in one state removes the charge everywhere.
@@ -52,8 +48,10 @@
 - If a save fails, or someone else has changed the file, the screen says so and the file is left alone.
   Work that's still unsaved at the end is printed as JSON, and the exit code is 1.
 - Once a run has saved, it checks the file every second and at the end. Work that someone has replaced
-  counts as unsaved, and a file that was removed is saved again. A run that only looks isn't warned.
+  counts as unsaved, even if another run built on it, and a file that was removed is saved again. A run
+  that only looks isn't warned.
 - A file that isn't a valid workbook is refused, and left alone.
-- A paste declines a question, even if it's a y. The mouse doesn't answer one.
+- A paste declines a question, even if it's a y. The mouse doesn't answer one, and nor does a key that
+  the program can't recognize, such as the keypad's 5 without Num Lock.
 - A report is any file that begins with the report's heading. A yes replaces the report that's in the
   named file by then, even if it was edited again while the question was open.
