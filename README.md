@@ -77,10 +77,10 @@ proved to refuse just these, and to give a kind of reason that's true:
   that lacks one of the charges or has another.
 - A charge that's given another's name, which is always refused for its name and not for any rates.
 
-**Names.** No form makes a charge and a tax share a name that none shared before, or brings "Total",
-"= Total" or "Rounding difference" into use for either. The checks of a new name refuse just the names
-listed above, and give a kind of reason that's true. A state that they name has that tax, and they only
-name a previous arrangement if no present one has it.
+**Names.** No form makes a charge and a tax share a name that none shared before, or gives "Total",
+"= Total" or "Rounding difference" to either in a workbook where neither had it. The checks for those
+clashes refuse no other name, and give a kind of reason that's true. A state that they name has that
+tax, and they name a previous arrangement only if no present one has it.
 
 **Editing.** When an edit is accepted:
 - A move takes a row and what's under it out of their old outer bases and into the new ones. Nothing
@@ -92,6 +92,11 @@ name a previous arrangement if no present one has it.
 - One undo brings back the workbook from before it.
 
 An edit that's reported as refused, from a key or a form, changes nothing but the message.
+
+**Questions.** Asking to remove a state, a sample invoice or a charge's last line changes no workbook.
+Declining closes the question and changes nothing else. Agreeing removes what the question is about,
+and no other state, sample invoice or charge. Which key does which, and what a question says, are only
+tested.
 
 **Saving.** A workbook's JSON reads back as the same workbook. When the screen closes, by a key, a signal
 or a failure of the terminal, either any changes have had a save that reported success and isn't known
@@ -113,7 +118,11 @@ to be gone, or the workbook is printed and the program fails. Noticing that it's
   joins on some 13,000 outlines of up to five lines.
 - The keys and the screen. After each key of a random run, src/sessions.tests checks what changed, and
   the numbers in the invoice panels, the worked page and the totals of all states. src/view.tests
-  checks that amounts are shown whole, from 60 columns up, and that the selected state is named.
+  checks that amounts are shown whole, from 60 columns up, as are a form's names from 80, and that the
+  selected state is named.
+- That a form accepts a name that's left as it was, and refuses one more use of a name that already clashes.
+- That `p` asks before it replaces a report, and that a question changes no file without a yes.
+  src/questions.tests runs the whole program while the report is edited, replaced and removed.
 - That a rounding difference is at most half a centavo for each unrounded tax and for the total.
 - Reading typed numbers, and which names and rates a refusal quotes.
 - What reaches the disk: saving as you work, a failing disk, a crash, a power cut, several runs that
@@ -124,10 +133,10 @@ to be gone, or the workbook is printed and the program fails. Noticing that it's
 ## The code
 | In src/ | What it has |
 |-|-|
-| fraction, numbers, names | Exact arithmetic, and what the user may type |
+| fraction, numbers, names, clashes | Exact arithmetic, and what the user may type |
 | outline, edits, proofs/edits | The outline, its rules, the changes to it, and their lemmas |
 | steps, invoice, billing | The calculation, and its claims |
 | workbook, saved, store | The states and sample invoices, their JSON, and the files |
 | comparison, worked | The tables and the worked calculations, as text |
 | app, form, pages | The state of the interface |
-| view, outline_view, invoice_view, form_view, main | The screen, the keys and the command line |
+| view, outline_view, invoice_view, form_view, question_view, main | The screen, the keys and the command line |
