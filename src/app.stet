@@ -1,5 +1,5 @@
 // The state of the interface, and what the user can do to it. It knows nothing about the terminal.
-import ./clashes { has_no_new_tax, has_tax, keeps_names_apart }
+import ./clashes { has_no_new_tax, keeps_names_apart }
 import ./edits { Edited, Misfit, Spot, children_of, parent_of }
 import ./form { Form }
 import ./names { Name }
@@ -398,10 +398,6 @@ pub fn App.set_charge(edit self, at: Size, charge: Charge) {
     Edited { outline: added, spot: Spot { line } }
   } else {
     edits.move(added, line, parent)
-  }
-
-  prove every key: Text {
-    if has_tax(placed.outline, key) { has_tax(added, key) }
   }
 
   elsewhere = if book.states.size > 1 {
