@@ -61,6 +61,16 @@ def press(keys, expected):
 press(b"", b"Invoice total")
 press(b"\x1b[F", b"Part 49 (price)")
 press(b"\x1b[D", b"Moved Part 49")
+with open("worked-calculations.txt", "wb") as file:
+    file.write(report + b"My note\n")
+press(b"p", b"Replace worked-calculations.txt?")
+press(b"y", b"Printed every")
+for key, restored in [(b"x", b"Part 49"), (b"D", b"of 20"), (b"X", b"Previous")]:
+    press(key, b"Press y")
+    press(b"y", b"Removed")
+    press(b"u", restored)
+press(b"\rtax 39" + b"\r" * (SAMPLES + 1), b"Tax 39 is a tax in State 0")
+press(b"\x1b", b"Tax")
 press(b"w", b"Step 1")
 press(b"qv", b"in every state")
 os.write(keyboard, b"qq")
