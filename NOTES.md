@@ -4,12 +4,14 @@
 None.
 
 ## Rules that must always hold
-1. A tax is charged on what I nested under it, and on nothing else.
-2. A tax that I marked as self-inclusive is its rate of a total that includes it.
+1. A tax starts from a whole that has what I nested under it, the self-inclusive taxes among itself and
+   those that share with it, and nothing else. Its base is that whole × (100% + margin) × (100% - reduction).
+2. A self-inclusive tax counts in its whole after its deduction, never below zero, and before its rounding.
 3. Nothing is rounded except at a marked step.
 4. The printed lines add up to the total.
 5. A charge is billed once, however many tax bases it's in.
-6. Self-inclusive rates that together reach 100% are refused, and a refused change changes nothing.
+6. Self-inclusive rates that together reach 100% are refused, and a refused change changes nothing. Each
+   counts as rate × (100% + margin) × (100% - reduction), whatever it deducts.
 7. My saved work is never lost or overwritten without my being told.
 8. An outline is refused, or an invoice left with no total, only for a reason that I'm told and that's true.
 9. A move changes the bases of what I moved and nothing else, in that state alone, and is compared with
@@ -17,24 +19,34 @@ None.
 10. No state, sample invoice or charge is removed by a removing key, and nothing that I wrote in a report
     is overwritten, unless I said yes to a question that named it.
 11. A question that I decline, or never answer, changes neither my workbook nor any file.
-12. Every workbook that an earlier version opened still opens, with the same amounts.
+12. Every workbook that an earlier version opened still opens, with the same amounts. One with no margin,
+    reduction or deduction prints just as it did before there were any.
+13. A tax is exactly its rate of its own base, less what it deducts, and never below zero, until it's
+    rounded as marked.
+14. A tax is deducted at most once, and only by a tax that it's nested under, whatever I edit afterward.
 
 ## Other rules that a user would notice
 - Self-inclusive rates count together on one base, nested, or side by side over one charge. Nested rates
   count together only once a charge is under them all.
 - I mark each tax's rounding, and the total is always rounded.
-- A negative base gives no total, and I'm told which base the discounts exceed.
+- A negative nested sum gives no total, even with a reduction of 100%, and I'm told which base the
+  discounts exceed.
+- A deducted tax counts rounded only if it's marked. It's still billed in full, and stays in every base.
+- Renaming a deducted tax keeps the deduction. A tax keeps its margin, reduction and deduction when it's
+  edited, marked, moved, joined or split, and when its state is copied.
+- The table of all states gives the whole of a deducted tax, even if the tax that deducts it was held at
+  zero. A state with no total shows no rate, base or setting there, so it adds no row for one.
 - Taxes include each other only by sharing a base.
 - Every state has the same charges and sample invoices, and its own outline and rates.
 - A new charge starts outside every tax in the other states and in the previous arrangements. Removing a
   charge's last line in one state removes the charge everywhere.
 - Removing a tax keeps what was nested under it. Taxes that share a base move together.
 - The previous arrangement is the state's outline before its last change, whether that was to the
-  nesting, a rate, a mark or a tax's name. It's saved, and is calculated on today's amounts.
+  nesting or to anything about a tax, even its name. It's saved, and is calculated on today's amounts.
 - A new tax is rounded half up, and isn't self-inclusive. A base is never rounded.
-- A tax that shares a base with a self-inclusive one is taken of the whole base, even if it isn't
+- A tax that shares a base with a self-inclusive one starts from the same whole, even if it isn't
   self-inclusive itself. A rate that isn't self-inclusive may be 100% or more.
-- If several bases are negative, the one that's named is the last in the outline.
+- If several nested sums are negative, the one that's named is the last in the outline.
 - A discount is an amount, and not a percentage. An invoice whose discounts exceed all the rest has no total.
 - Amounts have up to two places and no sign, and rates up to six. Either a comma or a point can be the
   decimal mark, but the amount 1.234 is in thousands, and 1,234 is refused.
