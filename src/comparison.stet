@@ -100,7 +100,7 @@ fn Outcome.terms_of(self, tax: Str) -> (Text, Text)? {
   for step in invoice.steps {
     levy = step.levies.first_where(levy => levy.tax.name == tax) else continue
     kind = if levy.tax.is_self_inclusive { " incl." } else { "" }
-    return ("{show_rate(levy.tax.rate)}{kind}", show_exact(step.base))
+    return ("{show_rate(levy.tax.rate)}{kind}", show_exact(levy.base))
   }
 
   none

@@ -96,6 +96,14 @@ pub fn Fraction.scaled(self, top: Int, bottom: Int) -> Fraction {
   reduced(@numerator.mul_int(top), @denominator.mul_int(bottom))
 }
 
+// Like `scaled`, for numbers of any size.
+pub fn Fraction.times(self, top: Integer, bottom: Integer) -> Fraction {
+  proved require bottom.value() > 0
+  claim result.equals(@top() * top.value(), @bottom() * bottom.value())
+
+  reduced(@numerator.mul(top), @denominator.mul(bottom))
+}
+
 pub fn Fraction.is_negative(self) -> Bool {
   claim result == (@top() < 0)
 

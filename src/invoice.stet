@@ -59,14 +59,14 @@ pub fn Invoice.of(arrangement: Outline, items: [Item]) -> Invoice {
 
   claim if succeeds { steps.are_right(result.steps, arrangement.lines, items) }
 
-  // There's a total unless a base or the whole sum is negative, and the reason given is a true one.
+  // There's a total unless a nested sum or the invoice's is negative, and the reason is a true one.
   spec right = steps_for(arrangement, items)
   spec is_sum_negative = fraction.sum_top(amounts_of(items, levies_of(right))) < 0
-  claim fails == (is_sum_negative or any step in right { step.base.top() < 0 })
+  claim fails == (is_sum_negative or any step in right { step.nested.top() < 0 })
   claim if fails Problem.negative_total { is_sum_negative }
   claim if fails Problem.negative_base(name) {
     any step in right {
-      step.base.top() < 0 and step.levies.any(levy => levy.tax.name == name)
+      step.nested.top() < 0 and step.levies.any(levy => levy.tax.name == name)
     }
   }
 
@@ -78,8 +78,8 @@ pub fn Invoice.of(arrangement: Outline, items: [Item]) -> Invoice {
 
   worked = steps_for(arrangement, items)
 
-  // The last negative base has no other under it, so its own discounts are to blame.
-  if worked.last_where(step => step.base.is_negative()) is some(step) {
+  // The last negative sum has no other under it, so its own discounts are to blame.
+  if worked.last_where(step => step.nested.is_negative()) is some(step) {
     fail Problem.negative_base(step.levies[0].tax.name)
   }
 

@@ -44,6 +44,17 @@ test "there's no tax on a negative base, and the innermost one is blamed" {
   expect billed("A 10; .Freight; .B 900; ..Discount; Goods", items) fails :negative_base("B")
 }
 
+test "a reduction of 100% doesn't excuse a negative sum" {
+  expect billed("A 10 -100; .Discount; Goods", items_of(1000_00, 0, 50_00)) fails :negative_base(
+    "A"
+  )
+}
+
+test "the largest margin gives an exact total" {
+  expect billed("A 100 +9223372036854,775807; .Goods", items_of(1_000_000_00, 0, 0))
+    == "A 92.233.720.369.547.758,07 = 92.233.720.370.547.758,07"
+}
+
 test "taxes can make up for a discount that exceeds the charges" {
   expect billed("A 10; .B 50; ..Goods; .Discount", items_of(100, 0, 140)) == "A 0,01; B 0,50 = 0,11"
 }

@@ -7,9 +7,22 @@ pub type Percent = Decimal(6)
 
 pub type Money = Reais where it >= 0
 pub type Rate = Percent where it >= 0
+pub type Reduction = Percent where 0 <= it <= 100
 
 // 100%, in a Rate's units.
 pub const whole_rate = 100_000_000
+
+// A share is the product of three percentages, each in a Rate's units. This is a share of 100%.
+pub spec fn whole_share() -> Int { whole_rate * whole_rate * whole_rate }
+
+pub fn full_share() -> Integer {
+  claim result.value() == whole_share()
+
+  Integer.from_int(whole_rate * whole_rate).mul_int(whole_rate)
+}
+
+// How many places a share has, as a percentage.
+const share_places = 22
 
 // How many places of a real are shown for an amount that hasn't been rounded.
 const exact_places = 6
@@ -60,6 +73,12 @@ pub fn show_change(centavos: Integer) -> Text {
 }
 
 pub fn show_rate(rate: Rate) -> Text { "{rate.text().without_trailing_zeros().replace(".", ",")}%" }
+
+pub fn show_share(share: Integer) -> Text {
+  var shown = with_places(share, share_places).replace(".", "")
+  while shown.ends_with("0") { _ = shown.pop() }
+  "{shown.trim_suffix(",")}%"
+}
 
 // Shows an exact number of centavos in reais. If there are more places than fit, the rest are cut
 // off, and not rounded, and an ellipsis says so.

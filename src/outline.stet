@@ -1,6 +1,7 @@
 // An outline of charges and taxes. A tax's base is everything that's nested under it.
+import big { Integer }
 import ./names { Name, are_distinct, first_repeat }
-import ./numbers { Rate, show_rate, whole_rate }
+import ./numbers { Rate, Reduction, full_share, show_share, whole_rate, whole_share }
 
 // Whether a tax is a marked step, at which its amount is rounded to a centavo.
 pub table Mark | rounding: Round? | title: Str {
@@ -10,7 +11,34 @@ pub table Mark | rounding: Round? | title: Str {
   exact        | none             | "exact"
 }
 
-pub data Tax { name: Name, rate: Rate, is_self_inclusive: Bool = false, mark: Mark = :half_up }
+pub data Tax {
+  name: Name,
+  rate: Rate,
+  is_self_inclusive: Bool = false,
+  mark: Mark = :half_up,
+  // The tax's base is the whole that it starts from × (100% + margin) × (100% - reduction).
+  margin: Rate? = none,
+  reduction: Reduction? = none,
+}
+
+pub fn Tax.has_own_base(self) -> Bool { @margin is not none or @reduction is not none }
+
+// (100% + margin) × (100% - reduction), each in a Rate's units.
+pub spec fn Tax.base_units(self) -> Int {
+  (whole_rate + (@margin?.units else 0)) * (whole_rate - (@reduction?.units else 0))
+}
+
+pub spec fn Tax.share_units(self) -> Int { @rate.units * @base_units() }
+
+// Returns the tax's rate as a share of its whole, which is how it counts toward the 100% limit.
+pub fn Tax.share(self) -> Integer {
+  claim result.value() == @share_units()
+
+  Integer.from_int(whole_rate)
+    .add_int(@margin?.units else 0)
+    .mul_int(whole_rate - (@reduction?.units else 0))
+    .mul_int(@rate.units)
+}
 
 // The taxes that share one base.
 pub type Taxes = List<Tax> where it.size > 0
@@ -27,7 +55,7 @@ pub Refusal is Shown {
   fn text(self) -> Text {
     match self {
       :reaches_whole(taxes) => {
-        rates = taxes.map(tax => "{tax.name} {show_rate(tax.rate)}").join(" + ")
+        rates = taxes.map(tax => "{tax.name} {show_share(tax.share())}").join(" + ")
         "self-inclusive rates must stay under 100% of the amount, and {rates} wouldn't"
       }
       :repeated_tax(name) => "there would be two taxes called {name}"
@@ -41,11 +69,13 @@ pub type Outline { pub readonly lines: List<Line> }
   claim are_distinct(tax_names(@lines))
 
   // Every base leaves something for what's nested under it.
-  claim every line in @lines { inclusive_units(line.taxes()) < whole_rate }
+  claim every line in @lines { inclusive_units(line.taxes()) < whole_share() }
 
   // So do all the bases that one charge is in, taken together.
   claim every line in @lines {
-    if line.entry is :charge(name) { inclusive_units_over(@lines, name, @lines.size) < whole_rate }
+    if line.entry is :charge(name) {
+      inclusive_units_over(@lines, name, @lines.size) < whole_share()
+    }
   }
 
 // Whether every line is at the top of the outline, or one level under a tax.
@@ -65,15 +95,15 @@ pub spec fn tax_names(lines: [Line]) -> List<Name> {
 // Whether self-inclusive rates reach 100% on one base, or over one charge.
 pub spec fn reaches_whole(lines: [Line]) -> Bool {
   any line in lines {
-    inclusive_units(line.taxes()) >= whole_rate
+    inclusive_units(line.taxes()) >= whole_share()
       or (line.entry is :charge(name)
-        and inclusive_units_over(lines, name, lines.size) >= whole_rate)
+        and inclusive_units_over(lines, name, lines.size) >= whole_share())
   }
 }
 
-// The sum of the self-inclusive rates among `taxes`, in a Rate's units.
+// The sum of the self-inclusive rates among `taxes`, as shares.
 pub spec fn inclusive_units(taxes: [Tax]) -> Int {
-  taxes.sum(tax => if tax.is_self_inclusive { tax.rate.units } else { 0 })
+  taxes.sum(tax => if tax.is_self_inclusive { tax.share_units() } else { 0 })
 }
 
 // Whether the line at `inner` is nested under the one at `outer`, at any depth.
@@ -136,23 +166,23 @@ pub fn Outline.of(take lines: List<Line>) -> Outline {
   Outline { lines }
 }
 
-// Adds up the self-inclusive rates, in a Rate's units, and refuses them if they reach 100%.
-pub fn inclusive_rate(taxes: [Tax]) -> Int {
-  claim fails == (inclusive_units(taxes) >= whole_rate)
+// Adds up the self-inclusive rates, as shares, and refuses them if they reach 100%.
+pub fn inclusive_rate(taxes: [Tax]) -> Integer {
+  claim fails == (inclusive_units(taxes) >= whole_share())
   claim if succeeds {
-    result == inclusive_units(taxes) and 0 <= result < whole_rate
+    result.value() == inclusive_units(taxes) and 0 <= result.value() < whole_share()
   }
 
-  var total: i128 = 0
+  var total = Integer.from_int(0)
   for tax in taxes {
-    if tax.is_self_inclusive { total += tax.rate.units }
+    if tax.is_self_inclusive { total = total.add(tax.share()) }
   }
 
-  if total >= whole_rate {
+  if total.compare(full_share()) >= 0 {
     fail Refusal.reaches_whole(taxes.filter(tax => tax.is_self_inclusive))
   }
 
-  Int(total)
+  total
 }
 
 // Returns the position after the last line that's nested under the one at `at`.

@@ -15,6 +15,10 @@ test "self-inclusive rates that together reach the whole amount are refused" {
       "A 60 in; .C 5; ..B 40 in; ...Goods",
       "A 60 in; .Goods; B 40 in; .Goods",
       "A 9000000000000 in & B 9000000000000 in",
+      "A 50 in +100",
+      "A 200 in -50",
+      "A 40 in +50; .B 80 in -50; ..Goods",
+      "A 9223372036854,775807 in +9223372036854,775807",
     )
   ) fails :reaches_whole(_)
 }
@@ -27,6 +31,8 @@ test "other rates are accepted, however near or high" {
     "A 60 in & B 300; .Goods",
     "A 60 in; .Goods; B 60 in; .Freight",
     "A 60 in; .Goods; .Goods",
+    "A 100 in +0,000001 -0,000001; .Goods",
+    "A 900 in +900 -100 & B 60 +900; .Goods",
   )
   expect sketch_of(outline_of(sketch)) == sketch
 }
@@ -43,6 +49,15 @@ test "a refusal names the rates that are to blame" {
   }
 
   expect false
+}
+
+fn refusal_of(sketch: Str) -> Text {
+  _ = outline_of(sketch) catch refusal { return "{refusal}" }
+  panic("it was accepted")
+}
+
+test "a refusal gives the rates as they counted" {
+  expect refusal_of("A 60,5 in +50 & B 18,5 in -50").contains("A 90,75% + B 9,25% wouldn't")
 }
 
 test "only a tax has lines nested under it" {

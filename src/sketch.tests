@@ -1,9 +1,15 @@
 // A short way to write outlines in tests. Lines are separated by `;`, and a dot stands for a level
 // of nesting. "A 10; .B 5 in & C 2 exact; ..Goods" has the tax A over the taxes B and C, which
-// share a base. B is self-inclusive, and C isn't rounded.
-import ./numbers { read_rate, show_rate }
+// share a base. B is self-inclusive, and C isn't rounded. In "A 10 +40 -20", A has a margin of 40%
+// and a reduction of 20%.
+import ./numbers { Rate, read_rate, show_rate }
 import ./outline { Line, Mark, Outline, Tax }
 import ./workbook { State, Workbook }
+
+fn after_sign(sketch: Str, sign: Str) -> Text? {
+  word = try sketch.words().first_where(word => word.starts_with(sign))
+  word[sign.size..]
+}
 
 fn read_tax(sketch: Str) -> Tax {
   words = sketch.words().list()
@@ -12,6 +18,8 @@ fn read_tax(sketch: Str) -> Tax {
     rate: read_rate(words[1]) else panic("{words[1]} isn't a rate"),
     is_self_inclusive: words.has("in"),
     mark: Mark.from_name(words[words.size - 1]) else :half_up,
+    margin: read_rate(after_sign(sketch, "+") else ""),
+    reduction: read_rate(after_sign(sketch, "-") else ""),
   }
 }
 
@@ -29,10 +37,14 @@ pub fn lines_of(sketch: Str) -> List<Line> {
 
 pub fn outline_of(sketch: Str) -> Outline { Outline.of(lines_of(sketch)) }
 
+fn number(rate: Rate) -> Text { show_rate(rate).trim_suffix("%") }
+
 fn tax_sketch(tax: Tax) -> Text {
   inclusive = if tax.is_self_inclusive { " in" } else { "" }
   mark = if tax.mark is :half_up { "" } else { " {tax.mark.name}" }
-  "{tax.name} {show_rate(tax.rate).trim_suffix("%")}{inclusive}{mark}"
+  margin = tax.margin.map(rate => " +{number(rate)}") else ""
+  reduction = tax.reduction.map(rate => " -{number(rate)}") else ""
+  "{tax.name} {number(tax.rate)}{inclusive}{margin}{reduction}{mark}"
 }
 
 pub fn sketch_of(arrangement: Outline) -> Text {

@@ -2,14 +2,14 @@
 import big { Integer }
 import ./fraction { Fraction }
 import ./names { Name }
-import ./numbers { whole_rate }
+import ./numbers { Rate, Reduction, full_share, whole_rate, whole_share }
 import ./outline { Line, Outline, Tax, holds_charge, inclusive_units }
 
 // A charge on one invoice. A discount's amount is negative.
 pub data Item { name: Name, centavos: Int }
 
 // A tax on one invoice. `amount` is `exact`, after any rounding that the tax is marked for.
-pub data Levy { tax: Tax, exact: Fraction, amount: Fraction }
+pub data Levy { tax: Tax, base: Fraction, exact: Fraction, amount: Fraction }
 
 // The calculation for one base, which is one line of the outline. A charge's line has an empty
 // step.
@@ -19,7 +19,7 @@ pub data Step {
   // The sum of those items and levies.
   nested: Fraction,
   // That sum, with the self-inclusive taxes of this step.
-  base: Fraction,
+  whole: Fraction,
   levies: List<Levy>,
 }
 
@@ -53,14 +53,22 @@ pub fn sum_of(items: [Item], levies: [Levy]) -> Fraction {
   fraction.sum(amounts)
 }
 
-// Whether taking the self-inclusive taxes out of `base` leaves exactly `nested`.
-spec fn includes_itself(base: Fraction, nested: Fraction, taxes: [Tax]) -> Bool {
-  nested.equals(base.top() * (whole_rate - inclusive_units(taxes)), base.bottom() * whole_rate)
+// Whether taking the self-inclusive taxes out of `whole` leaves exactly `nested`.
+spec fn includes_itself(whole: Fraction, nested: Fraction, taxes: [Tax]) -> Bool {
+  nested.equals(
+    whole.top() * (whole_share() - inclusive_units(taxes)),
+    whole.bottom() * whole_share(),
+  )
 }
 
-// Whether the levy is exactly its rate of `base`, and is then rounded only if it's marked.
-spec fn is_levied_on(levy: Levy, base: Fraction) -> Bool {
-  levy.exact.equals(base.top() * levy.tax.rate.units, base.bottom() * whole_rate)
+spec fn is_base_of(base: Fraction, whole: Fraction, tax: Tax) -> Bool {
+  base.equals(whole.top() * tax.base_units(), whole.bottom() * whole_rate * whole_rate)
+}
+
+// Whether the levy is exactly its rate of its own base, and is then rounded only if it's marked.
+spec fn is_levied_on(levy: Levy, whole: Fraction) -> Bool {
+  is_base_of(levy.base, whole, levy.tax)
+    and levy.exact.equals(levy.base.top() * levy.tax.rate.units, levy.base.bottom() * whole_rate)
     and if levy.tax.mark.rounding is some(rounding) {
       levy.amount.bottom() == 1
         and big.is_rounded_quotient(
@@ -77,37 +85,55 @@ spec fn is_levied_on(levy: Levy, base: Fraction) -> Bool {
 // Whether the step has the right arithmetic for these taxes.
 spec fn is_worked_out(step: Step, taxes: [Tax]) -> Bool {
   step.nested.is_sum_of(amounts_of(step.items, step.inner_levies))
-    and includes_itself(step.base, step.nested, taxes)
+    and includes_itself(step.whole, step.nested, taxes)
     and step.levies.size == taxes.size
     and every at in 0..taxes.size {
-      step.levies[at].tax == taxes[at] and is_levied_on(step.levies[at], step.base)
+      step.levies[at].tax == taxes[at] and is_levied_on(step.levies[at], step.whole)
     }
 }
 
-fn levy_on(base: Fraction, tax: Tax) -> Levy {
-  claim result.tax == tax and is_levied_on(result, base)
+pub fn with_margin(amount: Fraction, margin: Rate?) -> Fraction {
+  added = margin else return amount
+  all = Integer.from_int(whole_rate)
+  amount.times(all.add_int(added.units), all)
+}
+
+fn with_reduction(amount: Fraction, reduction: Reduction?) -> Fraction {
+  removed = reduction else return amount
+  amount.scaled(whole_rate - removed.units, whole_rate)
+}
+
+fn base_of(whole: Fraction, tax: Tax) -> Fraction {
+  claim is_base_of(result, whole, tax)
+
+  with_reduction(with_margin(whole, tax.margin), tax.reduction)
+}
+
+fn levy_on(whole: Fraction, tax: Tax) -> Levy {
+  claim result.tax == tax and is_levied_on(result, whole)
 
   // No tax pays the customer.
-  claim if base.top() >= 0 { result.amount.top() >= 0 }
+  claim if whole.top() >= 0 { result.amount.top() >= 0 }
 
+  base = base_of(whole, tax)
   exact = base.scaled(tax.rate.units, whole_rate)
-  rounding = tax.mark.rounding else return Levy { tax, exact, amount: exact }
-  Levy { tax, exact, amount: Fraction.whole(exact.rounded(rounding)) }
+  rounding = tax.mark.rounding else return Levy { tax, base, exact, amount: exact }
+  Levy { tax, base, exact, amount: Fraction.whole(exact.rounded(rounding)) }
 }
 
 fn work_out(taxes: [Tax], take items: List<Item>, take inner_levies: List<Levy>) -> Step {
-  proved require inclusive_units(taxes) < whole_rate
+  proved require inclusive_units(taxes) < whole_share()
   claim result.items == old items and result.inner_levies == old inner_levies
   claim is_worked_out(result, taxes)
-  claim if result.base.top() >= 0 { has_no_refund(result.levies) }
+  claim if result.nested.top() >= 0 { has_no_refund(result.levies) }
   claim if result.items.sum(item => item.centavos) >= 0 and has_no_refund(result.inner_levies) {
-    result.base.top() >= 0
+    result.nested.top() >= 0
   }
 
   inclusive = outline.inclusive_rate(taxes) catch _ { panic("an Outline has no such rates") }
   nested = sum_of(items, inner_levies)
-  base = nested.scaled(whole_rate, whole_rate - inclusive)
-  Step { items, inner_levies, nested, base, levies: taxes.map(tax => levy_on(base, tax)) }
+  whole = nested.times(full_share(), full_share().sub(inclusive))
+  Step { items, inner_levies, nested, whole, levies: taxes.map(tax => levy_on(whole, tax)) }
 }
 
 pub fn levies_of(steps: [Step]) -> List<Levy> {
@@ -140,10 +166,10 @@ pub spec fn are_right(steps: [Step], lines: [Line], items: [Item]) -> Bool {
 fn step_at(arrangement: Outline, at: Size, items: [Item], later: [Step]) -> Step {
   proved require at < arrangement.lines.size and later.size == arrangement.lines.size - at - 1
   claim is_right(result, later, arrangement.lines, at, items)
-  claim if result.base.top() >= 0 { has_no_refund(result.levies) }
+  claim if result.nested.top() >= 0 { has_no_refund(result.levies) }
   claim if covers_discounts(arrangement.lines, items)
       and (every step in later { has_no_refund(step.levies) }) {
-    result.base.top() >= 0
+    result.nested.top() >= 0
   }
 
   lines = arrangement.lines
@@ -161,12 +187,12 @@ pub spec fn covers_discounts(lines: [Line], items: [Item]) -> Bool {
   }
 }
 
-// Returns a step for each of the outline's lines, even if its base is negative.
+// Returns a step for each of the outline's lines, even if its nested sum is negative.
 pub fn steps_for(arrangement: Outline, items: [Item]) -> List<Step> {
   claim are_right(result, arrangement.lines, items)
-  claim every step in result { step.base.top() < 0 or has_no_refund(step.levies) }
+  claim every step in result { step.nested.top() < 0 or has_no_refund(step.levies) }
   claim if covers_discounts(arrangement.lines, items) {
-    every step in result { step.base.top() >= 0 }
+    every step in result { step.nested.top() >= 0 }
   }
 
   var steps = List<Step>()

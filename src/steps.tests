@@ -11,7 +11,7 @@ const items = [
 fn taxes(sketch: Str) -> List<Text> {
   steps_for(outline_of(sketch), items).flat_map(
     step => step.levies.map(
-      levy => "{levy.tax.name} {show_exact(levy.amount)} of {show_exact(step.base)}"
+      levy => "{levy.tax.name} {show_exact(levy.amount)} of {show_exact(levy.base)}"
     )
   )
 }
@@ -50,4 +50,17 @@ test "only a marked tax is rounded before it goes into another base" {
 test "each mark treats half a centavo in its own way" {
   expect taxes("A 0,025 & B 0,025 half_even & C 0,035 down & D 0,025 exact; .Freight")
     == ["A 0,03 of 100,00", "B 0,02 of 100,00", "C 0,03 of 100,00", "D 0,025 of 100,00"]
+}
+
+test "a base is the whole with the tax's own margin and reduction, and isn't rounded" {
+  expect taxes("A 10 +40 & B 10 -25 & C 10 +40 -25 & D 10; .Goods")
+    == ["A 140,00 of 1.400,00", "B 75,00 of 750,00", "C 105,00 of 1.050,00", "D 100,00 of 1.000,00"]
+  expect taxes("A 1000 +0,004; .Freight") == ["A 1.000,04 of 100,004"]
+  expect taxes("A 250 in -100; .Goods") == ["A 0,00 of 0,00"]
+}
+
+test "a self-inclusive tax is in the whole, and its margin isn't in another tax's base" {
+  expect taxes("C 10; .A 20 in +100 -50 & B 10; ..Goods")
+    == ["C 137,50 of 1.375,00", "A 250,00 of 1.250,00", "B 125,00 of 1.250,00"]
+  expect taxes("C 10; .A 10 in +100; ..Goods") == ["C 125,00 of 1.250,00", "A 250,00 of 2.500,00"]
 }

@@ -2,8 +2,8 @@
 import ./comparison { Outcome, Pair, across_states, aligned }
 import ./fraction { Fraction }
 import ./invoice { Invoice }
-import ./numbers { show_centavos, show_exact, show_in_full, show_rate }
-import ./outline { Line, Outline, end_of }
+import ./numbers { show_centavos, show_exact, show_in_full, show_rate, show_share }
+import ./outline { Line, Outline, Tax, end_of }
 import ./steps { Item, Levy, Step, amounts_of }
 import ./workbook { Workbook }
 
@@ -22,7 +22,10 @@ pub fn calculation(arrangement: Outline, items: [Item]) -> List<Text> {
     step = invoice.steps[at]
     text.push("Step {number + 1}: {step.levies.map(levy => Text(levy.tax.name)).join(" and ")}")
     text.extend(
-      indented(base_lines(step) + step.levies.flat_map(levy => levy_lines(levy, step.base)))
+      indented(
+        whole_lines(step)
+          + step.levies.flat_map(levy => own_base_lines(levy, step.whole) + levy_lines(levy))
+      )
     )
     text.push("")
   }
@@ -43,34 +46,68 @@ fn inner_first(lines: [Line]) -> List<Size> {
 
 fn indented(lines: [Text]) -> List<Text> { lines.map(line => "  {line}") }
 
-fn base_lines(step: Step) -> List<Text> {
+fn whole_lines(step: Step) -> List<Text> {
   names = step.items.map(item => item.name) + step.inner_levies.map(levy => levy.tax.name)
   var rows = List<List<Text>>()
   for at, amount in amounts_of(step.items, step.inner_levies) {
     rows.push([names[at], show_exact(amount)])
   }
 
+  // Where no tax has a margin or a reduction, the whole is their base.
+  title = if step.levies.any(levy => levy.tax.has_own_base()) { "Whole" } else { "Base" }
   inclusive = step.levies.filter(levy => levy.tax.is_self_inclusive)
-  if inclusive.is_empty() { return aligned(rows + [sum_row("Base", step.nested)]) }
+  if inclusive.is_empty() { return aligned(rows + [sum_row(title, step.nested)]) }
 
-  rates = inclusive.map(levy => " - {show_rate(levy.tax.rate)}").join("")
-  aligned(rows + [sum_row("Nested", step.nested)]) + [
-    "The base includes {inclusive.map(levy => Text(levy.tax.name)).join(" and ")} too:",
-    "Base = {show_exact(step.nested)} ÷ (100%{rates})",
-    "     = {show_in_full(step.base)}",
+  var text = aligned(rows + [sum_row("Nested", step.nested)])
+  listed = inclusive.map(levy => Text(levy.tax.name)).join(" and ")
+  text.push("The {title.lower_ascii()} includes {listed} too:")
+  for levy in inclusive {
+    if levy.tax.has_own_base() { text.push(share_line(levy.tax)) }
+  }
+
+  rates = inclusive.map(levy => " - {show_share(levy.tax.share())}").join("")
+  text + [
+    "{title} = {show_exact(step.nested)} ÷ (100%{rates})",
+    "{" ".repeat(title.size)} = {show_in_full(step.whole)}",
   ]
 }
 
 fn sum_row(title: Str, sum: Fraction) -> List<Text> { ["= {title}", show_exact(sum)] }
 
-fn levy_lines(levy: Levy, base: Fraction) -> List<Text> {
-  margin = " ".repeat(levy.tax.name.char_count())
+fn margin_factor(tax: Tax) -> Text? { " × (100% + {show_rate(try tax.margin)})" }
+
+fn reduction_factor(tax: Tax) -> Text? { " × (100% - {show_rate(try tax.reduction)})" }
+
+fn share_line(tax: Tax) -> Text {
+  factors = "{margin_factor(tax) else ""}{reduction_factor(tax) else ""}"
+  "{tax.name} counts as {show_rate(tax.rate)}{factors} = {show_share(tax.share())}"
+}
+
+fn own_base_lines(levy: Levy, whole: Fraction) -> List<Text> {
+  tax = levy.tax
+  if not tax.has_own_base() { return [] }
+
+  var text = List<Text>()
+  raised = show_exact(steps.with_margin(whole, tax.margin))
+  if margin_factor(tax) is some(factor) {
+    text.push("Margin of {tax.name}: {show_exact(whole)}{factor} = {raised}")
+  }
+
+  if reduction_factor(tax) is some(factor) {
+    text.push("Reduction of {tax.name}: {raised}{factor} = {show_exact(levy.base)}")
+  }
+
+  text + ["Base of {tax.name} = {show_in_full(levy.base)}"]
+}
+
+fn levy_lines(levy: Levy) -> List<Text> {
+  indent = " ".repeat(levy.tax.name.char_count())
   var text: List<Text> = [
-    "{levy.tax.name} = {show_rate(levy.tax.rate)} × {show_exact(base)}",
-    "{margin} = {show_in_full(levy.exact)}",
+    "{levy.tax.name} = {show_rate(levy.tax.rate)} × {show_exact(levy.base)}",
+    "{indent} = {show_in_full(levy.exact)}",
   ]
   if levy.tax.mark is not :exact {
-    text.push("{margin} ≈ {show_exact(levy.amount)}, rounded {levy.tax.mark.title}")
+    text.push("{indent} ≈ {show_exact(levy.amount)}, rounded {levy.tax.mark.title}")
   }
 
   text

@@ -45,6 +45,25 @@ test "a calculation goes from the innermost base to the invoice" {
     """
 }
 
+test "a margin and a reduction each have a line, and so does the rate that they give" {
+  expect worked("ICMS 18 in +40 -51,11 & FCP 2 in; .Goods").starts_with("""
+    Step 1: ICMS and FCP
+      Goods     1.000,00
+      = Nested  1.000,00
+      The whole includes ICMS and FCP too:
+      ICMS counts as 18% × (100% + 40%) × (100% - 51,11%) = 12,32028%
+      Whole = 1.000,00 ÷ (100% - 12,32028% - 2%)
+            = 1.167,137334… (exactly 2500000000/2141993)
+      Margin of ICMS: 1.167,137334… × (100% + 40%) = 1.633,992267…
+      Reduction of ICMS: 1.633,992267… × (100% - 51,11%) = 798,858819…
+      Base of ICMS = 798,858819… (exactly 244450000/305999)
+      ICMS = 18% × 798,858819…
+           = 143,794587… (exactly 44001000/305999)
+           ≈ 143,79, rounded half up
+      FCP = 2% × 1.167,137334…
+    """)
+}
+
 test "taxes side by side are worked from the top down" {
   steps = worked("A 1; .B 1; .C 1; D 1").lines().filter(line => line.starts_with("Step"))
   expect steps == ["Step 1: B", "Step 2: C", "Step 3: A", "Step 4: D"]
