@@ -335,7 +335,15 @@ pub fn split(from: Outline, spot: Spot) -> Edited {
   taxes = from.lines[spot.line].taxes()
   if taxes.size < 2 { panic("only a shared base is split") }
 
-  add_tax(remove(from, spot).outline, taxes[spot.tax], spot.line)
+  // This isn't a removal and then an addition, since a tax that's deducted can't be removed.
+  (lines, at) = (from.lines, spot.line)
+  end = end_of(lines, at)
+  alone = Line { ..lines[at], entry: :taxes([taxes[spot.tax]]) }
+  others = Line { depth: alone.depth + 1, entry: :taxes(taxes[..spot.tax] + taxes[spot.tax + 1..]) }
+  apart = spliced(lines, at, end, [alone, others] + shifted(lines[at + 1..end], 1))
+  proof wrapping_keeps_nesting(lines, apart.outline.lines, at, end)
+  proof wrapping_keeps_nesting(lines, apart.outline.lines, at + 1, end)
+  apart
 }
 
 pub spec fn is_without(before: [Line], after: [Line], name: Str) -> Bool {
@@ -364,4 +372,36 @@ pub fn rename_charge(from: Outline, name: Str, new_name: Name) -> Outline {
   } else {
     line
   }))
+}
+
+// Whether `now` is `was`, with the new name wherever it had the old: as its own, or as what it
+// deducts.
+pub spec fn follows_name(was: Tax, now: Tax, name: Name, new_name: Name) -> Bool {
+  now.name == (if was.name == name { new_name } else { was.name })
+    and now.less == (if was.deducts(name) { new_name } else { was.less })
+    and now == Tax { ..was, name: now.name, less: now.less }
+}
+
+pub fn rename_tax(from: Outline, name: Name, new_name: Name) -> Outline {
+  claim if succeeds {
+    depths(result.lines) == depths(from.lines) and every at, line in from.lines {
+      now = result.lines[at]
+      (line.entry is :taxes(_) or now == line)
+        and now.taxes().size == line.taxes().size
+        and every index, tax in line.taxes() {
+          follows_name(tax, now.taxes()[index], name, new_name)
+        }
+    }
+  }
+
+  Outline.of(from.lines.map(line => match line.entry {
+    :charge(_) => line
+    :taxes(taxes) => Line { ..line, entry: :taxes(taxes.map(tax => renamed(tax, name, new_name))) }
+  }))
+}
+
+fn renamed(take tax: Tax, name: Name, new_name: Name) -> Tax {
+  if tax.name == name { tax.name = new_name }
+  if tax.deducts(name) { tax.less = new_name }
+  tax
 }

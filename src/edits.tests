@@ -59,3 +59,25 @@ test "a charge is renamed or removed on all of its lines" {
   expect sketch_of(rename_charge(before, "Goods", "Bolts")) == "A 1; .Bolts; Bolts; Freight"
   expect sketch_of(without_charge(before, "Goods")) == "A 1; Freight"
 }
+
+test "a deducted tax can't leave the one that deducts it, which can itself be removed" {
+  before = outline_of("A 1 <B; .B 1; ..Goods")
+  expect move(before, 1, none) fails :deducts_outside("A", "B")
+  expect remove(before, Spot { line: 1 }) fails :deducts_outside("A", "B")
+  expect join(before, 0) fails :deducts_outside("A", "B")
+  expect sketch_of(remove(before, Spot { line: 0 }).outline) == "B 1; .Goods"
+}
+
+test "a tax that's deducted is split and joined, and keeps its own settings" {
+  before = outline_of("A 1 <B; .B 1 +2 -3 <D & C 1; ..D 1")
+  apart = split(before, Spot { line: 1 }).outline
+  expect sketch_of(apart) == "A 1 <B; .B 1 +2 -3 <D; ..C 1; ...D 1"
+  expect join(apart, 1).outline == before
+}
+
+test "a deduction follows its tax's new name, and not that of a charge" {
+  before = outline_of("A 1 <b; .B 1 <C; ..C 1; ..B")
+  expect sketch_of(rename_tax(before, "B", "D")) == "A 1 <D; .D 1 <C; ..C 1; ..B"
+  expect sketch_of(rename_charge(before, "B", "D")) == "A 1 <b; .B 1 <C; ..C 1; ..D"
+  expect rename_tax(before, "B", each("a", "C")) fails :repeated_tax(_)
+}

@@ -145,9 +145,11 @@ fn add_tax(edit app: App, tax: Tax) {
 fn change_tax(edit app: App, name: Name, rate: Rate) {
   claim if succeeds { keeps_names_apart((old app).book.value, app.book.value) }
 
-  was = app.selected_tax() else panic("the cursor stays put while a form is open")
+  (some(spot), some(was)) =
+    (app.cursor, app.selected_tax()) else panic("the cursor stays put while a form is open")
   if name_key(name) != name_key(was.name) { clashes.check_tax_name(app.book.value, name) }
-  app.replace_tax(Tax { ..was, name, rate }, "Changed {name}.")
+  renamed = edits.rename_tax(app.outline(), was.name, name)
+  app.rearrange(edits.replace_tax(renamed, spot, Tax { ..was, name, rate }), "Changed {name}.")
 }
 
 fn set_charge(edit app: App, at: Size, charge: Charge) {

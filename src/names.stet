@@ -9,6 +9,8 @@ pub fn is_name(text: Str) -> Bool {
 
 pub fn read_name(typed: Str) -> Name? { Name.of(Text(unicode.trim(typed))) }
 
+pub fn is_same_name(a: Str, b: Str) -> Bool { unicode.name_key(a) == unicode.name_key(b) }
+
 // Whether a reader could tell all of these names apart.
 pub spec fn are_distinct(names: [Name]) -> Bool {
   names.all_distinct(name => unicode.name_key(name))

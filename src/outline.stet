@@ -1,6 +1,6 @@
 // An outline of charges and taxes. A tax's base is everything that's nested under it.
 import big { Integer }
-import ./names { Name, are_distinct, first_repeat }
+import ./names { Name, are_distinct, first_repeat, is_same_name }
 import ./numbers { Rate, Reduction, full_share, show_share, whole_rate, whole_share }
 
 // Whether a tax is a marked step, at which its amount is rounded to a centavo.
@@ -19,9 +19,13 @@ pub data Tax {
   // The tax's base is the whole that it starts from × (100% + margin) × (100% - reduction).
   margin: Rate? = none,
   reduction: Reduction? = none,
+  // The tax that this one deducts.
+  less: Name? = none,
 }
 
 pub fn Tax.has_own_base(self) -> Bool { @margin is not none or @reduction is not none }
+
+pub fn Tax.deducts(self, name: Str) -> Bool { @less is some(own) and is_same_name(own, name) }
 
 // (100% + margin) × (100% - reduction), each in a Rate's units.
 pub spec fn Tax.base_units(self) -> Int {
@@ -49,7 +53,12 @@ pub type Entry = charge(Name) | taxes(Taxes)
 // The lines that are nested under a line are the deeper ones that directly follow it.
 pub data Line { depth: Size, entry: Entry }
 
-pub type Refusal = reaches_whole(List<Tax>) | repeated_tax(Name) | under_no_tax
+pub type Refusal =
+  | reaches_whole(List<Tax>)
+  | repeated_tax(Name)
+  | under_no_tax
+  | deducts_outside(tax: Name, deducted: Name)
+  | deducted_twice(deducted: Name, by: List<Tax>)
 
 pub Refusal is Shown {
   fn text(self) -> Text {
@@ -60,6 +69,10 @@ pub Refusal is Shown {
       }
       :repeated_tax(name) => "there would be two taxes called {name}"
       :under_no_tax => "a line can only be nested under a tax"
+      :deducts_outside(tax, deducted) =>
+        "{tax} can deduct {deducted} only while that's a tax nested under it"
+      :deducted_twice(deducted, taxes) =>
+        "only one of {taxes.map(tax => Text(tax.name)).join(" and ")} can deduct {deducted}"
     }
   }
 }
@@ -67,6 +80,9 @@ pub Refusal is Shown {
 pub type Outline { pub readonly lines: List<Line> }
   claim is_well_nested(@lines)
   claim are_distinct(tax_names(@lines))
+
+  // A tax is deducted at most once, and only by a tax that it's nested under.
+  claim are_distinct(deducted_names(@lines)) and deducts_only_nested(@lines)
 
   // Every base leaves something for what's nested under it.
   claim every line in @lines { inclusive_units(line.taxes()) < whole_share() }
@@ -90,6 +106,18 @@ pub spec fn max_depth_at(lines: [Line], at: Int) -> Int {
 
 pub spec fn tax_names(lines: [Line]) -> List<Name> {
   lines.flat_map(line => copy line.taxes()).map(tax => tax.name)
+}
+
+pub spec fn deducted_names(lines: [Line]) -> List<Name> {
+  lines.flat_map(line => copy line.taxes()).filter_map(tax => tax.less)
+}
+
+pub spec fn deducts_only_nested(lines: [Line]) -> Bool {
+  every at, line in lines {
+    every tax in line.taxes() {
+      if tax.less is some(deducted) { holds_tax(lines, at, deducted) }
+    }
+  }
 }
 
 // Whether self-inclusive rates reach 100% on one base, or over one charge.
@@ -119,6 +147,11 @@ pub spec fn holds_charge(lines: [Line], outer: Int, charge: Str) -> Bool {
   }
 }
 
+// Whether this tax is nested under the line at `outer`.
+pub spec fn holds_tax(lines: [Line], outer: Int, name: Name) -> Bool {
+  any inner in 0..lines.size { is_under(lines, inner, outer) and lines[inner].has_tax(name) }
+}
+
 // The sum of the self-inclusive rates that apply to this charge, among the first `count` lines.
 pub spec fn inclusive_units_over(lines: [Line], charge: Str, count: Int) -> Int {
   if not 0 < count <= lines.size { return 0 }
@@ -136,17 +169,23 @@ pub fn Line.taxes(self) -> [Tax] {
 
 pub fn Line.is_charge(self, name: Str) -> Bool { @entry is :charge(own) and own == name }
 
+pub fn Line.has_tax(self, name: Str) -> Bool { @taxes().any(tax => is_same_name(tax.name, name)) }
+
 // Every outline is made here, so every change and every file goes through these rules.
 pub fn Outline.of(take lines: List<Line>) -> Outline {
   claim if succeeds { result.lines == old lines }
   claim succeeds
     == (is_well_nested(old lines)
       and are_distinct(tax_names(old lines))
+      and deducts_only_nested(old lines)
+      and are_distinct(deducted_names(old lines))
       and not reaches_whole(old lines))
 
   // The reason that's given is a true one.
   claim if fails Refusal.under_no_tax { not is_well_nested(old lines) }
   claim if fails Refusal.repeated_tax(_) { not are_distinct(tax_names(old lines)) }
+  claim if fails Refusal.deducts_outside(_, _) { not deducts_only_nested(old lines) }
+  claim if fails Refusal.deducted_twice(_, _) { not are_distinct(deducted_names(old lines)) }
   claim if fails Refusal.reaches_whole(_) { reaches_whole(old lines) }
 
   var max_depth = 0
@@ -161,9 +200,29 @@ pub fn Outline.of(take lines: List<Line>) -> Outline {
     fail Refusal.repeated_tax(name)
   }
 
+  check_deductions(lines)
   for line in lines { _ = inclusive_rate(line.taxes()) }
   for name in charges_in(lines) { _ = inclusive_rate(taxes_over(lines, name)) }
   Outline { lines }
+}
+
+fn check_deductions(lines: [Line]) {
+  claim succeeds == (deducts_only_nested(lines) and are_distinct(deducted_names(lines)))
+  claim if fails Refusal.deducts_outside(_, _) { not deducts_only_nested(lines) }
+  claim if fails Refusal.deducted_twice(_, _) { not are_distinct(deducted_names(lines)) }
+
+  for at, line in lines {
+    for tax in line.taxes() {
+      if tax.less is some(deducted) and not has_tax_under(lines, at, deducted) {
+        fail Refusal.deducts_outside(tax.name, deducted)
+      }
+    }
+  }
+
+  taxes = taxes_in(lines)
+  if first_repeat(taxes.filter_map(tax => tax.less)) is some(deducted) {
+    fail Refusal.deducted_twice(deducted, taxes.filter(tax => tax.deducts(deducted)))
+  }
 }
 
 // Adds up the self-inclusive rates, as shares, and refuses them if they reach 100%.
@@ -207,6 +266,13 @@ pub fn has_in_base(lines: [Line], at: Size, charge: Str) -> Bool {
   claim result == holds_charge(lines, at, charge)
 
   nested_under(lines, at).any(inner => inner.is_charge(charge))
+}
+
+fn has_tax_under(lines: [Line], at: Size, name: Name) -> Bool {
+  require at < lines.size
+  claim result == holds_tax(lines, at, name)
+
+  nested_under(lines, at).any(inner => inner.has_tax(name))
 }
 
 pub fn taxes_in(lines: [Line]) -> List<Tax> { lines.flat_map(line => copy line.taxes()) }

@@ -17,6 +17,7 @@ test "self-inclusive rates that together reach the whole amount are refused" {
       "A 9000000000000 in & B 9000000000000 in",
       "A 50 in +100",
       "A 200 in -50",
+      "A 60 in <B; .B 40 in; ..Goods",
       "A 40 in +50; .B 80 in -50; ..Goods",
       "A 9223372036854,775807 in +9223372036854,775807",
     )
@@ -66,4 +67,18 @@ test "only a tax has lines nested under it" {
 
 test "two taxes can't have one name" {
   expect outline_of(each("A 1 & A 2", "A 1; .a 2")) fails :repeated_tax(_)
+}
+
+test "a tax deducts one that's nested under it, at any depth and in any case" {
+  expect outline_of(
+    each("A 1 <b; .B 1", "A 1 <C; .B 1 <D; ..C 1 & D 1", "A 1 <B; .B 1 <C; ..C 1")
+  ) succeeds
+  expect refusal_of(each("A 1 <B", "A 1 <B; .B", "A 1 <B & B 1", "A 1 <B; B 1", "B 1; .A 1 <B"))
+    == "A can deduct B only while that's a tax nested under it"
+  expect outline_of("A 1 <A") fails :deducts_outside("A", "A")
+}
+
+test "no two taxes deduct the same one" {
+  expect refusal_of(each("A 1 <c & B 1 <C; .C 1", "A 1 <C; .B 1 <C; ..C 1"))
+    == "only one of A and B can deduct C"
 }

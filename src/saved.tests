@@ -28,3 +28,19 @@ test "a number or a name that couldn't be typed can't be loaded" {
   )
   expect decode(encode(sample()).replace(old_text, new_text)) fails json.Error { .. }
 }
+
+test "a file's margins, reductions and deductions are checked, in both arrangements" {
+  book = workbook_of("A 50 in +40 -20 <B; .B 1; ..Goods; Freight; Discount")
+  text = encode(each(book, book.rearranged(0, outline_of("Goods; Freight; Discount"))))
+  expect encode(decode(text)) == text
+  expect decode(text.replace("40.000000", "150")) fails outline.Refusal.reaches_whole(_)
+  expect decode(text.replace("40.000000", "-1")) fails json.Error { .. }
+  expect decode(text.replace("20.000000", "100.01")) fails json.Error { .. }
+  expect decode(
+    text.replace(`"less": "B"`, `"less": "Goods"`)
+  ) fails outline.Refusal.deducts_outside("A", "Goods")
+}
+
+test "a setting that's unset isn't written, so an earlier version still reads the file" {
+  expect not encode(sample()).contains(each("margin", "reduction", "less"))
+}

@@ -1,7 +1,7 @@
 // A short way to write outlines in tests. Lines are separated by `;`, and a dot stands for a level
 // of nesting. "A 10; .B 5 in & C 2 exact; ..Goods" has the tax A over the taxes B and C, which
-// share a base. B is self-inclusive, and C isn't rounded. In "A 10 +40 -20", A has a margin of 40%
-// and a reduction of 20%.
+// share a base. B is self-inclusive, and C isn't rounded. In "A 10 +40 -20 <B", A has a margin of
+// 40% and a reduction of 20%, and deducts B.
 import ./numbers { Rate, read_rate, show_rate }
 import ./outline { Line, Mark, Outline, Tax }
 import ./workbook { State, Workbook }
@@ -20,6 +20,7 @@ fn read_tax(sketch: Str) -> Tax {
     mark: Mark.from_name(words[words.size - 1]) else :half_up,
     margin: read_rate(after_sign(sketch, "+") else ""),
     reduction: read_rate(after_sign(sketch, "-") else ""),
+    less: after_sign(sketch, "<"),
   }
 }
 
@@ -44,7 +45,8 @@ fn tax_sketch(tax: Tax) -> Text {
   mark = if tax.mark is :half_up { "" } else { " {tax.mark.name}" }
   margin = tax.margin.map(rate => " +{number(rate)}") else ""
   reduction = tax.reduction.map(rate => " -{number(rate)}") else ""
-  "{tax.name} {number(tax.rate)}{inclusive}{margin}{reduction}{mark}"
+  less = tax.less.map(name => " <{name}") else ""
+  "{tax.name} {number(tax.rate)}{inclusive}{margin}{reduction}{less}{mark}"
 }
 
 pub fn sketch_of(arrangement: Outline) -> Text {
