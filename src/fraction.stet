@@ -47,6 +47,14 @@ pub fn Fraction.plus(self, other: Fraction) -> Fraction {
   )
 }
 
+pub fn Fraction.minus(self, other: Fraction) -> Fraction {
+  claim result.equals(@top() * other.bottom() - other.top() * @bottom(), @bottom() * other.bottom())
+
+  // Most taxes deduct nothing, and reducing a long fraction is slow.
+  if other.numerator.is_zero() { return self }
+  @plus(Fraction { ..other, numerator: other.numerator.neg() })
+}
+
 // The sum of `parts` is `sum_top(parts) / sum_bottom(parts)`, by the schoolbook rule.
 pub spec fn sum_top(parts: [Fraction]) -> Int {
   last = parts.last() else return 0

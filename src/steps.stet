@@ -1,15 +1,24 @@
 // Works out each tax from what's nested under it. All amounts are in centavos.
 import big { Integer }
 import ./fraction { Fraction }
-import ./names { Name }
+import ./names { Name, is_same_name }
 import ./numbers { Rate, Reduction, full_share, whole_rate, whole_share }
 import ./outline { Line, Outline, Tax, holds_charge, inclusive_units }
 
 // A charge on one invoice. A discount's amount is negative.
 pub data Item { name: Name, centavos: Int }
 
-// A tax on one invoice. `amount` is `exact`, after any rounding that the tax is marked for.
-pub data Levy { tax: Tax, base: Fraction, exact: Fraction, amount: Fraction }
+// A tax on one invoice.
+pub data Levy {
+  tax: Tax,
+  base: Fraction,
+  deducted: Fraction,
+  // Whether `deducted` is more than the tax's rate of its base.
+  is_held_at_zero: Bool,
+  exact: Fraction,
+  // `exact`, after any rounding that the tax is marked for.
+  amount: Fraction,
+}
 
 // The calculation for one base, which is one line of the outline. A charge's line has an empty
 // step.
@@ -53,22 +62,42 @@ pub fn sum_of(items: [Item], levies: [Levy]) -> Fraction {
   fraction.sum(amounts)
 }
 
-// Whether taking the self-inclusive taxes out of `whole` leaves exactly `nested`.
-spec fn includes_itself(whole: Fraction, nested: Fraction, taxes: [Tax]) -> Bool {
-  nested.equals(
-    whole.top() * (whole_share() - inclusive_units(taxes)),
-    whole.bottom() * whole_share(),
-  )
+// Whether `whole` is `nested` and the self-inclusive taxes, after their deductions and unrounded.
+spec fn includes_itself(whole: Fraction, nested: Fraction, levies: [Levy]) -> Bool {
+  whole.is_sum_of(inclusive_amounts(levies) + [nested])
+}
+
+spec fn inclusive_amounts(levies: [Levy]) -> List<Fraction> {
+  levies.filter(levy => levy.tax.is_self_inclusive).map(levy => levy.exact)
 }
 
 spec fn is_base_of(base: Fraction, whole: Fraction, tax: Tax) -> Bool {
   base.equals(whole.top() * tax.base_units(), whole.bottom() * whole_rate * whole_rate)
 }
 
-// Whether the levy is exactly its rate of its own base, and is then rounded only if it's marked.
-spec fn is_levied_on(levy: Levy, whole: Fraction) -> Bool {
+// Whether `deducted` is the tax that this one deducts, as it counts in a base, or else is nothing.
+spec fn is_deduction_of(deducted: Fraction, tax: Tax, inner_levies: [Levy]) -> Bool {
+  name = tax.less else return deducted.top() == 0
+  any inner in inner_levies {
+    is_same_name(inner.tax.name, name) and inner.amount == deducted
+  }
+}
+
+// Whether the levy is its rate of its base, less what it deducts, or is held at zero if that's
+// negative.
+spec fn is_rate_less_deduction(levy: Levy) -> Bool {
+  (base, deducted) = (levy.base, levy.deducted)
+  top = base.top() * levy.tax.rate.units * deducted.bottom()
+    - deducted.top() * base.bottom() * whole_rate
+  levy.is_held_at_zero == (top < 0)
+    and levy.exact.equals(max(top, 0), base.bottom() * whole_rate * deducted.bottom())
+}
+
+// Whether the levy is worked out exactly on its own base, and is then rounded only if it's marked.
+spec fn is_levied_on(levy: Levy, whole: Fraction, inner_levies: [Levy]) -> Bool {
   is_base_of(levy.base, whole, levy.tax)
-    and levy.exact.equals(levy.base.top() * levy.tax.rate.units, levy.base.bottom() * whole_rate)
+    and is_deduction_of(levy.deducted, levy.tax, inner_levies)
+    and is_rate_less_deduction(levy)
     and if levy.tax.mark.rounding is some(rounding) {
       levy.amount.bottom() == 1
         and big.is_rounded_quotient(
@@ -85,10 +114,11 @@ spec fn is_levied_on(levy: Levy, whole: Fraction) -> Bool {
 // Whether the step has the right arithmetic for these taxes.
 spec fn is_worked_out(step: Step, taxes: [Tax]) -> Bool {
   step.nested.is_sum_of(amounts_of(step.items, step.inner_levies))
-    and includes_itself(step.whole, step.nested, taxes)
+    and includes_itself(step.whole, step.nested, step.levies)
     and step.levies.size == taxes.size
     and every at in 0..taxes.size {
-      step.levies[at].tax == taxes[at] and is_levied_on(step.levies[at], step.whole)
+      step.levies[at].tax == taxes[at]
+        and is_levied_on(step.levies[at], step.whole, step.inner_levies)
     }
 }
 
@@ -109,31 +139,70 @@ fn base_of(whole: Fraction, tax: Tax) -> Fraction {
   with_reduction(with_margin(whole, tax.margin), tax.reduction)
 }
 
-fn levy_on(whole: Fraction, tax: Tax) -> Levy {
-  claim result.tax == tax and is_levied_on(result, whole)
+fn deduction_of(tax: Tax, inner_levies: [Levy]) -> Fraction {
+  claim is_deduction_of(result, tax, inner_levies)
+
+  name = tax.less else return Fraction.zero()
+  inner_levies.first_where(inner => is_same_name(inner.tax.name, name))?.amount
+    else panic("in an Outline, a deducted tax is nested under the one that deducts it")
+}
+
+pub fn rate_of(base: Fraction, tax: Tax) -> Fraction { base.scaled(tax.rate.units, whole_rate) }
+
+fn levy_on(whole: Fraction, tax: Tax, inner_levies: [Levy]) -> Levy {
+  claim result.tax == tax and is_levied_on(result, whole, inner_levies)
 
   // No tax pays the customer.
-  claim if whole.top() >= 0 { result.amount.top() >= 0 }
+  claim result.amount.top() >= 0
 
   base = base_of(whole, tax)
-  exact = base.scaled(tax.rate.units, whole_rate)
-  rounding = tax.mark.rounding else return Levy { tax, base, exact, amount: exact }
-  Levy { tax, base, exact, amount: Fraction.whole(exact.rounded(rounding)) }
+  deducted = deduction_of(tax, inner_levies)
+  left = rate_of(base, tax).minus(deducted)
+  is_held_at_zero = left.is_negative()
+  exact = if is_held_at_zero { Fraction.zero() } else { left }
+  amount = if tax.mark.rounding is some(rounding) {
+    Fraction.whole(exact.rounded(rounding))
+  } else {
+    exact
+  }
+
+  Levy { tax, base, deducted, is_held_at_zero, exact, amount }
+}
+
+// Returns the levies that are part of their own whole, and so go into its formula.
+pub fn counted_in_whole(levies: [Levy]) -> List<Levy> {
+  levies.filter(levy => levy.tax.is_self_inclusive and not levy.is_held_at_zero)
+}
+
+// Returns the whole that includes these taxes, supposing that none of them is held at zero.
+fn whole_with(counted: [Tax], nested: Fraction, inner_levies: [Levy]) -> Fraction {
+  inclusive = outline.inclusive_rate(counted) catch _ { panic("an Outline has no such rates") }
+  deducted = fraction.sum(counted.map(tax => deduction_of(tax, inner_levies)))
+  nested.minus(deducted).times(full_share(), full_share().sub(inclusive))
 }
 
 fn work_out(taxes: [Tax], take items: List<Item>, take inner_levies: List<Levy>) -> Step {
   proved require inclusive_units(taxes) < whole_share()
   claim result.items == old items and result.inner_levies == old inner_levies
   claim is_worked_out(result, taxes)
-  claim if result.nested.top() >= 0 { has_no_refund(result.levies) }
+  claim has_no_refund(result.levies)
   claim if result.items.sum(item => item.centavos) >= 0 and has_no_refund(result.inner_levies) {
     result.nested.top() >= 0
   }
 
-  inclusive = outline.inclusive_rate(taxes) catch _ { panic("an Outline has no such rates") }
   nested = sum_of(items, inner_levies)
-  whole = nested.times(full_share(), full_share().sub(inclusive))
-  Step { items, inner_levies, nested, whole, levies: taxes.map(tax => levy_on(whole, tax)) }
+
+  // Which taxes are held at zero depends on the whole, so this guesses, and corrects the guess. No
+  // guess gives too large a whole, and each gives at least that of the last. So after the first
+  // correction, taxes only come back in, and it soon ends.
+  var counted = taxes.filter(tax => tax.is_self_inclusive)
+  loop {
+    whole = whole_with(counted, nested, inner_levies)
+    levies = taxes.map(tax => levy_on(whole, tax, inner_levies))
+    found = counted_in_whole(levies).map(levy => levy.tax)
+    if found == counted { return Step { items, inner_levies, nested, whole, levies } }
+    counted = found
+  }
 }
 
 pub fn levies_of(steps: [Step]) -> List<Levy> {
@@ -166,7 +235,7 @@ pub spec fn are_right(steps: [Step], lines: [Line], items: [Item]) -> Bool {
 fn step_at(arrangement: Outline, at: Size, items: [Item], later: [Step]) -> Step {
   proved require at < arrangement.lines.size and later.size == arrangement.lines.size - at - 1
   claim is_right(result, later, arrangement.lines, at, items)
-  claim if result.nested.top() >= 0 { has_no_refund(result.levies) }
+  claim has_no_refund(result.levies)
   claim if covers_discounts(arrangement.lines, items)
       and (every step in later { has_no_refund(step.levies) }) {
     result.nested.top() >= 0
@@ -190,7 +259,7 @@ pub spec fn covers_discounts(lines: [Line], items: [Item]) -> Bool {
 // Returns a step for each of the outline's lines, even if its nested sum is negative.
 pub fn steps_for(arrangement: Outline, items: [Item]) -> List<Step> {
   claim are_right(result, arrangement.lines, items)
-  claim every step in result { step.nested.top() < 0 or has_no_refund(step.levies) }
+  claim every step in result { has_no_refund(step.levies) }
   claim if covers_discounts(arrangement.lines, items) {
     every step in result { step.nested.top() >= 0 }
   }

@@ -64,3 +64,40 @@ test "a self-inclusive tax is in the whole, and its margin isn't in another tax'
     == ["C 137,50 of 1.375,00", "A 250,00 of 1.250,00", "B 125,00 of 1.250,00"]
   expect taxes("C 10; .A 10 in +100; ..Goods") == ["C 125,00 of 1.250,00", "A 250,00 of 2.500,00"]
 }
+
+test "a deducted tax counts as it's marked, and stays in the base" {
+  expect taxes("A 50 <B exact; .B 18 in; ..Goods")
+    == ["A 390,245 of 1.219,51", "B 219,51 of 1.219,512195…"]
+  expect taxes("A 50 <b exact; .B 18 in exact; ..Goods")[0] == "A 390,243902… of 1.219,512195…"
+}
+
+test "a tax is rounded only after its deduction, and is never below zero" {
+  expect taxes("A 0,008 <B; .B 0,004 exact; ..Freight")[0] == "A 0,00 of 100,004"
+  expect taxes("A 1 <B; .B 10; ..Goods")[0] == "A 0,00 of 1.100,00"
+}
+
+test "a self-inclusive tax counts in its whole after its deduction" {
+  expect taxes("A 20 in <B; .B 10; ..Goods")[0] == "A 150,00 of 1.250,00"
+  expect taxes("A 5 in <B & C 12 in; .B 10; ..Goods")[..2]
+    == ["A 0,00 of 1.250,00", "C 150,00 of 1.250,00"]
+}
+
+test "each tax that rises above zero can lift another" {
+  expect taxes("A 20 in & B 20 in <X & C 20 in <Y; .X 40 & Y 47; ..Goods")[..3]
+    == ["A 500,00 of 2.500,00", "B 100,00 of 2.500,00", "C 30,00 of 2.500,00"]
+}
+
+type Percentage = Int where 0 <= it <= 24
+data Drawn { rate: Percentage, deducted_rate: Percentage }
+
+test "a whole is always found, and has just its taxes in it" (drawn: [Drawn; 4]) {
+  var outer = List<Text>(), inner = List<Text>()
+  for at, tax in drawn {
+    outer.push("A{at} {tax.rate} in <B{at}")
+    inner.push("B{at} {3 * tax.deducted_rate}")
+  }
+
+  charge = each("; ..Goods", "; ..Discount", "; ..Freight; .Discount", "")
+  step = steps_for(outline_of("{outer.join(" & ")}; .{inner.join(" & ")}{charge}"), items)[0]
+  expect step.whole == fraction.sum(step.levies.map(levy => levy.exact)).plus(step.nested)
+}

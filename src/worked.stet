@@ -63,13 +63,27 @@ fn whole_lines(step: Step) -> List<Text> {
   text.push("The {title.lower_ascii()} includes {listed} too:")
   for levy in inclusive {
     if levy.tax.has_own_base() { text.push(share_line(levy.tax)) }
+    if levy.is_held_at_zero {
+      text.push("{levy.tax.name} is held at zero, so it adds nothing.")
+    }
   }
 
-  rates = inclusive.map(levy => " - {show_share(levy.tax.share())}").join("")
-  text + [
-    "{title} = {show_exact(step.nested)} ÷ (100%{rates})",
-    "{" ".repeat(title.size)} = {show_in_full(step.whole)}",
-  ]
+  text
+    + ["{title} = {whole_formula(step)}", "{" ".repeat(title.size)} = {show_in_full(step.whole)}"]
+}
+
+fn whole_formula(step: Step) -> Text {
+  nested = show_exact(step.nested)
+  counted = steps.counted_in_whole(step.levies)
+  if counted.is_empty() { return nested }
+
+  rates = counted.map(levy => " - {show_share(levy.tax.share())}").join("")
+  deductions = counted
+    .filter(levy => levy.tax.less is not none)
+    .map(levy => " - {show_exact(levy.deducted)}")
+    .join("")
+  dividend = if deductions.is_empty() { nested } else { "({nested}{deductions})" }
+  "{dividend} ÷ (100%{rates})"
 }
 
 fn sum_row(title: Str, sum: Fraction) -> List<Text> { ["= {title}", show_exact(sum)] }
@@ -102,10 +116,18 @@ fn own_base_lines(levy: Levy, whole: Fraction) -> List<Text> {
 
 fn levy_lines(levy: Levy) -> List<Text> {
   indent = " ".repeat(levy.tax.name.char_count())
-  var text: List<Text> = [
-    "{levy.tax.name} = {show_rate(levy.tax.rate)} × {show_exact(levy.base)}",
-    "{indent} = {show_in_full(levy.exact)}",
-  ]
+  product = "{levy.tax.name} = {show_rate(levy.tax.rate)} × {show_exact(levy.base)}"
+  var text: List<Text> = if levy.tax.less is some(name) {
+    [
+      "{product}, less {name}",
+      "{indent} = {show_exact(steps.rate_of(levy.base, levy.tax))} - {show_exact(levy.deducted)}",
+    ]
+  } else {
+    [product]
+  }
+
+  reason = if levy.is_held_at_zero { ", held at zero since that's negative" } else { "" }
+  text.push("{indent} = {show_in_full(levy.exact)}{reason}")
   if levy.tax.mark is not :exact {
     text.push("{indent} ≈ {show_exact(levy.amount)}, rounded {levy.tax.mark.title}")
   }

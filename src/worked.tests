@@ -64,6 +64,27 @@ test "a margin and a reduction each have a line, and so does the rate that they 
     """)
 }
 
+test "deductions go into the whole's formula, but not those of a tax that's held at zero" {
+  expect worked("A 20 in <X & B 1 in <Y exact; .X 10 & Y 4; ..Goods").contains("""
+    = Nested  1.140,00
+      The base includes A and B too:
+      B is held at zero, so it adds nothing.
+      Base = (1.140,00 - 100,00) ÷ (100% - 20%)
+           = 1.300,00
+      A = 20% × 1.300,00, less X
+        = 260,00 - 100,00
+        = 160,00
+        ≈ 160,00, rounded half up
+      B = 1% × 1.300,00, less Y
+        = 13,00 - 40,00
+        = 0,00, held at zero since that's negative
+    """)
+}
+
+test "a tax that comes to just zero isn't said to be held there" {
+  expect not worked("A 20 in <B; .B 25; ..Goods").contains("held")
+}
+
 test "taxes side by side are worked from the top down" {
   steps = worked("A 1; .B 1; .C 1; D 1").lines().filter(line => line.starts_with("Step"))
   expect steps == ["Step 1: B", "Step 2: C", "Step 3: A", "Step 4: D"]
