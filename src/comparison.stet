@@ -4,7 +4,7 @@ import unicode
 import ./invoice { Invoice, Problem, Subject }
 import ./numbers { show_centavos, show_change, show_exact, show_rate }
 import ./outline { Outline }
-import ./steps { Item }
+import ./steps { Item, Levy }
 import ./workbook { Workbook }
 
 pub type Outcome = billed(Invoice) | no_total(Problem)
@@ -94,16 +94,27 @@ pub fn Pair.rows(self) -> List<List<Text>> {
   rows + [@total_row("Total")]
 }
 
-// Returns a tax's rate and its base on this invoice.
-fn Outcome.terms_of(self, tax: Str) -> (Text, Text)? {
+fn Outcome.levy_of(self, tax: Str) -> Levy? {
   :billed(invoice) = self else return none
   for step in invoice.steps {
-    levy = step.levies.first_where(levy => levy.tax.name == tax) else continue
-    kind = if levy.tax.is_self_inclusive { " incl." } else { "" }
-    return ("{show_rate(levy.tax.rate)}{kind}", show_exact(levy.base))
+    if step.levies.first_where(levy => levy.tax.name == tax) is some(levy) { return levy }
   }
 
   none
+}
+
+// The rows that can follow a tax in the table of all states.
+type Term = rate | margin | reduction | base | deducted
+
+fn Term.cell(self, levy: Levy) -> Text {
+  tax = levy.tax
+  match self {
+    :rate => show_rate(tax.rate) + if tax.is_self_inclusive { " incl." } else { "" }
+    :margin => tax.margin.map(show_rate) else ""
+    :reduction => tax.reduction.map(reduction => show_rate(reduction)) else ""
+    :base => show_exact(levy.base)
+    :deducted => if tax.less is none { "" } else { show_exact(levy.deducted) }
+  }
 }
 
 // Returns one sample invoice with a column for each state, and how each total differs from that of
@@ -114,9 +125,11 @@ pub fn across_states(book: Workbook, sample: Size, home: Size) -> List<List<Text
   for subject in in_order(outcomes.flat_map(outcome => outcome.subjects())) {
     rows.push(row(subject.title(), outcomes.map(outcome => outcome.amount_cell(subject))))
     :tax(name) = subject else continue
-    terms = outcomes.map(outcome => outcome.terms_of(name) else ("", ""))
-    rows.push(row("  rate", terms.map(((rate, _)) => rate)))
-    rows.push(row("  base", terms.map(((_, base)) => base)))
+    levies = outcomes.map(outcome => outcome.levy_of(name))
+    for term in Term.all {
+      cells = levies.map(levy => if levy is some(found) { term.cell(found) } else { "" })
+      if cells.any(cell => not cell.is_empty()) { rows.push(row("  {term.name}", cells)) }
+    }
   }
 
   rows.push(row("Total", outcomes.map(outcome => outcome.total_cell())))

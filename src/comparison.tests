@@ -53,3 +53,25 @@ test "the same goods are compared across states" {
       against São Paulo              -127,50
     """
 }
+
+test "a tax has a row for each setting that some state gives it" {
+  other = State {
+    name: "Bahia",
+    outline: outline_of("A 20 +40 <B; .B 10 -50; ..Goods; Freight; Discount"),
+  }
+
+  book = workbook_of("A 20; .Goods; Freight; Discount").with_state(1, other)
+  expect aligned(across_states(book, 0, 0))[4..].join("\n") == """
+    A                       200,00    244,00
+      rate                     20%       20%
+      margin                             40%
+      base                1.000,00  1.470,00
+      deducted                         50,00
+    B                            -     50,00
+      rate                               10%
+      reduction                          50%
+      base                            500,00
+    Total                 1.250,00  1.344,00
+      against São Paulo               +94,00
+    """
+}
