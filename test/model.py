@@ -2,11 +2,13 @@
 """Checks what the built program, $PROGRAM, prints for random workbooks against a plain model.
 
 The model knows no gross-up formula. It writes one equation for each tax, "the tax is its rate of
-its base", and solves those of a shared base by elimination, in Python's own fractions. It then
-writes out the whole report, and every line has to match: the worked steps, the invoices, the
-previous arrangements, what changed, and the table of all states.
+its base, less what it deducts", and solves those of a shared base by elimination, in Python's own
+fractions, for every choice of which taxes are held at zero. It then writes out the whole report,
+and every line has to match: the worked steps, the invoices, the previous arrangements, what
+changed, and the table of all states.
 """
 import difflib
+import itertools
 import json
 import math
 import os
@@ -26,7 +28,7 @@ ROUND = {
 DIFFERENCE = "Rounding difference"
 
 # All amounts are in centavos. `parts` has what's nested under a base, and `lines` what's billed.
-Step = namedtuple("Step", "taxes parts base exact")
+Step = namedtuple("Step", "taxes parts whole exact held")
 Invoice = namedtuple("Invoice", "steps amounts lines total problem", defaults=[[], {}, {}, None, None])
 
 
@@ -74,14 +76,33 @@ def bases(nodes):
             yield node[0], names_in(node[1])
 
 
-def rate(tax):
-    return Fraction(str(tax["rate"])) / 100
+def rate(tax, setting="rate"):
+    return Fraction(str(tax.get(setting, 0))) / 100
 
 
-def is_refused(nodes):
+def base_of(tax, whole):
+    return whole * (1 + rate(tax, "margin")) * (1 - rate(tax, "reduction"))
+
+
+def share(tax):
+    return rate(tax) * base_of(tax, 1)
+
+
+def deducted(tax, parts):
+    return parts[tax["less"]] if "less" in tax else 0
+
+
+def refusal(nodes):
+    """Returns some words of the reason why the outline is refused, if it is."""
+    deductions = [(tax["less"], under) for taxes, under in bases(nodes) for tax in taxes if "less" in tax]
+    if any(name not in under or name in CHARGES for name, under in deductions):
+        return "a tax nested under it"
+    if len(dict(deductions)) < len(deductions):
+        return "only one of"
     groups = [taxes for taxes, _ in bases(nodes)]
     groups += [[t for taxes, under in bases(nodes) if name in under for t in taxes] for name in CHARGES]
-    return any(sum(rate(t) for t in group if t["is_self_inclusive"]) >= 1 for group in groups)
+    if any(sum(share(t) for t in group if t["is_self_inclusive"]) >= 1 for group in groups):
+        return "must stay under 100%"
 
 
 def solve(rows):
@@ -93,24 +114,32 @@ def solve(rows):
     return [row[-1] for row in rows]
 
 
+def possible_steps(taxes, parts):
+    nested = sum(parts.values())
+    for held in itertools.product([False, True], repeat=len(taxes)):
+        rows = [
+            [Fraction(a is b) for b in taxes] + [0]
+            if is_held
+            else [(a is b) - share(a) * b["is_self_inclusive"] for b in taxes] + [share(a) * nested - deducted(a, parts)]
+            for a, is_held in zip(taxes, held)
+        ]
+        exact = solve(rows)
+        whole = nested + sum(amount for tax, amount in zip(taxes, exact) if tax["is_self_inclusive"])
+        if held == tuple(rate(tax) * base_of(tax, whole) < deducted(tax, parts) for tax in taxes):
+            yield Step(taxes, parts, whole, exact, list(itertools.compress(taxes, held)))
+
+
 def invoice(nodes, charges):
     groups = [line["entry"]["taxes"] for line in as_lines(nodes) if "taxes" in line["entry"]]
     amounts = {**charges, **{tax["name"]: None for taxes in groups for tax in taxes}}
     steps = []
     for taxes, under in bases(nodes):
         parts = {name: amount for name, amount in amounts.items() if name in under}
-        nested = sum(parts.values())
-        rows = [
-            [(a is b) - rate(a) * b["is_self_inclusive"] for b in taxes] + [rate(a) * nested]
-            for a in taxes
-        ]
-        exact = solve(rows)
-        for tax, amount in zip(taxes, exact):
+        steps.append(next(possible_steps(taxes, parts)))
+        for tax, amount in zip(taxes, steps[-1].exact):
             amounts[tax["name"]] = ROUND[tax["mark"]](amount)
-        base = nested + sum(amount for tax, amount in zip(taxes, exact) if tax["is_self_inclusive"])
-        steps.append(Step(taxes, parts, base, exact))
 
-    if negative := [step.taxes for step in steps if step.base < 0]:
+    if negative := [step.taxes for step in steps if sum(step.parts.values()) < 0]:
         blamed = max(negative, key=groups.index)[0]["name"]
         return Invoice(problem=f"the discounts under {blamed} exceed the rest of its base")
     if sum(amounts.values()) < 0:
@@ -135,8 +164,9 @@ def in_full(centavos):
     return f"{shown} (exactly {centavos / 100})" if shown.endswith("…") else shown
 
 
-def percent(tax):
-    return f"{tax['rate']:.6f}".rstrip("0").rstrip(".").replace(".", ",") + "%"
+def percent(fraction):
+    whole, places = divmod(int(fraction * 10**32), 10**30)
+    return f"{whole},{places:030}".rstrip("0").rstrip(",") + "%"
 
 
 def table(rows):
@@ -148,21 +178,56 @@ def listed(taxes):
     return " and ".join(tax["name"] for tax in taxes)
 
 
-def worked_step(step):
+def factor(tax, setting):
+    sign = "+" if setting == "margin" else "-"
+    return f" × (100% {sign} {percent(rate(tax, setting))})" if setting in tax else ""
+
+
+def factors(tax):
+    return factor(tax, "margin") + factor(tax, "reduction")
+
+
+def worked_whole(step):
     inclusive = [tax for tax in step.taxes if tax["is_self_inclusive"]]
-    nested = reais(sum(step.parts.values()))
+    title = "Whole" if any(map(factors, step.taxes)) else "Base"
+    formula = reais(sum(step.parts.values()))
     rows = [[name, reais(amount)] for name, amount in step.parts.items()]
-    yield from table(rows + [["= Nested" if inclusive else "= Base", nested]])
-    if inclusive:
-        yield f"The base includes {listed(inclusive)} too:"
-        yield f"Base = {nested} ÷ (100% - {' - '.join(map(percent, inclusive))})"
-        yield f"     = {in_full(step.base)}"
+    yield from table(rows + [["= Nested" if inclusive else f"= {title}", formula]])
+    if not inclusive:
+        return
+
+    yield f"The {title.lower()} includes {listed(inclusive)} too:"
+    for tax in inclusive:
+        if factors(tax):
+            yield f"{tax['name']} counts as {percent(rate(tax))}{factors(tax)} = {percent(share(tax))}"
+        if tax in step.held:
+            yield f"{tax['name']} is held at zero, so it adds nothing."
+    counted = [tax for tax in inclusive if tax not in step.held]
+    if deductions := [reais(deducted(tax, step.parts)) for tax in counted if "less" in tax]:
+        formula = f"({formula} - {' - '.join(deductions)})"
+    if counted:
+        formula += f" ÷ (100% - {' - '.join(percent(share(tax)) for tax in counted)})"
+    yield f"{title} = {formula}"
+    yield f"{' ' * len(title)} = {in_full(step.whole)}"
+
+
+def worked_step(step):
+    yield from worked_whole(step)
     for tax, exact in zip(step.taxes, step.exact):
-        margin = " " * len(tax["name"])
-        yield f"{tax['name']} = {percent(tax)} × {reais(step.base)}"
-        yield f"{margin} = {in_full(exact)}"
+        name, indent = tax["name"], " " * len(tax["name"])
+        raised, base = step.whole * (1 + rate(tax, "margin")), base_of(tax, step.whole)
+        if "margin" in tax:
+            yield f"Margin of {name}: {reais(step.whole)}{factor(tax, 'margin')} = {reais(raised)}"
+        if "reduction" in tax:
+            yield f"Reduction of {name}: {reais(raised)}{factor(tax, 'reduction')} = {reais(base)}"
+        if factors(tax):
+            yield f"Base of {name} = {in_full(base)}"
+        yield f"{name} = {percent(rate(tax))} × {reais(base)}" + (f", less {tax['less']}" if "less" in tax else "")
+        if "less" in tax:
+            yield f"{indent} = {reais(rate(tax) * base)} - {reais(deducted(tax, step.parts))}"
+        yield f"{indent} = {in_full(exact)}" + ", held at zero since that's negative" * (tax in step.held)
         if tax["mark"] != "exact":
-            yield f"{margin} ≈ {reais(ROUND[tax['mark']](exact))}, rounded {tax['mark'].replace('_', ' ')}"
+            yield f"{indent} ≈ {reais(ROUND[tax['mark']](exact))}, rounded {tax['mark'].replace('_', ' ')}"
 
 
 def closing_lines(bill):
@@ -211,12 +276,17 @@ def what_changed(previous, now):
     yield ["Total", total_cell(previous), total_cell(now), change_cell(previous, now)]
 
 
-def rate_and_base(bill, name):
+def terms(bill, name):
+    found = {}
     for step in bill.steps:
         for tax in step.taxes:
             if tax["name"] == name:
-                return percent(tax) + " incl." * tax["is_self_inclusive"], reais(step.base)
-    return "", ""
+                found = {setting: percent(rate(tax, setting)) for setting in ["rate", "margin", "reduction"] if setting in tax}
+                found["rate"] += " incl." * tax["is_self_inclusive"]
+                found["base"] = reais(base_of(tax, step.whole))
+                if "less" in tax:
+                    found["deducted"] = reais(deducted(tax, step.parts))
+    return found
 
 
 def in_every_state(names, bills):
@@ -224,8 +294,10 @@ def in_every_state(names, bills):
     for name in titles(bills):
         yield [name, *(line_cell(bill, name) for bill in bills)]
         if name not in [*CHARGES, DIFFERENCE]:
-            yield ["  rate", *(rate_and_base(bill, name)[0] for bill in bills)]
-            yield ["  base", *(rate_and_base(bill, name)[1] for bill in bills)]
+            columns = [terms(bill, name) for bill in bills]
+            for term in ["rate", "margin", "reduction", "base", "deducted"]:
+                if any(term in column for column in columns):
+                    yield [f"  {term}", *(column.get(term, "") for column in columns)]
     yield ["Total", *map(total_cell, bills)]
     yield [f"  against {names[0]}", *(change_cell(bills[0], bill) for bill in bills)]
 
@@ -259,8 +331,25 @@ def check_printed_sums(output):
         assert len(dict(lines)) == len(lines) and sum(amount for _, amount in lines) == total, text
 
 
-def random_outline(rng):
+def add_settings(rng, nodes):
+    """Now and then, a deduction breaks the rules."""
+    taken = set(CHARGES)
+    for taxes, under in bases(nodes):
+        for tax in taxes:
+            if rng.random() < 0.3:
+                tax["margin"] = rng.choice([40, 100, rng.randint(1, 2 * 10**8) / 10**6])
+            if rng.random() < 0.3:
+                tax["reduction"] = rng.choice([50, 100, rng.randint(1, 10**8) / 10**6])
+            choices = rng.choices([set(), under - taken, under - set(CHARGES), names_in(nodes)], [20, 70, 9, 1])[0]
+            if choices:
+                tax["less"] = rng.choice(sorted(choices))
+                taken.add(tax["less"])
+
+
+def random_outline(rng, has_settings):
     nodes = random_nodes(rng, (f"T{n}" for n in range(rng.randint(0, 2), 1000)), 3)
+    if has_settings:
+        add_settings(rng, nodes)
     return nodes + sorted(set(CHARGES) - names_in(nodes))
 
 
@@ -269,15 +358,15 @@ def random_amounts(rng):
     return {**entered, "Discount": rng.choice([0, 0, rng.randint(1, 500)])}
 
 
-def random_states(rng):
+def random_states(rng, has_settings):
     """At most one outline breaks the rules, so that most workbooks are printed."""
     states = {name: {} for name in ["São Paulo", "Bahia", "Pará"][: rng.randint(1, 3)]}
     slots = [(state, key) for state in states.values() for key in ["outline", "previous"][: rng.randint(1, 2)]]
     unchecked = rng.randrange(len(slots))
     for at, (state, key) in enumerate(slots):
-        state[key] = random_outline(rng)
-        while at != unchecked and is_refused(state[key]):
-            state[key] = random_outline(rng)
+        state[key] = random_outline(rng, has_settings)
+        while at != unchecked and refusal(state[key]):
+            state[key] = random_outline(rng, has_settings)
     return states
 
 
@@ -300,16 +389,19 @@ def print_workbook(samples, states):
 
 # Each of these has to turn up often, or the workbooks aren't varied enough.
 CASES = ["= Total", DIFFERENCE, "rest of its base", "rest of the invoice", "in every state", "what changed"]
+CASES += ["Margin of", "Reduction of", "counts as", "  deducted", ") ÷", "adds nothing"]
+REASONS = ["a tax nested under it", "only one of", "must stay under 100%"]
 
-seen = Counter(dict.fromkeys([*CASES, "refused outline", "refused previous"], 0))
-for seed in range(1500):
+seen = Counter(dict.fromkeys([*CASES, *REASONS, "refused outline", "refused previous"], 0))
+for seed in range(2300):
     rng = random.Random(seed)
-    states = random_states(rng)
+    states = random_states(rng, has_settings=seed >= 1500)
     samples = {f"Order {n}": random_amounts(rng) for n in range(rng.randint(1, 3))}
     run = print_workbook(samples, states)
-    if refused := [key for state in states.values() for key, nodes in state.items() if is_refused(nodes)]:
-        assert run.returncode == 1 and "must stay under 100%" in run.stderr and not run.stdout, (seed, run)
-        seen[f"refused {refused[0]}"] += 1
+    if refused := [(key, refusal(nodes)) for state in states.values() for key, nodes in state.items() if refusal(nodes)]:
+        [(key, reason)] = refused
+        assert run.returncode == 1 and reason in run.stderr and not run.stdout, (seed, run)
+        seen.update([f"refused {key}", reason])
         continue
 
     assert run.returncode == 0, (seed, run)
