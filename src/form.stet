@@ -1,28 +1,36 @@
 // The forms in which the user types names, rates and amounts.
 import unicode { name_key }
-import ./app { App }
+import ./app { App, Unfit }
 import ./clashes { keeps_names_apart }
 import ./edits
-import ./names { Name, read_name }
-import ./numbers { Money, Rate, read_money, read_rate, show_money, show_rate }
-import ./outline { Tax }
+import ./names { Name, is_same_name, read_name }
+import ./numbers { Money, Rate, Reduction, read_money, read_rate, show_money, show_rate }
+import ./outline { Line, Tax, taxes_in }
 import ./workbook { Charge, Kind }
 
 // What a form is about. A position just past the end of its list adds one.
-pub type Topic = new_tax | tax | charge(Size, Kind) | sample(Size) | state(Size)
+pub type Topic = new_tax | tax | base | charge(Size, Kind) | sample(Size) | state(Size)
 
 // A field that's left empty keeps its `current` value.
 pub data Field { label: Text, current: Text = "", typed: Text = "" }
 
-pub data Form { topic: Topic, title: Text, fields: List<Field>, problem: Text = "" }
+pub data Form {
+  topic: Topic,
+  title: Text,
+  fields: List<Field>,
+  hint: Text = "",
+  problem: Text = "",
+}
 
-pub type Typo = no_name | not_a_rate | not_an_amount(Text)
+pub type Typo = no_name | not_a_percentage(Text) | reduction_too_large | not_an_amount(Text)
 
 pub Typo is Shown {
   fn text(self) -> Text {
     match self {
       :no_name => "it needs a name, on one line"
-      :not_a_rate => "the rate has to be a percentage such as 18 or 1,65, with up to six places"
+      :not_a_percentage(what) =>
+        "the {what} has to be a percentage such as 18 or 1,65, with up to six places"
+      :reduction_too_large => "the reduction can be at most 100%"
       :not_an_amount(label) =>
         "{label} needs an amount such as 1.234,56, with no sign and up to two places"
     }
@@ -65,6 +73,28 @@ pub fn for_selection(app: App) -> Form? {
   Form { topic: :charge(at, charge.kind), title: "Edit {charge.kind.name}", fields }
 }
 
+// Returns the form for the selected tax's margin, reduction and deduction.
+pub fn for_base(app: App) -> Form {
+  tax = app.selected_tax() else fail Unfit.needs_tax
+  Form {
+    topic: :base,
+    title: "Base of {tax.name}",
+    fields: [
+      Field { label: "Margin, %", current: tax.margin.map(show_rate) else "" },
+      Field { label: "Reduction, %", current: tax.reduction.map(part => show_rate(part)) else "" },
+      Field { label: "Less", current: tax.less.map(name => Text(name)) else "" },
+    ],
+    hint: "Less names a tax under this one, to deduct from it.\nType 0 to clear a percentage, and {word_for_no_tax(app.lines())} to clear Less.",
+  }
+}
+
+// This is a dash, or several if a tax has that name.
+fn word_for_no_tax(lines: [Line]) -> Text {
+  var word = "-"
+  while lines.any(line => line.has_tax(word)) { word.add("-") }
+  word
+}
+
 // A new sample invoice starts with the amounts of the selected one.
 pub fn for_sample(app: App, is_new: Bool) -> Form {
   amounts = app.book.charges.map(charge => Field {
@@ -103,7 +133,9 @@ pub fn for_state(app: App, is_new: Bool) -> Form {
 pub fn submit(edit app: App) {
   claim if app.form is not none { identical(app, App { ..old app, form: app.form }) }
   claim app.can_undo_to(old app)
-  claim if app.form is none and (old app).form is some(filled) and filled.topic is :new_tax | :tax {
+  claim if app.form is none
+      and (old app).form is some(filled)
+      and filled.topic is :new_tax | :tax | :base {
     app.is_rearranged_from(old app)
   }
 
@@ -123,13 +155,14 @@ pub fn submit(edit app: App) {
 fn Form.apply(self, edit app: App) {
   claim if succeeds { keeps_names_apart((old app).book.value, app.book.value) }
 
-  name = read_name(@fields[0].value()) else fail Typo.no_name
   match @topic {
-    :new_tax => add_tax(edit app, Tax { name, rate: @rate() })
-    :tax => change_tax(edit app, name, @rate())
-    :charge(at, kind) => set_charge(edit app, at, Charge { name, kind, amounts: @amounts() })
-    :sample(at) => app.set_sample(at, name, @amounts())
-    :state(at) => app.set_state(at, name)
+    :new_tax => add_tax(edit app, Tax { name: @name(), rate: @rate() })
+    :tax => change_tax(edit app, @name(), @rate())
+    :base => set_base(edit app, @margin(), @reduction(), @less(app.lines()))
+    :charge(at, kind) =>
+      set_charge(edit app, at, Charge { name: @name(), kind, amounts: @amounts() })
+    :sample(at) => app.set_sample(at, @name(), @amounts())
+    :state(at) => app.set_state(at, @name())
   }
 }
 
@@ -152,6 +185,17 @@ fn change_tax(edit app: App, name: Name, rate: Rate) {
   app.rearrange(edits.replace_tax(renamed, spot, Tax { ..was, name, rate }), "Changed {name}.")
 }
 
+fn set_base(edit app: App, margin: Rate?, reduction: Reduction?, less: Name?) {
+  claim if succeeds { keeps_names_apart((old app).book.value, app.book.value) }
+
+  was = app.selected_tax() else panic("the cursor stays put while a form is open")
+  tax = Tax { ..was, margin, reduction, less }
+  app.replace_tax(
+    tax,
+    "Changed {tax.name}: {tax.settings() else "no margin, reduction or deduction"}.",
+  )
+}
+
 fn set_charge(edit app: App, at: Size, charge: Charge) {
   claim if succeeds { keeps_names_apart((old app).book.value, app.book.value) }
 
@@ -160,7 +204,33 @@ fn set_charge(edit app: App, at: Size, charge: Charge) {
   app.set_charge(at, charge)
 }
 
-fn Form.rate(self) -> Rate { read_rate(@fields[1].value()) else fail Typo.not_a_rate }
+fn Form.name(self) -> Name { read_name(@fields[0].value()) else fail Typo.no_name }
+
+fn Form.rate(self) -> Rate {
+  read_rate(@fields[1].value()) else fail Typo.not_a_percentage("rate")
+}
+
+fn Field.optional_rate(self, what: Str) -> Rate? {
+  if @value().is_empty() { return none }
+  rate = read_rate(@value()) else fail Typo.not_a_percentage(what)
+  if rate == 0 { none } else { rate }
+}
+
+fn Form.margin(self) -> Rate? { @fields[0].optional_rate("margin") }
+
+fn Form.reduction(self) -> Reduction? {
+  rate = try @fields[1].optional_rate("reduction")
+  Reduction.of(rate) else fail Typo.reduction_too_large
+}
+
+// Spells the name as the outline does. One that no tax has is left for the outline to refuse.
+fn Form.less(self, lines: [Line]) -> Name? {
+  typed = @fields[2].value()
+  if typed.is_empty() { return none }
+  name = read_name(typed) else fail Typo.no_name
+  if name == word_for_no_tax(lines) { return none }
+  taxes_in(lines).first_where(tax => is_same_name(tax.name, name))?.name else name
+}
 
 fn Form.amounts(self) -> List<Money> {
   var amounts = List<Money>()

@@ -39,6 +39,7 @@ pub fn show(edit app: App) {
     })
 
     ui.text(open.problem, style: Style { color: :red, bold: true })
+    if not open.hint.is_empty() { ui.text(open.hint) }
     ui.text(
       "Enter goes on, and saves at the last field. An empty field keeps the value shown. Esc cancels.",
       style: Style { dim: true },

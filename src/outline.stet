@@ -1,7 +1,7 @@
 // An outline of charges and taxes. A tax's base is everything that's nested under it.
 import big { Integer }
 import ./names { Name, are_distinct, first_repeat, is_same_name }
-import ./numbers { Rate, Reduction, full_share, show_share, whole_rate, whole_share }
+import ./numbers { Rate, Reduction, full_share, show_rate, show_share, whole_rate, whole_share }
 
 // Whether a tax is a marked step, at which its amount is rounded to a centavo.
 pub table Mark | rounding: Round? | title: Str {
@@ -26,6 +26,15 @@ pub data Tax {
 pub fn Tax.has_own_base(self) -> Bool { @margin is not none or @reduction is not none }
 
 pub fn Tax.deducts(self, name: Str) -> Bool { @less is some(own) and is_same_name(own, name) }
+
+// Lists the margin, the reduction and the deduction in words, if any is set.
+pub fn Tax.settings(self) -> Text? {
+  var parts = List<Text>()
+  if @margin is some(margin) { parts.push("margin {show_rate(margin)}") }
+  if @reduction is some(reduction) { parts.push("reduction {show_rate(reduction)}") }
+  if @less is some(name) { parts.push("less {name}") }
+  if parts.is_empty() { none } else { parts.join(", ") }
+}
 
 // (100% + margin) × (100% - reduction), each in a Rate's units.
 pub spec fn Tax.base_units(self) -> Int {

@@ -44,12 +44,21 @@ fn runs(app: App, row: Spot?) -> List<Run> {
       [
         guide,
         Run { text: if spot.tax > 0 { "& " } else { "" } },
+        // The end of a long row is cut off, so this comes before the name.
+        Run {
+          text: if tax.settings() is none { "" } else { "*" },
+          style: Style { color: :magenta },
+        },
         Run { text: "{tax.name} {show_rate(tax.rate)}", style: Style { color: :cyan, bold: true } },
         Run {
           text: if tax.is_self_inclusive { " incl." } else { "" },
           style: Style { color: :magenta },
         },
         Run { text: " {short_mark(tax.mark)}", style: muted },
+        Run {
+          text: tax.settings().map(settings => " {settings}") else "",
+          style: Style { color: :magenta },
+        },
       ]
     }
     :charge(name) => {
@@ -89,5 +98,8 @@ fn describe_tax(lines: [Line], at: Size, tax: Tax) -> Text {
   parts = outline.charges_in(nested).map(name => Text(name)) + taxes.map(part => Text(part.name))
   base = if parts.is_empty() { "nothing" } else { parts.join(", ") }
   rounding = if tax.mark is :exact { "not rounded" } else { "rounded {tax.mark.title}" }
-  "{tax.name} is {show_rate(tax.rate)} of {base}; {rounding}."
+
+  // The settings come first, since a long description is cut off.
+  opening = tax.settings().map(settings => "With {settings}: ") else ""
+  "{opening}{tax.name} is {show_rate(tax.rate)} of {base}; {rounding}."
 }

@@ -23,6 +23,9 @@ const help = """
     i        mark it as calculated on a total that includes itself (incl.)
     r        round it half up (≈), half even or down, or keep it exact
     j        share one base (&) with the tax under it, or stop sharing
+    b        give it a margin, a reduction, or a tax under it to deduct (*):
+             its base is the whole × (100% + margin) × (100% - reduction),
+             and it's its rate of that, less the other tax, or else zero
   Charges
     g f d    add a price of goods, a freight or a discount
     Enter    edit the selected tax or charge

@@ -44,6 +44,8 @@ table Gesture   | keys: Str                         | effect: Effect {
   rounding      | "r"                               | :arranges
   join          | "j"                               | :arranges
   new_tax       | "tT#\r17,5\r"                     | :arranges
+  set_base      | "b40\r10\r\r"                     | :arranges
+  deduct        | "b\r\rpis\r"                      | :arranges
   remove        | "xy"                              | :removes_row
   new_discount  | "dCoupon #\r700\r1\r2\r3\r4\r5\r" | :adds_charge
   new_sample    | "nOrder #\r123,45\r\r\r\r\r\r"    | :edits_samples

@@ -46,6 +46,7 @@ fn outline_screen(edit app: App) {
   if is_typed('j') { app.attempt(draft => draft.join_or_split()) }
   if is_typed('x') or ui.is_pressed(:delete) { app.attempt(draft => draft.remove()) }
   if is_typed('t') { app.form = form.new_tax() }
+  if is_typed('b') { app.attempt(draft => draft.form = form.for_base(draft)) }
   if is_typed('g') { app.form = form.new_charge(app, :price) }
   if is_typed('f') { app.form = form.new_charge(app, :freight) }
   if is_typed('d') { app.form = form.new_charge(app, :discount) }

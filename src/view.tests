@@ -413,6 +413,59 @@ test "a deep line's name stays in sight" {
   expect press(edit app, "\x1b[F").contains("22 │ Goods")
 }
 
+test "b on any row but a tax asks for one" {
+  var app = example_app()
+  expect press(edit app, each("b", "\x1b[Fb")).contains("select a tax") and app.form is none
+}
+
+test "b sets, keeps and clears each setting" {
+  (keys, settings) = each(
+    ("\r\r\r", " +40 -10 <B"),
+    ("7,5%\r100\r b\r", " +7,5 -100 <B"),
+    ("0\r\r\r", " -10 <B"),
+    ("\r0,00\r\r", " +40 <B"),
+    ("\r\r-\r", " +40 -10"),
+    ("0\r0\r-\r", ""),
+  )
+  expect outline_after(nested.replace("A 10", "A 10 +40 -10 <B"), "{down}b{keys}")
+    == nested.replace("A 10", "A 10{settings}")
+}
+
+test "a tax whose name is a dash can be deducted, and the form says how to clear it" {
+  var app = App.new(workbook_of(nested))
+  expect screen_after("{down}b").contains(" - to clear Less")
+  expect press(edit app, "{down}{down}\r-\r\r{up}b").contains(" -- to clear Less")
+  expect press(edit app, "\r\r-\r").contains("Changed A: less -.")
+  expect press(edit app, "b\r\r--\r").contains("Changed A: no margin, reduction or deduction.")
+}
+
+test "a b form that's refused stays open with its reason, and changes nothing" {
+  (keys, reason) = each(
+    ("-5\r\r\r", "the margin has to be a percentage"),
+    ("5\rhalf\r\r", "the reduction has to be a percentage"),
+    ("5\r100,000001\r\r", "at most 100%"),
+    ("400\r\r\r", "must stay under 100%"),
+    ("5\r5\ra\r", "B can deduct A only"),
+  )
+  var app = App.new(workbook_of(nested))
+  expect press(edit app, "{down}{down}b{keys}", (each(60, 80), 24)).contains(reason)
+  expect app.form is not none and app.book.value == workbook_of(nested)
+}
+
+test "however long its names, a row shows that it has settings, and its description gives them" {
+  (outer, inner) = ("a".repeat(40), "b".repeat(40))
+  var app =
+    App.new(workbook_of("{outer} 10 +40 -51,11 <{inner}; .{inner} 1; ..Goods; Freight; Discount"))
+  size = (each(60, 80), 24)
+  screen = press(edit app, "", size)
+  expect screen.contains("│ *aaa") and screen.contains("│ bbb")
+  expect press(edit app, down, size)
+    .words()
+    .list()
+    .join(" ")
+    .contains("With margin 40%, reduction 51,11%, less {inner}:")
+}
+
 const gestures = [
   up,
   down,
@@ -449,9 +502,13 @@ const gestures = [
   "gBolts\r1\r2\r3\r",
   "nOther\r\r\r\r",
   "sAcre\r",
+  "b40\r10\ricms\r",
+  "b\r100\rPIS\r",
+  "b0\r0\r-\r",
+  "\rRenamed\r\r",
 ]
 
-type Key = Int where 0 <= it < 35
+type Key = Int where 0 <= it < 39
 type Side = Int where 0 <= it <= 120
 
 test "whatever keys are typed, the workbook can be saved, and undo goes back to the start" (
