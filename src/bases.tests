@@ -1,0 +1,143 @@
+// Margins, reductions and deductions, typed into the example, against figures worked out by hand.
+import extra/term_ui as ui
+import ./app { App }
+import ./saved
+import ./view
+
+const example: [u8] = embed "../examples/two-states.json"
+const top = "\x1b[H"
+const bottom = "\x1b[F"
+const down = "\x1b[B"
+const left = "\x1b[D"
+
+const add_substitution = "tICMS-ST\r18\rb40\r\ricms\r"
+
+// Returns the keys that select this row, where the total's is 0.
+fn row(at: Size) -> Text { top + down.repeat(at) }
+
+// Types the keys, and expects each of the texts on the screen, however it's spaced or wrapped.
+fn expect_screen(edit app: App, keys: Str, texts: [Str]) {
+  var session = ui.Session.new((200, 120))
+  session.send_keys(keys, uses_alt: false)
+  frame = session.render((edit provider) => with ui.View = edit provider { view.show(edit app) })
+  screen = frame.text().replace("│", " ").words().list().join(" ")
+  for text in texts { expect screen.contains(text) }
+  app.open_page(none)
+}
+
+fn expect_refusal(app: App, keys: Str, reason: Str) {
+  var trial = copy app
+  expect_screen(edit trial, keys, ["Refused:", reason])
+  expect trial.book == app.book and trial.past == app.past
+}
+
+fn example_after(keys: Str) -> App {
+  var app = App.new(saved.decode(example))
+  expect_screen(edit app, keys, [])
+  app
+}
+
+test "ICMS-ST has a margin and deducts ICMS, in one change" {
+  var app = example_after(add_substitution)
+  expect_screen(edit app, "", ["ICMS 229,79 229,79", "Total 1.775,05 1.653,57", "76.424,72"])
+  expect_screen(edit app, "w", [
+    "Margin of ICMS-ST: 1.504,28 × (100% + 40%) = 2.105,992",
+    "= 379,07856 - 229,79",
+    "= 149,28856",
+    "≈ 149,29",
+  ])
+  expect_screen(edit app, "u", ["Total 1.504,28 1.775,05"])
+}
+
+test "a deduction lasts through a move, a new name, a copy and a save" {
+  var app = example_after(add_substitution)
+  expect_screen(edit app, "{bottom}m{down}{down}\r", [
+    "ICMS 229,79 251,74",
+    "ICMS-ST 149,29 135,94",
+    "Total 1.653,57 1.674,37",
+  ])
+  expect_screen(edit app, "{row(3)}\rICMS próprio\r\rsCopy\r", ["This is now Copy."])
+
+  var reopened = App.new(saved.decode(saved.encode(app.book.value)))
+  expect_screen(edit reopened, each("", "\t\t"), [
+    "*ICMS-ST 18% ≈ margin 40%, less ICMS próprio",
+    "Total 1.674,37",
+  ])
+}
+
+test "a reduction lowers the base of a self-inclusive tax" {
+  var app = example_after(row(2))
+  expect_screen(edit app, "b\r51,11\r\rw", [
+    "Whole = 1.046,83 ÷ (100% - 8,8002%)",
+    "= 1.147,842429…",
+    "Base of ICMS = 561,180163…",
+    "ICMS 101,01",
+    "IPI 114,78",
+    "= Total 1.362,62",
+  ])
+  expect_screen(edit app, "b\r100\r\r", ["ICMS 101,01 0,00", "Total 1.362,62 1.251,51"])
+  expect_refusal(app, "b\r100,01\r\r", "at most 100%")
+  expect_screen(edit app, "b\r0\r\r", ["Total 1.251,51 1.504,28"])
+}
+
+test "DIFAL is in its own whole after its deduction, and never below zero" {
+  var app = example_after("")
+  expect_screen(edit app, "{row(2)}\r\r7\r", ["ICMS 229,79 78,79", "Total 1.504,28 1.338,18"])
+  expect_screen(edit app, "{top}tDIFAL\r20,5\rib\r\rICMS\rw", [
+    "Base = (1.338,18 - 78,79) ÷ (100% - 20,5%)",
+    "= 1.584,138364…",
+    "DIFAL 245,96",
+    "= Total 1.584,14",
+  ])
+  expect_screen(edit app, "\r\r4\rw", [
+    "DIFAL is held at zero",
+    "DIFAL = 4% × 1.338,18,",
+    "= Total 1.338,18",
+  ])
+  expect_screen(edit app, "{top}tFCP\r2\rijw", [
+    "Step 4: FCP and DIFAL",
+    "Base = 1.338,18 ÷ (100% - 2%)",
+    "DIFAL = 4% × 1.365,489795…",
+    "FCP 27,31 27,31",
+    "DIFAL 0,00 0,00",
+    "Total 1.365,49 1.365,49",
+  ])
+  expect_screen(edit app, "{row(2)}\r\r5,8\rw", [
+    "= 1.365,932754…", "FCP 27,32", "DIFAL 0,43", "= Total 1.365,93",
+  ])
+}
+
+test "taxes that share a whole each have their own base and deduction" {
+  var app =
+    example_after("\ttICMS-ST\r20,5\rtFECP-ST\r2\rj{row(2)}b40\r10\rICMS\r{row(1)}b40\r\rFECP\r")
+  expect_screen(edit app, "v", [
+    "ICMS-ST - 117,09 rate 20,5% margin 40% reduction 10% base 2.050,9902 deducted 303,36",
+    "FECP-ST - 15,98 rate 2% margin 40% base 2.278,878 deducted 29,60",
+    "Total 1.504,28 1.760,84",
+  ])
+  expect_refusal(app, "b\r\rICMS\r", "only one of FECP-ST and ICMS-ST")
+  for name in ["ICMS-ST", "FECP-ST", "Goods", "ISS"] {
+    expect_refusal(app, "b\r\r{name}\r", "FECP-ST can deduct {name} only")
+  }
+}
+
+test "a deducted tax stays under the one that deducts it" {
+  var app = example_after(add_substitution + row(3))
+  expect_refusal(app, "x", "ICMS-ST can deduct ICMS only")
+  expect_screen(edit app, left, ["Moved ICMS under ICMS-ST."])
+  expect_refusal(app, left, "ICMS-ST can deduct ICMS only")
+  expect_screen(edit app, "{row(1)}x{row(2)}x", ["Removed ICMS."])
+}
+
+test "a tax can't share the base of one that it deducts" {
+  var app = example_after(row(1))
+  expect_screen(edit app, "b\r\rICMS\r", ["IPI 127,66 0,00", "Total 1.504,28 1.376,62"])
+  expect_refusal(app, "j", "IPI can deduct ICMS only")
+}
+
+test "margins and reductions count toward the limit of 100%" {
+  var app = example_after("{row(2)}\r\r60,5\r")
+  expect_refusal(app, "b50\r\r\r", "ICMS 90,75% + PIS 1,65% + COFINS 7,6%")
+  expect_screen(edit app, "b49,99\r\r\rb50\r20\r\r", ["Total 12.540,65 4.302,61"])
+  expect_refusal(app, "b\r0\r\r", "ICMS 90,75%")
+}
