@@ -191,3 +191,70 @@ test "a shared base can always be split, and joined again" {
     }
   }
 }
+
+// The margin and the reduction cancel out, so that they bring no rates to 100%.
+fn with_settings(plain: Outline, name: Str, deducted: Str) -> List<Line> {
+  plain.lines.map(line => match line.entry {
+    :charge(_) => line
+    :taxes(taxes) => {
+      changed = taxes.map(tax => if tax.name == name {
+        Tax { ..tax, margin: 100, reduction: 50, less: deducted }
+      } else {
+        tax
+      })
+
+      Line { ..line, entry: :taxes(changed) }
+    }
+  })
+}
+
+type Edit = move(Size, Size?) | add_tax(Size) | remove(Spot) | join(Size) | split(Spot)
+
+fn Edit.apply(self, to: Outline) -> edits.Edited {
+  match self {
+    :move(at, parent) => edits.move(to, at, parent)
+    :add_tax(at) => edits.add_tax(to, tax_named("New"), at)
+    :remove(spot) => edits.remove(to, spot)
+    :join(at) => edits.join(to, at)
+    :split(spot) => edits.split(to, spot)
+  }
+}
+
+fn edits_of(rows: [Row]) -> List<Edit> {
+  var found = List<Edit>()
+  for line, row in rows {
+    found.extend([:add_tax(line), :join(line)])
+    for (parent, _) in places(rows) { found.push(:move(line, parent)) }
+    for tax in 0..max(row.taxes.size, 1) {
+      found.push(:remove(Spot { line, tax }))
+      if row.taxes.size > 1 { found.push(:split(Spot { line, tax })) }
+    }
+  }
+
+  found
+}
+
+// Returns each tax with each that's under it.
+fn nested_pairs(rows: [Row]) -> List<(Text, Text)> {
+  rows.flat_map(row => row.over.flat_map(outer => row.taxes.map(inner => (outer, inner))))
+}
+
+test "settings last through every edit, which is refused only if it takes a deducted tax away" {
+  set_time_limit(120s)
+  for plain in outlines_from([], 0).filter(small => small.lines.size < max_lines) {
+    rows = rows_of(plain.lines)
+    for change in edits_of(rows) {
+      after = change.apply(plain).outline catch _ { continue }
+      rows_after = rows_of(after.lines)
+      for (outer, inner) in nested_pairs(rows) {
+        before = Outline.of(with_settings(plain, outer, inner))
+        is_outer_gone = not rows_after.any(row => row.taxes.has(outer))
+        if is_outer_gone or nested_pairs(rows_after).has((outer, inner)) {
+          expect change.apply(before).outline.lines == with_settings(after, outer, inner)
+        } else {
+          expect change.apply(before) fails Refusal.deducts_outside(_, _)
+        }
+      }
+    }
+  }
+}
