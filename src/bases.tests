@@ -5,6 +5,7 @@ import ./saved
 import ./view
 
 const example: [u8] = embed "../examples/two-states.json"
+const second_example: [u8] = embed "../examples/special-bases.json"
 const top = "\x1b[H"
 const bottom = "\x1b[F"
 const down = "\x1b[B"
@@ -140,4 +141,9 @@ test "margins and reductions count toward the limit of 100%" {
   expect_refusal(app, "b50\r\r\r", "ICMS 90,75% + PIS 1,65% + COFINS 7,6%")
   expect_screen(edit app, "b49,99\r\r\rb50\r20\r\r", ["Total 12.540,65 4.302,61"])
   expect_refusal(app, "b\r0\r\r", "ICMS 90,75%")
+}
+
+test "the second example has ICMS-ST, a reduced base and DIFAL" {
+  var app = App.new(saved.decode(second_example))
+  expect_screen(edit app, "v", ["Total 1.653,57 1.362,62 1.584,14"])
 }
