@@ -182,7 +182,20 @@ fn change_tax(edit app: App, name: Name, rate: Rate) {
     (app.cursor, app.selected_tax()) else panic("the cursor stays put while a form is open")
   if name_key(name) != name_key(was.name) { clashes.check_tax_name(app.book.value, name) }
   renamed = edits.rename_tax(app.outline(), was.name, name)
-  app.rearrange(edits.replace_tax(renamed, spot, Tax { ..was, name, rate }), "Changed {name}.")
+  prove every key: Text {
+    if clashes.has_tax(renamed, key) {
+      key == name_key(name) or clashes.has_tax(app.outline(), key)
+    }
+  }
+
+  changed = edits.replace_tax(renamed, spot, Tax { ..was, name, rate })
+  prove every key: Text {
+    if clashes.has_tax(changed.outline, key) {
+      key == name_key(name) or clashes.has_tax(renamed, key)
+    }
+  }
+
+  app.rearrange(changed, "Changed {name}.")
 }
 
 fn set_base(edit app: App, margin: Rate?, reduction: Reduction?, less: Name?) {

@@ -210,8 +210,7 @@ pub fn Outline.of(take lines: List<Line>) -> Outline {
   }
 
   check_deductions(lines)
-  for line in lines { _ = inclusive_rate(line.taxes()) }
-  for name in charges_in(lines) { _ = inclusive_rate(taxes_over(lines, name)) }
+  check_rates(lines)
   Outline { lines }
 }
 
@@ -219,6 +218,7 @@ fn check_deductions(lines: [Line]) {
   claim succeeds == (deducts_only_nested(lines) and are_distinct(deducted_names(lines)))
   claim if fails Refusal.deducts_outside(_, _) { not deducts_only_nested(lines) }
   claim if fails Refusal.deducted_twice(_, _) { not are_distinct(deducted_names(lines)) }
+  claim succeeds or fails Refusal.deducts_outside(_, _) or fails Refusal.deducted_twice(_, _)
 
   for at, line in lines {
     for tax in line.taxes() {
@@ -231,6 +231,21 @@ fn check_deductions(lines: [Line]) {
   taxes = taxes_in(lines)
   if first_repeat(taxes.filter_map(tax => tax.less)) is some(deducted) {
     fail Refusal.deducted_twice(deducted, taxes.filter(tax => tax.deducts(deducted)))
+  }
+}
+
+fn check_rates(lines: [Line]) {
+  claim fails == reaches_whole(lines)
+  claim succeeds or fails Refusal.reaches_whole(_)
+
+  for line in lines { _ = inclusive_rate(line.taxes()) }
+  charges = charges_in(lines)
+  for at, name in charges {
+    invariant every done in charges[..at] {
+      inclusive_units_over(lines, done, lines.size) < whole_share()
+    }
+
+    _ = inclusive_rate(taxes_over(lines, name))
   }
 }
 

@@ -1,6 +1,8 @@
 // Works out each tax from what's nested under it. All amounts are in centavos.
+part proofs/steps
+
 import big { Integer }
-import ./fraction { Fraction }
+import ./fraction { Fraction, sum_bottom, sum_top }
 import ./names { Name, is_same_name }
 import ./numbers { Rate, Reduction, full_share, whole_rate, whole_share }
 import ./outline { Line, Outline, Tax, holds_charge, inclusive_units }
@@ -19,6 +21,8 @@ pub data Levy {
   // `exact`, after any rounding that the tax is marked for.
   amount: Fraction,
 }
+
+pub fn Levy.is_in_whole(self) -> Bool { @tax.is_self_inclusive and not @is_held_at_zero }
 
 // The calculation for one base, which is one line of the outline. A charge's line has an empty
 // step.
@@ -53,9 +57,7 @@ pub fn sum_of(items: [Item], levies: [Levy]) -> Fraction {
 
   amounts = amounts_of(items, levies)
   spec floors = items.map(item => item.centavos) + levies.map(_ => 0)
-  prove if has_no_refund(levies) {
-    fraction.sum_top(amounts) >= floors.sum() * fraction.sum_bottom(amounts)
-  } by {
+  prove if has_no_refund(levies) { sum_top(amounts) >= floors.sum() * sum_bottom(amounts) } by {
     fraction.sum_is_at_least(amounts, floors)
   }
 
@@ -136,7 +138,18 @@ fn with_reduction(amount: Fraction, reduction: Reduction?) -> Fraction {
 fn base_of(whole: Fraction, tax: Tax) -> Fraction {
   claim is_base_of(result, whole, tax)
 
-  with_reduction(with_margin(whole, tax.margin), tax.reduction)
+  raised = with_margin(whole, tax.margin)
+  base = with_reduction(raised, tax.reduction)
+  proof substitute(
+    raised,
+    whole.top() * (whole_rate + (tax.margin?.units else 0)),
+    whole.bottom() * whole_rate,
+    base,
+    whole_rate - (tax.reduction?.units else 0),
+    0,
+    whole_rate,
+  )
+  base
 }
 
 fn deduction_of(tax: Tax, inner_levies: [Levy]) -> Fraction {
@@ -157,7 +170,15 @@ fn levy_on(whole: Fraction, tax: Tax, inner_levies: [Levy]) -> Levy {
 
   base = base_of(whole, tax)
   deducted = deduction_of(tax, inner_levies)
-  left = rate_of(base, tax).minus(deducted)
+  gross = rate_of(base, tax)
+  left = gross.minus(deducted)
+  proof sum_in_other_terms(
+    left,
+    deducted,
+    gross,
+    base.top() * tax.rate.units,
+    base.bottom() * whole_rate,
+  )
   is_held_at_zero = left.is_negative()
   exact = if is_held_at_zero { Fraction.zero() } else { left }
   amount = if tax.mark.rounding is some(rounding) {
@@ -169,16 +190,49 @@ fn levy_on(whole: Fraction, tax: Tax, inner_levies: [Levy]) -> Levy {
   Levy { tax, base, deducted, is_held_at_zero, exact, amount }
 }
 
-// Returns the levies that are part of their own whole, and so go into its formula.
-pub fn counted_in_whole(levies: [Levy]) -> List<Levy> {
-  levies.filter(levy => levy.tax.is_self_inclusive and not levy.is_held_at_zero)
+// Whether `whole` is (`nested` - `deductions`) ÷ (100% - `share`).
+spec fn is_grossed_up(
+  whole: Fraction,
+  nested: Fraction,
+  deductions: [Fraction],
+  share: Int,
+) -> Bool {
+  whole.equals(
+    (nested.top() * sum_bottom(deductions) - sum_top(deductions) * nested.bottom()) * whole_share(),
+    nested.bottom() * sum_bottom(deductions) * (whole_share() - share),
+  )
 }
 
-// Returns the whole that includes these taxes, supposing that none of them is held at zero.
-fn whole_with(counted: [Tax], nested: Fraction, inner_levies: [Levy]) -> Fraction {
-  inclusive = outline.inclusive_rate(counted) catch _ { panic("an Outline has no such rates") }
-  deducted = fraction.sum(counted.map(tax => deduction_of(tax, inner_levies)))
-  nested.minus(deducted).times(full_share(), full_share().sub(inclusive))
+// The self-inclusive taxes that are supposed not to be held at zero, and what each deducts.
+data Guess { taxes: List<Tax>, deductions: List<Fraction> }
+
+fn whole_with(guess: Guess, nested: Fraction) -> Fraction {
+  claim is_grossed_up(result, nested, guess.deductions, inclusive_units(guess.taxes))
+
+  deductions = guess.deductions
+  inclusive = outline.inclusive_rate(guess.taxes) catch _ { panic("an Outline has no such rates") }
+  deducted = fraction.sum(deductions)
+  left = nested.minus(deducted)
+  whole = left.times(full_share(), full_share().sub(inclusive))
+  proof substitute(
+    deducted,
+    sum_top(deductions),
+    sum_bottom(deductions),
+    left,
+    -nested.bottom(),
+    nested.top(),
+    nested.bottom(),
+  )
+  proof substitute(
+    left,
+    nested.top() * sum_bottom(deductions) - sum_top(deductions) * nested.bottom(),
+    nested.bottom() * sum_bottom(deductions),
+    whole,
+    whole_share(),
+    0,
+    whole_share() - inclusive.value(),
+  )
+  whole
 }
 
 fn work_out(taxes: [Tax], take items: List<Item>, take inner_levies: List<Levy>) -> Step {
@@ -195,13 +249,27 @@ fn work_out(taxes: [Tax], take items: List<Item>, take inner_levies: List<Levy>)
   // Which taxes are held at zero depends on the whole, so this guesses, and corrects the guess. No
   // guess gives too large a whole, and each gives at least that of the last. So after the first
   // correction, taxes only come back in, and it soon ends.
-  var counted = taxes.filter(tax => tax.is_self_inclusive)
+  inclusive = taxes.filter(tax => tax.is_self_inclusive)
+  var guess = Guess {
+    taxes: inclusive,
+    deductions: inclusive.map(tax => deduction_of(tax, inner_levies)),
+  }
+
   loop {
-    whole = whole_with(counted, nested, inner_levies)
+    whole = whole_with(guess, nested)
     levies = taxes.map(tax => levy_on(whole, tax, inner_levies))
-    found = counted_in_whole(levies).map(levy => levy.tax)
-    if found == counted { return Step { items, inner_levies, nested, whole, levies } }
-    counted = found
+    counted = levies.filter(levy => levy.is_in_whole())
+    found = Guess {
+      taxes: counted.map(levy => levy.tax),
+      deductions: counted.map(levy => levy.deducted),
+    }
+
+    if found == guess {
+      proof right_guess_includes_itself(whole, nested, levies)
+      return Step { items, inner_levies, nested, whole, levies }
+    }
+
+    guess = found
   }
 }
 

@@ -74,7 +74,7 @@ fn whole_lines(step: Step) -> List<Text> {
 
 fn whole_formula(step: Step) -> Text {
   nested = show_exact(step.nested)
-  counted = steps.counted_in_whole(step.levies)
+  counted = step.levies.filter(levy => levy.is_in_whole())
   if counted.is_empty() { return nested }
 
   rates = counted.map(levy => " - {show_share(levy.tax.share())}").join("")
