@@ -189,12 +189,6 @@ fn change_tax(edit app: App, name: Name, rate: Rate) {
   }
 
   changed = edits.replace_tax(renamed, spot, Tax { ..was, name, rate })
-  prove every key: Text {
-    if clashes.has_tax(changed.outline, key) {
-      key == name_key(name) or clashes.has_tax(renamed, key)
-    }
-  }
-
   app.rearrange(changed, "Changed {name}.")
 }
 

@@ -215,15 +215,6 @@ fn whole_with(guess: Guess, nested: Fraction) -> Fraction {
   left = nested.minus(deducted)
   whole = left.times(full_share(), full_share().sub(inclusive))
   proof substitute(
-    deducted,
-    sum_top(deductions),
-    sum_bottom(deductions),
-    left,
-    -nested.bottom(),
-    nested.top(),
-    nested.bottom(),
-  )
-  proof substitute(
     left,
     nested.top() * sum_bottom(deductions) - sum_top(deductions) * nested.bottom(),
     nested.bottom() * sum_bottom(deductions),

@@ -10,10 +10,6 @@ proof fn cancel(a: Int, b: Int, factor: Int) {
 proof fn substitute(x: Fraction, top: Int, bottom: Int, y: Fraction, a: Int, b: Int, c: Int) {
   require x.equals(top, bottom) and y.equals(x.top() * a + x.bottom() * b, x.bottom() * c)
   claim y.equals(top * a + bottom * b, bottom * c)
-
-  multiply_both_sides(x.top() * bottom, top * x.bottom(), a * y.bottom())
-  multiply_both_sides(y.top() * x.bottom() * c, (x.top() * a + x.bottom() * b) * y.bottom(), bottom)
-  cancel(y.top() * bottom * c, (top * a + bottom * b) * y.bottom(), x.bottom())
 }
 
 // If a + d is `share` of w, and e + f is `more` of it, then (a + e) + (d + f) is both. Each
@@ -31,9 +27,6 @@ proof fn shares_add_up(
   require (e.0 * f.1 + f.0 * e.1) * w.1 == w.0 * more * e.1 * f.1
   claim ((a.0 * e.1 + e.0 * a.1) * (d.1 * f.1) + (d.0 * f.1 + f.0 * d.1) * (a.1 * e.1)) * w.1
     == w.0 * (share + more) * (a.1 * e.1) * (d.1 * f.1)
-
-  multiply_both_sides((a.0 * d.1 + d.0 * a.1) * w.1, w.0 * share * a.1 * d.1, e.1 * f.1)
-  multiply_both_sides((e.0 * f.1 + f.0 * e.1) * w.1, w.0 * more * e.1 * f.1, a.1 * d.1)
 }
 
 // If w is (n - d) ÷ (1 - share ÷ all), and a + d is that share of w, then w is a + n.
@@ -50,8 +43,6 @@ proof fn gross_up_adds_up(
   require d.1 > 0 and all > 0
   claim w.0 * (a.1 * n.1) == (a.0 * n.1 + n.0 * a.1) * w.1
 
-  multiply_both_sides(w.0 * (n.1 * d.1 * (all - share)), (n.0 * d.1 - d.0 * n.1) * all * w.1, a.1)
-  multiply_both_sides((a.0 * d.1 + d.0 * a.1) * w.1 * all, w.0 * share * a.1 * d.1, n.1)
   cancel(w.0 * (a.1 * n.1), (a.0 * n.1 + n.0 * a.1) * w.1, d.1 * all)
 }
 
@@ -160,7 +151,6 @@ proof fn levies_are_their_share(levies: [Levy], whole: Fraction) {
   if levies.last() is some(last) {
     rest = levies[..levies.size - 1]
     levies_are_their_share(rest, whole)
-    prove levies == rest + [last]
     prove inclusive_amounts(levies)
       == if last.tax.is_self_inclusive {
         inclusive_amounts(rest) + [last.exact]
@@ -173,13 +163,6 @@ proof fn levies_are_their_share(levies: [Levy], whole: Fraction) {
         counted_deductions(rest) + [last.deducted]
       } else {
         counted_deductions(rest)
-      }
-
-    prove counted_share(levies)
-      == if last.is_in_whole() {
-        counted_share(rest) + last.tax.share_units()
-      } else {
-        counted_share(rest)
       }
 
     one_more_counts(
