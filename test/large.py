@@ -2,7 +2,8 @@
 """Runs the built program, $PROGRAM, on a workbook that's far larger than a real one.
 
 Each state nests self-inclusive taxes one inside another and rounds none, so the fractions grow to
-hundreds of digits. The workbook is printed, and then changed on a pseudo-terminal.
+hundreds of digits. The workbook is printed, and then changed on a pseudo-terminal. Last, a part of
+it is printed with a margin, a reduction and a deduction on every tax that can have them.
 """
 import fcntl
 import json
@@ -37,11 +38,17 @@ total = Fraction(CHARGES * 10**11)
 for n in range(TAXES):
     total /= 1 - Fraction(str(tax(n)["rate"])) / 100
 
-start = time.monotonic()
-report = subprocess.run([os.environ["PROGRAM"], "book.json", "--print"], capture_output=True, check=True).stdout
-totals = [line.split()[-1] for line in report.splitlines() if line.startswith(b"  = Total")]
-assert [int(t.translate(None, b".,")) for t in totals] == [round(total)] * (STATES * SAMPLES)
-print(f"printed {len(report)} bytes in {time.monotonic() - start:.1f} s")
+
+def check_report(total, count):
+    start = time.monotonic()
+    report = subprocess.run([os.environ["PROGRAM"], "book.json", "--print"], capture_output=True, check=True).stdout
+    totals = [line.split()[-1] for line in report.splitlines() if line.startswith(b"  = Total")]
+    assert [int(t.translate(None, b".,")) for t in totals] == [round(total)] * count
+    print(f"printed {len(report)} bytes in {time.monotonic() - start:.1f} s")
+    return report
+
+
+report = check_report(total, STATES * SAMPLES)
 
 keyboard, terminal = pty.openpty()
 fcntl.ioctl(terminal, termios.TIOCSWINSZ, struct.pack("4H", 40, 140, 0, 0))
@@ -71,6 +78,8 @@ for key, restored in [(b"x", b"Part 49"), (b"D", b"of 20"), (b"X", b"Previous")]
     press(b"u", restored)
 press(b"\rtax 39" + b"\r" * (SAMPLES + 1), b"Tax 39 is a tax in State 0")
 press(b"\x1b", b"Tax")
+press(b"\x1b[H\x1b[Bb40\r10\rtax 39\r", b"less")
+press(b"u", b"Undo")
 press(b"w", b"Step 1")
 press(b"qv", b"in every state")
 os.write(keyboard, b"qq")
@@ -84,3 +93,18 @@ assert program.wait() == 0
 with open("book.json") as file:
     changed = json.load(file)["states"][0]
 assert changed["outline"][-1]["depth"] == TAXES - 1 and changed["previous"] == outline
+
+# The deductions hold some of these taxes at zero.
+total, inner = Fraction(CHARGES * 10**11), 0
+for n in reversed(range(TAXES)):
+    [settings] = outline[n]["entry"]["taxes"]
+    settings.update(margin=40.000003, reduction=10.000007, less=f"Tax {n + 1}" if n + 1 < TAXES else None)
+    share = Fraction(str(settings["rate"])) / 100 * Fraction("1.40000003") * Fraction("0.89999993")
+    inner = max((share * total - inner) / (1 - share), 0)
+    total += inner
+
+with open("book.json") as file:
+    book = json.load(file)
+with open("book.json", "w") as file:
+    json.dump({**book, "states": [{"name": "State", "outline": outline}]}, file)
+check_report(total, SAMPLES)
