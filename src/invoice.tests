@@ -96,7 +96,12 @@ test "a difference is at most half a centavo for each unrounded tax and the tota
   goods: u32,
   freight: u16,
 ) {
-  arrangement = Outline.of(lines_from(drawn.first_items(20))) catch :reaches_whole(_) { return }
+  // Few drawn outlines have enough unrounded taxes for a difference, so some get three more.
+  more = sketch.lines_of(each("", "A 1,65 exact & B 7,6 exact & C 0,37 exact; .Goods; .Freight"))
+  arrangement = Outline.of(lines_from(drawn.first_items(20)) + more) catch :reaches_whole(_) {
+    return
+  }
+
   invoice = Invoice.of(arrangement, items_of(goods, freight, 0))
   unrounded = outline.taxes_in(arrangement.lines).count(tax => tax.mark is :exact)
   if invoice.amount_of(:difference) is some(difference) {
