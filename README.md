@@ -36,6 +36,7 @@ The example's rates are only illustrations. In it, press End to select Freight, 
 | `m`, `c` | Move a row under any tax; count a charge under another tax as well |
 | `t`, `g`, `f`, `d` | Add a tax over the selected row; add a price of goods, a freight or a discount |
 | `i`, `r`, `j` | Mark a tax as self-inclusive; change its rounding; share a base, or stop sharing |
+| `b` | Give a tax a margin, a reduction, or another tax to deduct |
 | Enter, `x`, `u`, `U` | Edit, remove, undo, redo |
 | `[` `]`, `n`, `N`, `D` | Turn to another sample invoice; add, edit or remove one |
 | Tab, `s`, `S`, `X` | Turn to another state; copy, rename or remove one |
@@ -55,23 +56,49 @@ A form won't give a charge the name of a tax in any state's outline, present or 
 name of a charge, or either of them "Total", "= Total" or "Rounding difference", whatever the case. A
 saved workbook that already has such a name still works, and a form may leave that name as it is.
 
+## Margins, reductions and deductions
+examples/special-bases.json shows tax substitution (ICMS-ST), a reduced base and the rate differential
+(DIFAL). On a tax, `b` opens the form for them:
+
+| Field | What it takes | To clear it |
+|-|-|-|
+| Margin | A percentage | `0` |
+| Reduction | A percentage of at most 100 | `0` |
+| Less | The name of a tax to deduct, in any case | `-`, or more dashes if a tax has that name, as the form says |
+
+- A tax starts from a *whole*: what's nested under it, plus the self-inclusive taxes among itself and
+  those that share with it. They count after their deductions, and before their rounding.
+- Its base is that whole × (100% + margin) × (100% - reduction). The worked calculation just says "base"
+  for a whole where no tax has either.
+- The tax is its rate of its base, less the deducted tax, or zero if that's negative. Then it's rounded.
+- A deducted tax has to be nested under the one that deducts it, and no other may deduct it too. Any
+  change that would break that is refused. It's still billed in full.
+- Toward the limit of 100%, a self-inclusive rate counts as rate × (100% + margin) × (100% - reduction).
+
+A `*` marks a tax that has any of these, as in `*ICMS-ST 18% ≈ margin 40%, less ICMS`. If the row is cut
+off, select it to read them below. A workbook that uses them doesn't open in an earlier version.
+
 ## What's proved
 **The calculation.** On every invoice that has a total:
-- A tax's base has just the charges and taxes that are nested under it, each once, and the
-  self-inclusive taxes on that base. The tax is exactly its rate of that base.
-- A tax goes into other bases and the total unrounded, unless it's marked, and then it's rounded as
-  marked. The total is the exact sum, rounded half up.
+- A tax's whole has just the charges and taxes that are nested under it, each once, and the
+  self-inclusive taxes that start from it, after their deductions and unrounded. Its base is exactly
+  that whole, with its own margin and reduction.
+- The tax is exactly its rate of that base, less the tax that it deducts, or zero if that's negative.
+- A tax goes into other bases, a deduction and the total unrounded, unless it's marked, and then it's
+  rounded as marked. The total is the exact sum, rounded half up.
 - Each charge has one line, at the amount that was entered, however many lines it has in the outline.
 - The lines, with any rounding difference, add up to the total.
 - No tax and no total is negative.
 
-An invoice has a total unless a tax's base or the whole sum is negative, and then the reason given is
-true. If the discounts don't exceed the other charges, under any tax or overall, there's always a total.
+An invoice has a total unless what's nested under a tax, or everything, adds up to less than zero, and
+then the reason given is true. If the discounts don't exceed the other charges, under any tax or overall,
+there's always a total.
 
 **What's refused.** Every change and every file is checked, once its text has been read. The checks are
 proved to refuse just these, and to give a kind of reason that's true:
-- An outline whose self-inclusive rates reach 100% on one base or over one charge, that has two taxes
-  of one name, or that nests a line under anything but a tax.
+- An outline whose self-inclusive rates, with their margins and reductions, reach 100% on one base or
+  over one charge, that has two taxes of one name, or that nests a line under anything but a tax.
+- An outline in which a tax deducts anything but a tax nested under it, or two deduct the same one.
 - A workbook with no state or no sample invoice; with two charges, states or sample invoices of one
   name; with a charge that hasn't one amount for each invoice; or with an outline, present or previous,
   that lacks one of the charges or has another.
@@ -87,6 +114,7 @@ tax, and they name a previous arrangement only if no present one has it.
   else enters or leaves any base, and no name, rate or mark changes.
 - Adding, removing or editing a row, and joining or splitting a base, leave the other rows nested as
   they were. Adding, renaming or removing a charge touches only that charge's lines, in every outline.
+- Renaming a tax changes only its name, there and in the tax that deducts it.
 - A change to a state's nesting or taxes changes no other state and no amount, and the outline from
   just before it becomes the previous arrangement. A move gives the outline that was previewed.
 - One undo brings back the workbook from before it.
@@ -103,7 +131,8 @@ or a failure of the terminal, either any changes have had a save that reported s
 to be gone, or the workbook is printed and the program fails. Noticing that it's gone is only tested.
 
 ## Where the proofs stop
-- They cover calls that finish, so they don't rule out a panic or running out of memory.
+- They cover calls that finish, so they don't rule out a panic or running out of memory. That the search
+  for which self-inclusive taxes are held at zero always finishes is only tested.
 - They end at an invoice's numbers. The text that shows them is only tested.
 - They say what an edit does to the row that it's given. That a key or a form makes the edit you meant,
   to the row you selected and with the values you typed, is only tested.
@@ -111,11 +140,11 @@ to be gone, or the workbook is printed and the program fails. Noticing that it's
   names the Unicode library counts as the same.
 
 ## What's only tested, or checked as it runs
-- The printed report. test/model.py works out 1,500 random workbooks with a separate model, and compares
+- The printed report. test/model.py works out 2,300 random workbooks with a separate model, and compares
   every line that the built program prints: the worked steps, the invoices, the Previous and Change
   columns, and the table of all states.
 - That a fair edit isn't refused. src/small_outlines.tests tries moves, additions, removals, splits and
-  joins on some 13,000 outlines of up to five lines.
+  joins on some 13,000 outlines of up to five lines, and with a deduction on those of up to four.
 - The keys and the screen. After each key of a random run, src/sessions.tests checks what changed, and
   the numbers in the invoice panels, the worked page and the totals of all states. src/view.tests
   checks that amounts are shown whole, from 60 columns up, as are a form's names from 80, and that the
@@ -135,7 +164,7 @@ to be gone, or the workbook is printed and the program fails. Noticing that it's
 |-|-|
 | fraction, numbers, names, clashes | Exact arithmetic, and what the user may type |
 | outline, edits, proofs/edits | The outline, its rules, the changes to it, and their lemmas |
-| steps, invoice, billing | The calculation, and its claims |
+| steps, invoice, billing, proofs/steps | The calculation, its claims and their lemmas |
 | workbook, saved, store | The states and sample invoices, their JSON, and the files |
 | comparison, worked | The tables and the worked calculations, as text |
 | app, form, pages | The state of the interface |

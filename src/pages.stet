@@ -25,7 +25,7 @@ const help = """
     j        share one base (&) with the tax under it, or stop sharing
     b        give it a margin, a reduction, or a tax under it to deduct (*):
              its base is the whole × (100% + margin) × (100% - reduction),
-             and it's its rate of that, less the other tax, or else zero
+             and a deduction never takes it below zero
   Charges
     g f d    add a price of goods, a freight or a discount
     Enter    edit the selected tax or charge
