@@ -24,7 +24,7 @@ The example's rates are only illustrations. In it, press End to select Freight, 
     » Freight                      COFINS           79,56      79,56
                                    Total         1.504,28   1.538,43   +34,15
 
-- A tax's base is everything nested under it, including other taxes.
+- A tax's base is everything nested under it, including other taxes, before any margin or reduction.
 - `incl.` marks a tax that counts toward its own base, and `&` one that shares the base above it. Here
   PIS and COFINS are both taken of (Goods - Discount) ÷ (100% - 1,65% - 7,6%).
 - `≈` marks a step that rounds to the centavo. A tax marked `exact` carries its whole fraction onward.
