@@ -1,7 +1,8 @@
 # Notes
 
 ## Open questions about the spec
-None.
+- What should `a` do if another state can't take the tax without breaking rule 6 or 14? The ticket doesn't
+  say. For now all of it is refused, since skipping that state would leave a difference that isn't real.
 
 ## Rules that must always hold
 1. A tax starts from a whole that has what I nested under it, the self-inclusive taxes among itself and
@@ -24,6 +25,8 @@ None.
 13. A tax is exactly its rate of its own base, less what it deducts, and never below zero, until it's
     rounded as marked.
 14. A tax is deducted at most once, and only by a tax that it's nested under, whatever I edit afterward.
+15. `a` changes only taxes of the selected one's name in other states, and no nesting, name or entered amount.
+16. One `u` takes back all that one `a` did, in every state, previous arrangements included.
 
 ## Other rules that a user would notice
 - Self-inclusive rates count together on one base, nested, or side by side over one charge. Nested rates
@@ -38,6 +41,8 @@ None.
   zero. A state with no total shows no rate, base or setting there, so it adds no row for one.
 - Taxes include each other only by sharing a base.
 - Every state has the same charges and sample invoices, and its own outline and rates.
+- If several states can't take what `a` gives them, the first is named. For `a`, a state lacks a tax that's
+  only in its previous arrangement, and taxes agree even if they spell what they deduct differently.
 - A new charge starts outside every tax in the other states and in the previous arrangements. Removing a
   charge's last line in one state removes the charge everywhere.
 - Removing a tax keeps what was nested under it. Taxes that share a base move together.
