@@ -1,8 +1,8 @@
 // The changes that can be made to an outline. Each returns a new one, or fails and leaves the old.
 part proofs/edits
 
-import ./names { Name }
-import ./outline { Entry, Line, Outline, Tax, end_of, is_under, is_well_nested }
+import ./names { Name, is_same_name }
+import ./outline { Entry, Line, Outline, Tax, end_of, is_under, is_well_nested, spelling_in }
 
 // A row of the outline. Taxes that share a base share a line, and `tax` says which of them it is.
 pub data Spot { line: Size, tax: Size = 0 }
@@ -404,4 +404,25 @@ fn renamed(take tax: Tax, name: Name, new_name: Name) -> Tax {
   if tax.name == name { tax.name = new_name }
   if tax.deducts(name) { tax.less = new_name }
   tax
+}
+
+// Makes the tax that has `model`'s name, if there is one, just like it. The outline keeps its own
+// spelling of every name.
+pub fn match_tax(from: Outline, model: Tax) -> Outline {
+  Outline.of(from.lines.map(line => match line.entry {
+    :charge(_) => line
+    :taxes(taxes) => Line {
+      ..line,
+      entry: :taxes(taxes.map(tax => matched(tax, model, from.lines))),
+    }
+  }))
+}
+
+fn matched(tax: Tax, model: Tax, lines: [Line]) -> Tax {
+  if not is_same_name(tax.name, model.name) { return tax }
+  deducted = model.less else return Tax { ..model, name: tax.name }
+
+  // A file that was edited by hand may spell a deduction unlike its tax, and that's no difference.
+  less = if tax.deducts(deducted) { tax.less } else { spelling_in(lines, deducted) }
+  Tax { ..model, name: tax.name, less }
 }

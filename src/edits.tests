@@ -81,3 +81,30 @@ test "a deduction follows its tax's new name, and not that of a charge" {
   expect sketch_of(rename_charge(before, "B", "D")) == "A 1 <b; .B 1 <C; ..C 1; ..D"
   expect rename_tax(before, "B", each("a", "C")) fails :repeated_tax(_)
 }
+
+// Returns the outline once it has been matched to the first tax of `model`.
+fn after_matching(sketch: Str, model: Str) -> Text {
+  sketch_of(match_tax(outline_of(sketch), outline_of(model).lines[0].taxes()[0]))
+}
+
+test "a matched tax gains and loses every setting, and keeps its place and its spellings" {
+  plain = "C 1; .D 1 & Icms 7; ..b 1; ...Goods; Freight"
+  full = "C 1; .D 1 & Icms 18 in +40 -10 <b down; ..b 1; ...Goods; Freight"
+  expect after_matching(plain, "ICMS 18 in +40 -10 <B down; .B 2") == full
+  expect after_matching(full, "ICMS 7") == plain
+  expect after_matching("A 1 <B; .B 1; .c 1", "A 1 <C; .C 1") == "A 1 <c; .B 1; .c 1"
+}
+
+test "matching leaves alone a tax that agrees, any other tax, and a charge of that name" {
+  sketch = each("a 5 <b; .B 1", "B 1; .Goods", "C 1; .A")
+  expect after_matching(sketch, "A 5 <B; .B 2") == sketch
+}
+
+test "a match is refused if it would break one of the outline's rules" {
+  expect after_matching("A 1; .B 40 in; ..Goods", "A 60 in") fails :reaches_whole(_)
+  expect after_matching(
+    each("A 1", "A 1 & B 1", "B 1; .A 1", "A 1; .B"),
+    "A 1 <B; .B 1",
+  ) fails :deducts_outside("A", "B")
+  expect after_matching("A 1; .C 1 <B; ..B 1", "A 1 <B; .B 1") fails :deducted_twice("B", _)
+}

@@ -3,9 +3,9 @@ import unicode { name_key }
 import ./app { App, Unfit }
 import ./clashes { keeps_names_apart }
 import ./edits
-import ./names { Name, is_same_name, read_name }
+import ./names { Name, read_name }
 import ./numbers { Money, Rate, Reduction, read_money, read_rate, show_money, show_rate }
-import ./outline { Line, Tax, taxes_in }
+import ./outline { Line, Tax, spelling_in }
 import ./workbook { Charge, Kind }
 
 // What a form is about. A position just past the end of its list adds one.
@@ -230,13 +230,12 @@ fn Form.reduction(self) -> Reduction? {
   Reduction.of(rate) else fail Typo.reduction_too_large
 }
 
-// Spells the name as the outline does. One that no tax has is left for the outline to refuse.
 fn Form.less(self, lines: [Line]) -> Name? {
   typed = @fields[2].value()
   if typed.is_empty() { return none }
   name = read_name(typed) else fail Typo.no_name
   if name == word_for_no_tax(lines) { return none }
-  taxes_in(lines).first_where(tax => is_same_name(tax.name, name))?.name else name
+  spelling_in(lines, name)
 }
 
 fn Form.amounts(self) -> List<Money> {

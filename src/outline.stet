@@ -301,6 +301,11 @@ fn has_tax_under(lines: [Line], at: Size, name: Name) -> Bool {
 
 pub fn taxes_in(lines: [Line]) -> List<Tax> { lines.flat_map(line => copy line.taxes()) }
 
+// Spells a tax's name as the outline does. One that no tax has is left for `Outline.of` to refuse.
+pub fn spelling_in(lines: [Line], name: Name) -> Name {
+  taxes_in(lines).first_where(tax => is_same_name(tax.name, name))?.name else name
+}
+
 // Returns each charge once, however many lines it has.
 pub fn charges_in(lines: [Line]) -> List<Name> {
   claim every line in lines {
