@@ -3,7 +3,7 @@
 import ./edits
 import ./names { Name, are_distinct, first_repeat }
 import ./numbers { Money }
-import ./outline { Line, Outline, charges_in }
+import ./outline { Line, Outline, Tax, charges_in }
 import ./steps { Item }
 
 pub table Kind | sign: Int {
@@ -46,7 +46,12 @@ pub spec fn State.has_just(self, charges: [Charge]) -> Bool {
   lists_just(@outline, charges) and if @previous is some(previous) { lists_just(previous, charges) }
 }
 
-pub type Conflict = none_left | repeated(Name) | missing_amounts(Name) | other_charges(Name)
+pub type Conflict =
+  | none_left
+  | repeated(Name)
+  | missing_amounts(Name)
+  | other_charges(Name)
+  | in_state(state: Name, reason: outline.Refusal)
 
 pub Conflict is Shown {
   fn text(self) -> Text {
@@ -55,6 +60,7 @@ pub Conflict is Shown {
       :repeated(name) => "the name {name} would be used twice"
       :missing_amounts(charge) => "{charge} needs one amount for each sample invoice"
       :other_charges(state) => "the outline for {state} has to have every charge, and no others"
+      :in_state(state, reason) => "in {state}, {reason}"
     }
   }
 }
@@ -171,6 +177,25 @@ pub fn Workbook.rearranged(self, state: Size, arrangement: Outline) -> Workbook 
   was = @states[state]
   if arrangement == was.outline { return self }
   @with_state(state, State { ..was, outline: arrangement, previous: was.outline })
+}
+
+// Makes the tax of `model`'s name just like it, in every state but `source`. If one state can't
+// take it, all of it is refused, since a state that was skipped would show a difference that isn't
+// real.
+pub fn Workbook.with_tax_matched(self, source: Size, model: Tax) -> Workbook {
+  var states = copy @states
+  for at, was in @states {
+    if at == source { continue }
+    matched = edits.match_tax(was.outline, model) catch reason {
+      fail Conflict.in_state(was.name, reason)
+    }
+
+    if matched != was.outline {
+      states[at] = State { ..was, outline: matched, previous: was.outline }
+    }
+  }
+
+  Workbook.of(@samples, @charges, states)
 }
 
 // Whether `item` has been put at `at`, and the rest are as they were. Here and below, a position

@@ -81,3 +81,32 @@ test "a charge is only ever refused for its name, in any outline" {
     expect book.with_charge(at, charge) fails Conflict.repeated(_)
   }
 }
+
+// Returns a state whose tax A has this rate, and had a rate of 1% before.
+fn state_with(name: Name, rate: Int) -> State {
+  State {
+    name,
+    outline: outline_of("A {rate}; .B 50 in; ..Goods; Freight; Discount"),
+    previous: outline_of("A 1; .Goods; Freight; Discount"),
+  }
+}
+
+test "matching a tax gives a new previous arrangement only to the states that change" {
+  lacking = State { ..state_with("Pará", 5), outline: outline_of(untaxed) }
+  states = [state_with("Acre", 5), state_with("Bahia", 9), state_with("Ceará", 9), lacking]
+  starter = Workbook.starter()
+  book = Workbook.of(starter.samples, starter.charges, states)
+  expect book.with_tax_matched(1, Tax { name: "A", rate: 9 })
+    == book.with_state(0, State { ..state_with("Acre", 9), previous: states[0].outline })
+}
+
+test "a match is refused for the first state that can't take it" {
+  book = workbook_of("A 50 in; .Goods; Freight; Discount")
+    .with_state(1, State { name: "Acre", outline: outline_of(taxed) })
+    .with_state(2, state_with("Bahia", 5))
+    .with_state(3, state_with("Ceará", 5))
+  expect book.with_tax_matched(
+    0,
+    book.states[0].outline.lines[0].taxes()[0],
+  ) fails Conflict.in_state("Bahia", :reaches_whole(_))
+}
