@@ -1,36 +1,13 @@
 // Margins, reductions and deductions, typed into the example, against figures worked out by hand.
-import extra/term_ui as ui
 import ./app { App }
 import ./saved
-import ./view
+import ./typing { bottom, down, expect_refusal, expect_screen, row, top }
 
 const example: [u8] = embed "../examples/two-states.json"
 const second_example: [u8] = embed "../examples/special-bases.json"
-const top = "\x1b[H"
-const bottom = "\x1b[F"
-const down = "\x1b[B"
 const left = "\x1b[D"
 
 const add_substitution = "tICMS-ST\r18\rb40\r\ricms\r"
-
-// Returns the keys that select this row, where the total's is 0.
-fn row(at: Size) -> Text { top + down.repeat(at) }
-
-// Types the keys, and expects each of the texts on the screen, however it's spaced or wrapped.
-fn expect_screen(edit app: App, keys: Str, texts: [Str]) {
-  var session = ui.Session.new((200, 120))
-  session.send_keys(keys, uses_alt: false)
-  frame = session.render((edit provider) => with ui.View = edit provider { view.show(edit app) })
-  screen = frame.text().replace("│", " ").words().list().join(" ")
-  for text in texts { expect screen.contains(text) }
-  app.open_page(none)
-}
-
-fn expect_refusal(app: App, keys: Str, reason: Str) {
-  var trial = copy app
-  expect_screen(edit trial, keys, ["Refused:", reason])
-  expect trial.book == app.book and trial.past == app.past
-}
 
 fn example_after(keys: Str) -> App {
   var app = App.new(saved.decode(example))
