@@ -345,6 +345,32 @@ pub fn App.join_or_split(edit self) {
   }
 }
 
+// Makes the selected tax the same in every state that has it.
+pub fn App.match_tax(edit self) {
+  tax = @selected_tax() else fail Unfit.needs_tax
+  book = @book.with_tax_matched(@state, tax)
+  summary = match_summary(tax.name, @book.states, book.states)
+  @commit(book, summary)
+
+  // A commit says nothing if there was nothing to change.
+  @notice = :done(summary)
+}
+
+fn match_summary(name: Name, before: [State], after: [State]) -> Text {
+  lacking = before.count(state => not state.outline.lines.any(line => line.has_tax(name)))
+  if lacking == before.size - 1 { return "Nothing to change: no other state has {name}." }
+
+  changed = after.count(state => not before.has(state))
+  outcome = if changed == 0 {
+    "Nothing to change: the states that have {name} already agree."
+  } else {
+    "Made {name} the same: {changed.with_noun("state")} changed."
+  }
+
+  if lacking == 0 { return outcome }
+  "{outcome} {lacking.with_noun("state lacks", "states lack")} it."
+}
+
 // Removes a tax, or one of a charge's lines. The charge itself would go with its last line, so
 // then it only asks.
 pub fn App.remove(edit self) {

@@ -26,6 +26,8 @@ const help = """
     b        give it a margin, a reduction, or a tax under it to deduct (*):
              its base is the whole × (100% + margin) × (100% - reduction),
              and a deduction never takes it below zero
+    a        make it the same in every state that has it: copy its rate,
+             incl., rounding, margin, reduction and deduction, just once
   Charges
     g f d    add a price of goods, a freight or a discount
     Enter    edit the selected tax or charge

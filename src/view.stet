@@ -44,6 +44,7 @@ fn outline_screen(edit app: App) {
   if is_typed('i') { app.attempt(draft => draft.toggle_inclusion()) }
   if is_typed('r') { app.attempt(draft => draft.turn_mark()) }
   if is_typed('j') { app.attempt(draft => draft.join_or_split()) }
+  if is_typed('a') { app.attempt(draft => draft.match_tax()) }
   if is_typed('x') or ui.is_pressed(:delete) { app.attempt(draft => draft.remove()) }
   if is_typed('t') { app.form = form.new_tax() }
   if is_typed('b') { app.attempt(draft => draft.form = form.for_base(draft)) }
