@@ -8,7 +8,7 @@ import ./edits
 import ./invoice { Invoice }
 import ./names { Name }
 import ./numbers { show_centavos, show_change }
-import ./outline { Outline }
+import ./outline { Outline, Tax }
 import ./saved
 import ./view
 import ./workbook { State, Workbook }
@@ -19,6 +19,7 @@ const example: [u8] = embed "../examples/two-states.json"
 type Effect =
   | looks
   | arranges
+  | matches_tax
   | removes_row
   | adds_charge
   | edits_samples
@@ -46,6 +47,7 @@ table Gesture   | keys: Str                         | effect: Effect {
   new_tax       | "tT#\r17,5\r"                     | :arranges
   set_base      | "b40\r10\r\r"                     | :arranges
   deduct        | "b\r\rpis\r"                      | :arranges
+  match_tax     | "a"                               | :matches_tax
   remove        | "xy"                              | :removes_row
   new_discount  | "dCoupon #\r700\r1\r2\r3\r4\r5\r" | :adds_charge
   new_sample    | "nOrder #\r123,45\r\r\r\r\r\r"    | :edits_samples
@@ -80,6 +82,10 @@ fn expected_states(before: App, after: App, effect: Effect) -> List<State> {
       outline: after.outline(),
       previous: was.outline,
     }
+    :matches_tax => {
+      selected = before.selected_tax() else panic("a tax was copied that wasn't selected")
+      return states.map(state => with_settings_of(selected, state))
+    }
     // A charge that's added under a tax is compared with the same charge outside every tax.
     :adds_charge => if after.lines()
         .any(line => line.depth > 0 and line.is_charge(newest_charge(after))) {
@@ -92,6 +98,19 @@ fn expected_states(before: App, after: App, effect: Effect) -> List<State> {
   }
 
   states
+}
+
+// These runs spell a tax's name the same way in every state, so here it's simply copied whole.
+fn with_settings_of(selected: Tax, state: State) -> State {
+  var lines = copy state.outline.lines
+  for edit line in lines {
+    if line.entry is :taxes(taxes) {
+      line.entry = :taxes(taxes.map(tax => if tax.name == selected.name { selected } else { tax }))
+    }
+  }
+
+  if lines == state.outline.lines { return state }
+  State { name: state.name, outline: Outline.of(lines), previous: state.outline }
 }
 
 fn newest_charge(app: App) -> Str { app.book.charges[app.book.charges.size - 1].name }

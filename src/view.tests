@@ -506,9 +506,10 @@ const gestures = [
   "b\r100\rPIS\r",
   "b0\r0\r-\r",
   "\rRenamed\r\r",
+  "a",
 ]
 
-type Key = Int where 0 <= it < 39
+type Key = Int where 0 <= it < 40
 type Side = Int where 0 <= it <= 120
 
 test "whatever keys are typed, the workbook can be saved, and undo goes back to the start" (

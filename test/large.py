@@ -80,6 +80,10 @@ press(b"\rtax 39" + b"\r" * (SAMPLES + 1), b"Tax 39 is a tax in State 0")
 press(b"\x1b", b"Tax")
 press(b"\x1b[H\x1b[Bb40\r10\rtax 39\r", b"less")
 press(b"u", b"Undo")
+# Only the cells that change are sent, so a message arrives a word at a time.
+press(b"Ua", b"changed.")
+press(b"a", b"agree.")
+press(b"uu", b"Undo")
 press(b"w", b"Step 1")
 press(b"qv", b"in every state")
 os.write(keyboard, b"qq")
@@ -91,8 +95,9 @@ except OSError:
 
 assert program.wait() == 0
 with open("book.json") as file:
-    changed = json.load(file)["states"][0]
+    changed, *others = json.load(file)["states"]
 assert changed["outline"][-1]["depth"] == TAXES - 1 and changed["previous"] == outline
+assert [(other["outline"], other.get("previous")) for other in others] == [(outline, None)] * (STATES - 1)
 
 # The deductions hold some of these taxes at zero.
 total, inner = Fraction(CHARGES * 10**11), 0
