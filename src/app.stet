@@ -347,6 +347,28 @@ pub fn App.join_or_split(edit self) {
 
 // Makes the selected tax the same in every state that has it.
 pub fn App.match_tax(edit self) {
+  claim if succeeds {
+    (old self).selected_tax() is some(tax)
+      and workbook.is_matched((old @book).value, @book.value, @state, tax)
+  }
+
+  claim if succeeds { @can_undo_to(old self) }
+
+  claim if (old self).selected_tax() is none {
+    fails Unfit.needs_tax
+  } else {
+    succeeds or fails Conflict.in_state(_, _)
+  }
+
+  // It asks nothing, and the selection stays where it was.
+  claim identical(self, App {
+    ..old self,
+    book: @book,
+    past: @past,
+    undone: @undone,
+    notice: @notice,
+  })
+
   tax = @selected_tax() else fail Unfit.needs_tax
   book = @book.with_tax_matched(@state, tax)
   summary = match_summary(tax.name, @book.states, book.states)

@@ -406,16 +406,61 @@ fn renamed(take tax: Tax, name: Name, new_name: Name) -> Tax {
   tax
 }
 
+// Whether `now` is just like `model`, but for how it spells names. It keeps the spellings of `was`,
+// and spells a new deduction as `lines` spell that tax.
+pub spec fn follows_model(was: Tax, now: Tax, model: Tax, lines: [Line]) -> Bool {
+  now == Tax { ..model, name: was.name, less: now.less } and match model.less {
+    none => now.less is none
+    some(deducted) if was.deducts(deducted) => now.less == was.less
+    some(deducted) =>
+      now.less is some(own) and is_same_name(own, deducted) and outline.is_spelled_as_in(lines, own)
+  }
+}
+
+// Whether the tax of `model`'s name now follows it, and all else is as it was.
+pub spec fn is_matched(before: [Line], after: [Line], model: Tax) -> Bool {
+  depths(after) == depths(before) and every at, line in before {
+    (line.entry is :taxes(_) or after[at] == line)
+      and after[at].taxes().size == line.taxes().size
+      and every index, was in line.taxes() {
+        now = after[at].taxes()[index]
+        if is_same_name(was.name, model.name) {
+          follows_model(was, now, model, before)
+        } else {
+          now == was
+        }
+      }
+  }
+}
+
 // Makes the tax that has `model`'s name, if there is one, just like it. The outline keeps its own
 // spelling of every name.
 pub fn match_tax(from: Outline, model: Tax) -> Outline {
-  Outline.of(from.lines.map(line => match line.entry {
+  claim if succeeds { is_matched(from.lines, result.lines, model) }
+
+  // It's only refused if no outline that follows the rules would do.
+  claim every other: Outline {
+    if is_matched(from.lines, other.lines, model) { succeeds }
+  }
+
+  lines = from.lines.map(line => match line.entry {
     :charge(_) => line
     :taxes(taxes) => Line {
       ..line,
       entry: :taxes(taxes.map(tax => matched(tax, model, from.lines))),
     }
-  }))
+  })
+
+  prove is_matched(from.lines, lines, model)
+  prove every other: Outline {
+    if is_matched(from.lines, other.lines, model) { other.lines == lines }
+  } by {
+    if is_matched(from.lines, other.lines, model) {
+      a_match_is_unique(from.lines, other, lines, model)
+    }
+  }
+
+  Outline.of(lines)
 }
 
 fn matched(tax: Tax, model: Tax, lines: [Line]) -> Tax {

@@ -301,8 +301,20 @@ fn has_tax_under(lines: [Line], at: Size, name: Name) -> Bool {
 
 pub fn taxes_in(lines: [Line]) -> List<Tax> { lines.flat_map(line => copy line.taxes()) }
 
+// Whether any tax that goes by this name, in whatever case, is spelled just like it.
+pub spec fn is_spelled_as_in(lines: [Line], name: Name) -> Bool {
+  every line in lines {
+    every tax in line.taxes() {
+      if is_same_name(tax.name, name) { tax.name == name }
+    }
+  }
+}
+
 // Spells a tax's name as the outline does. One that no tax has is left for `Outline.of` to refuse.
 pub fn spelling_in(lines: [Line], name: Name) -> Name {
+  claim result == name or is_same_name(result, name)
+  claim if are_distinct(tax_names(lines)) { is_spelled_as_in(lines, result) }
+
   taxes_in(lines).first_where(tax => is_same_name(tax.name, name))?.name else name
 }
 

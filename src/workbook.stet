@@ -179,10 +179,41 @@ pub fn Workbook.rearranged(self, state: Size, arrangement: Outline) -> Workbook 
   @with_state(state, State { ..was, outline: arrangement, previous: was.outline })
 }
 
+// Whether the tax of `model`'s name is now like it in every state but `source`, and each state that
+// this changed has its old outline as the previous one. Nothing else has changed.
+pub spec fn is_matched(before: Workbook, after: Workbook, source: Int, model: Tax) -> Bool {
+  after.has_invoices_of(before)
+    and after.states.size == before.states.size
+    and every at, was in before.states {
+      now = after.states[at]
+      if at == source { now == was } else { is_state_matched(was, now, model) }
+    }
+}
+
+pub spec fn is_state_matched(was: State, now: State, model: Tax) -> Bool {
+  now.name == was.name
+    and edits.is_matched(was.outline.lines, now.outline.lines, model)
+    and now.previous == if now.outline == was.outline { was.previous } else { was.outline }
+}
+
+pub spec fn State.can_match(self, model: Tax) -> Bool {
+  any other: Outline { edits.is_matched(@outline.lines, other.lines, model) }
+}
+
 // Makes the tax of `model`'s name just like it, in every state but `source`. If one state can't
 // take it, all of it is refused, since a state that was skipped would show a difference that isn't
 // real.
 pub fn Workbook.with_tax_matched(self, source: Size, model: Tax) -> Workbook {
+  claim if succeeds { is_matched(self, result, source, model) }
+
+  // It's only refused for a state that it names, and that no outline would do for.
+  claim succeeds or fails Conflict.in_state(_, _)
+  claim if fails Conflict.in_state(name, _) {
+    any at, state in @states {
+      at != source and state.name == name and not state.can_match(model)
+    }
+  }
+
   var states = copy @states
   for at, was in @states {
     if at == source { continue }

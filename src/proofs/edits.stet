@@ -136,3 +136,40 @@ pub proof fn adding_keeps_entries(shorter: [Line], longer: [Line], added: Int) {
   claim every at in 0..added { longer[at].entry == shorter[at].entry }
   claim every at in added + 1..longer.size { longer[at].entry == shorter[at - 1].entry }
 }
+
+// A deducted tax is in the outline, so there's just one way to spell it.
+proof fn a_match_is_unique(before: [Line], valid: Outline, after: [Line], model: Tax) {
+  require is_matched(before, valid.lines, model) and is_matched(before, after, model)
+  claim valid.lines == after
+
+  prove every at, line in before {
+    every index in 0..line.taxes().size {
+      valid.lines[at].taxes()[index] == after[at].taxes()[index]
+    }
+  } by {
+    a_matched_tax_is_unique(before, valid, after, model, at, index)
+  }
+
+  prove every at in 0..before.size { valid.lines[at].taxes() == after[at].taxes() }
+  prove every at in 0..before.size { valid.lines[at] == after[at] }
+}
+
+proof fn a_matched_tax_is_unique(
+  before: [Line],
+  valid: Outline,
+  after: [Line],
+  model: Tax,
+  at: Int,
+  index: Int,
+) {
+  require is_matched(before, valid.lines, model) and is_matched(before, after, model)
+  require 0 <= at < before.size and 0 <= index < before[at].taxes().size
+  claim valid.lines[at].taxes()[index] == after[at].taxes()[index]
+
+  if valid.lines[at].taxes()[index].less is some(deducted) {
+    prove outline.holds_tax(valid.lines, at, deducted)
+    prove any line in before {
+      any tax in line.taxes() { is_same_name(tax.name, deducted) }
+    }
+  }
+}
