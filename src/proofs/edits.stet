@@ -149,9 +149,6 @@ proof fn a_match_is_unique(before: [Line], valid: Outline, after: [Line], model:
   } by {
     a_matched_tax_is_unique(before, valid, after, model, at, index)
   }
-
-  prove every at in 0..before.size { valid.lines[at].taxes() == after[at].taxes() }
-  prove every at in 0..before.size { valid.lines[at] == after[at] }
 }
 
 proof fn a_matched_tax_is_unique(
