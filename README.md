@@ -37,6 +37,7 @@ The example's rates are only illustrations. In it, press End to select Freight, 
 | `t`, `g`, `f`, `d` | Add a tax over the selected row; add a price of goods, a freight or a discount |
 | `i`, `r`, `j` | Mark a tax as self-inclusive; change its rounding; share a base, or stop sharing |
 | `b` | Give a tax a margin, a reduction, or another tax to deduct |
+| `a` | Make a tax the same in every state that has it |
 | Enter, `x`, `u`, `U` | Edit, remove, undo, redo |
 | `[` `]`, `n`, `N`, `D` | Turn to another sample invoice; add, edit or remove one |
 | Tab, `s`, `S`, `X` | Turn to another state; copy, rename or remove one |
@@ -78,6 +79,19 @@ examples/special-bases.json shows tax substitution (ICMS-ST), a reduced base and
 A `*` marks a tax that has any of these, as in `*ICMS-ST 18% ≈ margin 40%, less ICMS`. If the row is cut
 off, select it to read them below. A workbook that uses them doesn't open in an earlier version.
 
+## The same tax in every state
+When a federal tax changes, edit it in one state and press `a`. The tax of that name in every other state
+gets its rate, whether it's self-inclusive, its rounding, and its margin, reduction and deduction. A
+setting that it lacks is cleared in them. The message says how many states changed, and how many lack it.
+
+- Names match whatever their case, and each state keeps its own spelling, of the deducted tax too.
+- Each tax stays where it is in its outline, and a state that lacks the tax doesn't gain it.
+- In each state that changes, the outline from just before becomes the previous arrangement.
+- One `u` takes all of it back. If there's nothing to change, the message says why, and you can still redo.
+- If a state can't take the tax, nothing changes anywhere, and the message names the state and the reason:
+  its self-inclusive rates would reach 100%, or the tax to deduct isn't nested there or is already deducted.
+- It's a copy, made once. Editing the tax afterward changes that state alone.
+
 ## What's proved
 **The calculation.** On every invoice that has a total:
 - A tax's whole has just the charges and taxes that are nested under it, each once, and the
@@ -117,9 +131,14 @@ tax, and they name a previous arrangement only if no present one has it.
 - Renaming a tax changes only its name, there and in the tax that deducts it.
 - A change to a state's nesting or taxes changes no other state and no amount, and the outline from
   just before it becomes the previous arrangement. A move gives the outline that was previewed.
+- `a` makes the tax of that name in every other state just like the selected one, in that state's own
+  spelling. Each state that it changes gets its old outline as the previous arrangement. No other tax,
+  nesting, name, amount or previous arrangement changes, and nor does the selection.
 - One undo brings back the workbook from before it.
 
-An edit that's reported as refused, from a key or a form, changes nothing but the message.
+An edit that's reported as refused, from a key or a form, changes nothing but the message. On a tax,
+`a` is only refused for another state that can't take it under the rules for outlines. If it changes
+nothing, what can be undone and redone stays as it was. What its message says is only tested.
 
 **Questions.** Asking to remove a state, a sample invoice or a charge's last line changes no workbook.
 Declining closes the question and changes nothing else. Agreeing removes what the question is about,
