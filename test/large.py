@@ -4,6 +4,8 @@
 Each state nests self-inclusive taxes one inside another and rounds none, so the fractions grow to
 hundreds of digits. The workbook is printed, and then changed on a pseudo-terminal. Last, a part of
 it is printed with a margin, a reduction and a deduction on every tax that can have them.
+
+An argument gives the number of sample invoices. slow/large.sh runs it with more than the gate has time for.
 """
 import fcntl
 import json
@@ -11,11 +13,13 @@ import os
 import pty
 import struct
 import subprocess
+import sys
 import termios
 import time
 from fractions import Fraction
 
-STATES, SAMPLES, CHARGES, TAXES = 27, 20, 50, 40
+STATES, CHARGES, TAXES = 27, 50, 40
+SAMPLES = int(sys.argv[1]) if len(sys.argv) > 1 else 8
 
 
 def tax(n):
@@ -72,7 +76,7 @@ with open("worked-calculations.txt", "wb") as file:
     file.write(report + b"My note\n")
 press(b"p", b"Replace worked-calculations.txt?")
 press(b"y", b"Printed every")
-for key, restored in [(b"x", b"Part 49"), (b"D", b"of 20"), (b"X", b"Previous")]:
+for key, restored in [(b"x", b"Part 49"), (b"D", b"of %d" % SAMPLES), (b"X", b"Previous")]:
     press(key, b"Press y")
     press(b"y", b"Removed")
     press(b"u", restored)
