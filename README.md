@@ -95,8 +95,8 @@ setting that it lacks is cleared in them. The message says how many states chang
 ## What's proved
 **The calculation.** On every invoice that has a total:
 - A tax's whole has just the charges and taxes that are nested under it, each once, and the
-  self-inclusive taxes that start from it, after their deductions and unrounded. Its base is exactly
-  that whole, with its own margin and reduction.
+  self-inclusive taxes among itself and those that share its base. These last count after their
+  deductions, and unrounded. Its base is exactly that whole, with its own margin and reduction.
 - The tax is exactly its rate of that base, less the tax that it deducts, or zero if that's negative.
 - A tax goes into other bases, a deduction and the total unrounded, unless it's marked, and then it's
   rounded as marked. The total is the exact sum, rounded half up.
@@ -108,33 +108,36 @@ An invoice has a total unless what's nested under a tax, or everything, adds up 
 then the reason given is true. If the discounts don't exceed the other charges, under any tax or overall,
 there's always a total.
 
-**What's refused.** Every change and every file is checked, once its text has been read. The checks are
-proved to refuse just these, and to give a kind of reason that's true:
+**What's refused.** Once its names and numbers have been read, every change and every file is checked.
+The checks refuse just these, and the rule that they give as the reason really is broken:
 - An outline whose self-inclusive rates, with their margins and reductions, reach 100% on one base or
   over one charge, that has two taxes of one name, or that nests a line under anything but a tax.
 - An outline in which a tax deducts anything but a tax nested under it, or two deduct the same one.
 - A workbook with no state or no sample invoice; with two charges, states or sample invoices of one
   name; with a charge that hasn't one amount for each invoice; or with an outline, present or previous,
   that lacks one of the charges or has another.
-- A charge that's given another's name, which is always refused for its name and not for any rates.
+- A charge that's given another charge's name. The reason given is always that the name is taken.
 
-**Names.** No form makes a charge and a tax share a name that none shared before, or gives "Total",
-"= Total" or "Rounding difference" to either in a workbook where neither had it. The checks for those
-clashes refuse no other name, and give a kind of reason that's true. A state that they name has that
-tax, and they name a previous arrangement only if no present one has it.
+**Names.** A name clashes if both a charge and a tax have it, or if either is called "Total", "= Total"
+or "Rounding difference". No form makes a name clash that didn't before, and a name is refused for a
+clash only if it would have one. If the refusal names a state, that state has the tax. It names a
+previous arrangement only if no present one has the tax.
 
 **Editing.** When an edit is accepted:
 - A move takes a row and what's under it out of their old outer bases and into the new ones. Nothing
   else enters or leaves any base, and no name, rate or mark changes.
 - Adding, removing or editing a row, and joining or splitting a base, leave the other rows nested as
-  they were. Adding, renaming or removing a charge touches only that charge's lines, in every outline.
+  they were.
+- Adding, renaming or removing a charge touches only that charge's lines, in every outline. But adding
+  one under a tax is also a move, so it replaces that state's previous arrangement.
 - Renaming a tax changes only its name, there and in the tax that deducts it.
-- A change to a state's nesting or taxes changes no other state and no amount, and the outline from
-  just before it becomes the previous arrangement. A move gives the outline that was previewed.
+- Apart from `a`, a change to a state's nesting or taxes changes no other state and no entered amount,
+  and the outline from just before it becomes the previous arrangement.
+- A move gives the outline that was previewed.
 - `a` makes the tax of that name in every other state just like the selected one, in that state's own
   spelling. Each state that it changes gets its old outline as the previous arrangement. No other tax,
-  nesting, name, amount or previous arrangement changes, and nor does the selection.
-- One undo brings back the workbook from before it.
+  nesting, name, entered amount or previous arrangement changes, and nor does the selection.
+- One undo brings back the workbook from before the edit.
 
 An edit that's reported as refused, from a key or a form, changes nothing but the message. On a tax,
 `a` is only refused for another state that can't take it under the rules for outlines. If it changes
@@ -146,13 +149,15 @@ and no other state, sample invoice or charge. Which key does which, and what a q
 tested.
 
 **Saving.** A workbook's JSON reads back as the same workbook. When the screen closes, by a key, a signal
-or a failure of the terminal, either any changes have had a save that reported success and isn't known
-to be gone, or the workbook is printed and the program fails. Noticing that it's gone is only tested.
+or a failure of the terminal, either your changes are saved as far as the program knows, or it tries to
+print the workbook and fails. If the terminal has been closed, that print goes nowhere, and the unsaved
+work is lost. What a save puts in the file, and noticing that it's since been replaced, are only tested.
 
 ## Where the proofs stop
 - They cover calls that finish, so they don't rule out a panic or running out of memory. That the search
   for which self-inclusive taxes are held at zero always finishes is only tested.
-- They end at an invoice's numbers. The text that shows them is only tested.
+- They end at one invoice's numbers. The text that shows them is only tested, and so is every comparison
+  between states or with the previous arrangement.
 - They say what an edit does to the row that it's given. That a key or a form makes the edit you meant,
   to the row you selected and with the values you typed, is only tested.
 - They take as given which rounding each mark names, how many of a rate's units make 100%, and which
@@ -166,8 +171,8 @@ to be gone, or the workbook is printed and the program fails. Noticing that it's
   joins on some 13,000 outlines of up to five lines, and with a deduction on those of up to four.
 - The keys and the screen. After each key of a random run, src/sessions.tests checks what changed, and
   the numbers in the invoice panels, the worked page and the totals of all states. src/view.tests
-  checks that amounts are shown whole, from 60 columns up, as are a form's names from 80, and that the
-  selected state is named.
+  checks that the invoice panels show amounts whole, from 60 columns up, that a form shows names whole
+  from 80, and that the selected state is named. A page that scrolls sideways can cut an amount.
 - That a form accepts a name that's left as it was, and refuses one more use of a name that already clashes.
 - That `p` asks before it replaces a report, and that a question changes no file without a yes.
   src/questions.tests runs the whole program while the report is edited, replaced and removed.
