@@ -49,3 +49,53 @@ I saw each of these. They follow the ticket or NOTES.md, but could hurt.
    with one in which IPI is 6,5%, and press `p`. The report has the old 1.504,28, with no warning.
 4. **Should adding a charge under a tax replace the previous arrangement?** Move Freight under ICMS, and
    then add a charge of 0,00 under ICMS. The comparison with 1.504,28 is gone, and both totals are 1.538,43.
+
+## 2027-01-08, a second review, at 382b689
+There are four more bugs. The first loses work, but only in a rare case, and the other three are small. I saw
+no wrong tax or total, and no panic. The code hasn't changed, so the two bugs above are still open.
+
+**What I tried,** in the built program, where the first review didn't say that it had looked:
+- Ending a run during a long `p`; Ctrl-Z just after an edit; and saving while a form or a question is open.
+- Clicks and Esc during a move, shared bases, a charge with two lines, and redo after turning to another state.
+- Several forms typed ahead, a form of 44 fields, odd spaces and accents in names, and a screen of 12 rows.
+- 21 files with odd numbers, fields or encodings; and a report that's a pipe, a folder, an empty file or a link.
+- By hand: rates that come to 99,999999%, or to 100% by a margin and a reduction; a tie under each
+  rounding; and two self-inclusive taxes that both deduct, with one held at zero.
+
+### Bugs
+**1. Closing the terminal, or SIGTERM, during a long `p` loses work that isn't saved yet.**
+- Input: 27 copies of the example's Bahia, each with a previous arrangement, with 200 more prices beside
+  Goods, and 100 invoices. `p` takes about 14 s on it. Press `i` on IPI, and `p` 0.15 s later. After two
+  seconds, close the terminal or send SIGTERM.
+- Right answer: the edit is in the file. README.md says, under "What's proved", that after a signal the
+  changes are saved or the program tries to print them. See also rule 7 of NOTES.md.
+- What it did: the screen said "IPI now counts toward its own base", but the file never got the edit. The
+  program ended about 5 s after the signal. After SIGTERM it said "stopped: the grace period after a signal
+  ran out", with no workbook and no word of unsaved work. With 1.5 s between `i` and `p`, the edit was saved.
+- It needs no quick keys if saving has failed. Change the file from outside, press `i`, wait for "Not saved",
+  press `p`, and send SIGTERM. The work is neither saved nor printed. Without the `p`, it's printed.
+
+**2. During a move, a click on a tax marked `&` chooses a different base.**
+- Input: open a copy of examples/two-states.json. Press End, and add ISS at 5% with `t`. Press Home, and add
+  Insurance at 10,00 with `f`. Press `m`, click "& COFINS", and press Enter.
+- Right answer: Insurance goes under PIS & COFINS, for a total of 1.524,07, as it does after a click on PIS.
+- What it did: it previewed ISS and moved Insurance there, for 1.519,78. A second click on the same row,
+  before Enter, does choose PIS & COFINS. If there's no tax further down, the click does nothing.
+
+**3. A move says that a charge is outside every tax while it's still taxed.**
+- Input: in the example, add ISS over Freight as above. With `c`, count Goods under ISS too, and press ←.
+- Right answer: a message that Goods has left ISS, since it's still under IPI, ICMS, PIS and COFINS.
+- What it did: it said "Moved Goods outside every tax." The amounts are right.
+
+**4. Canceling a move selects another tax.**
+- Input: in the example, select COFINS, and press `m`, Esc and `i`.
+- Right answer: Esc cancels, so COFINS is still selected and `i` changes it, for a total of 1.494,25.
+- What it did: Esc selected PIS, so `i` changed PIS, for 1.501,96. Moving COFINS with ← also selects PIS.
+
+### For the owner to decide
+1. **Should several presses of `r` count as one change?** Going from half up to down takes two, and each
+   replaces the previous arrangement. So the report compares down with half even, which she only passed by.
+2. **Should redo turn to the state that it changes?** Press `i` on São Paulo's IPI, then Tab, `u` and `U`.
+   Undo turns to São Paulo, but redo turns back to Bahia, and says "Redone." where nothing has changed.
+3. **Should `--print --report FILE` write that file, or be refused?** It prints to standard output, writes
+   no file and exits with 0, so an old report in FILE could be taken for a new one.
