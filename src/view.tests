@@ -3,23 +3,12 @@ import ./app { Question }
 import ./comparison { Pair }
 import ./saved
 import ./sketch { sketch_of, workbook_of }
+import ./typing { down, escape, has_row, left, press, right, up }
 import ./workbook { Charge }
 
 const example: [u8] = embed "../examples/two-states.json"
-const up = "\x1b[A"
-const down = "\x1b[B"
-const right = "\x1b[C"
-const left = "\x1b[D"
-const escape = "\x1b"
 
 fn example_app() -> App { App.new(saved.decode(example)) }
-
-// Types the keys, and returns the text on the screen.
-fn press(edit app: App, keys: Str, size: (Int, Int) = (80, 24)) -> Text {
-  var session = ui.Session.new(size)
-  session.send_keys(keys, uses_alt: false)
-  session.render((edit provider) => with ui.View = edit provider { show(edit app) }).text()
-}
 
 fn screen_after(keys: Str) -> Text {
   var app = example_app()
@@ -51,11 +40,6 @@ fn outline_after(sketch: Str, keys: Str) -> Text {
   var app = App.new(workbook_of(sketch))
   _ = press(edit app, keys)
   sketch_of(app.outline())
-}
-
-// Whether some row of the screen has these cells in a run, however they're spaced.
-fn has_row(screen: Str, cells: Str) -> Bool {
-  screen.lines().any(line => line.words().list().join(" ").contains(cells))
 }
 
 const nested = "A 10; .B 20 in; ..Goods; .Discount; Freight"
