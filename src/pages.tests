@@ -1,5 +1,6 @@
 // Scrolling the pages sideways.
 import ./saved
+import ./sketch { workbook_of }
 import ./typing { bottom, down, has_row, left, press, right, row }
 
 const example: [u8] = embed "../examples/two-states.json"
@@ -35,4 +36,99 @@ test "a narrow worked page marks the amounts that it cuts at the left" {
   expect press(edit app, right, (60, 28)) == whole
   cut = press(edit app, "q{row(1)}\rImposto sobre Produtos Industrializados\r\rw{right}", (60, 28))
   expect cut.contains("│…66… (exactly 11612382/3025)")
+}
+
+// Returns what's inside the page's borders, from the top.
+fn rows_on(screen: Str) -> List<Text> {
+  screen.lines().filter_map(line => Text(try (try line.strip_prefix("│")).strip_suffix("│")))
+}
+
+fn cells_of(line: Str) -> List<Text> {
+  line.split_text("  ").map(cell => Text(cell.trim())).filter(cell => not cell.is_empty())
+}
+
+// Expects the table of all states to start at the state `first`, and returns how many it shows.
+fn expect_states_from(app: App, screen: Str, first: Size, width: Int) -> Size {
+  whole = across_states(app.book.value, app.sample, app.state)
+  widths = List.filled_by(whole[0].size, at => width_of(whole.map(cells => cells[at])))
+  shown = rows_on(screen).map(cells_of)
+  end = first + shown[0].size - 1
+  needed = widths[0] + widths[first + 1..end + 1].sum(column => column + 2)
+  expect end > first and (needed <= width or end == first + 1)
+  expect end == app.book.states.size or needed + 2 + widths[end + 1] > width
+  expect screen.contains("← {first} more") == (first > 0)
+  expect screen.contains("{app.book.states.size - end} more →") == (end < app.book.states.size)
+
+  for at, cells in whole {
+    expected =
+      ([Text(cells[0].trim())] + cells[first + 1..end + 1]).filter(cell => not cell.is_empty())
+    expect shown[at].size == expected.size
+    for column, cell in shown[at] {
+      if cell == expected[column] { continue }
+      expect needed > width
+        and cell.strip_suffix("…") is some(start)
+        and expected[column].starts_with(start)
+
+      // The rows' names give way first, and an amount only if it would leave them no room at all.
+      expect column == 0 or shown[whole.size - 1][0].ends_with("…")
+      expect column == 0 or at == 0 or tui.display_width(expected[column]) + 3 > width
+    }
+  }
+
+  end - first
+}
+
+fn expect_cuts_marked(lines: [Text], screen: Str) {
+  rows = rows_on(screen)
+  for at, line in lines {
+    (whole, shown) = (line.trim(), rows[at].trim())
+    if shown == whole { continue }
+    middle = shown.trim_prefix("…").trim_suffix("…").trim()
+    expect not whole.is_empty() and whole.contains(middle)
+    expect shown.starts_with("…") or (shown.ends_with("…") and whole.starts_with(middle))
+    expect shown.ends_with("…") or whole.ends_with(middle)
+  }
+}
+
+type NameSize = Int where 0 <= it <= 30
+type Digits = Int where 1 <= it <= 16
+type Columns = Int where 25 <= it <= 130
+
+test "however I scroll, an amount on a page is whole, absent or marked as cut" (
+  state_sizes: List<NameSize>,
+  tax_size: NameSize,
+  is_wide: Bool,
+  digits: Digits,
+  columns: Columns,
+) {
+  set_time_limit(120s)
+  letters = if is_wide { "税" } else { "aé" }
+  var app = App.new(workbook_of("A 18 in; .Goods; .Discount; Freight"))
+  _ = press(edit app, "N\r{"7".repeat(digits)}\r\r5\r{down}\rT{letters.repeat(tax_size)}\r7\r")
+  for at, size in state_sizes.first_items(6) {
+    _ = press(edit app, "sS{at}{letters.repeat(size)}\r\r\r{at + 10}\r")
+  }
+
+  // The borders and the scrollbar take three columns.
+  size = (Int(columns), 60)
+  width = columns - 3
+  var screens: List<Text> = [press(edit app, "v", size)]
+  for first in 0..app.book.states.size {
+    if first + expect_states_from(app, screens[first], first, width) == app.book.states.size {
+      break
+    }
+
+    screens.push(press(edit app, right, size))
+  }
+
+  expect press(edit app, right, size) == screens[screens.size - 1]
+  for first in reverse 0..screens.size {
+    expect press(edit app, left, size) == screens[max(first - 1, 0)]
+  }
+
+  for page in [Page.worked, :help] {
+    app.open_page(page)
+    lines = page.lines(app, width)
+    for _ in 0..=width_of(lines) / 20 { expect_cuts_marked(lines, press(edit app, right, size)) }
+  }
 }
