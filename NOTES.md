@@ -27,6 +27,7 @@
 14. A tax is deducted at most once, and only by a tax that it's nested under, whatever I edit afterward.
 15. `a` changes only taxes of the selected one's name in other states, and no nesting, name or entered amount.
 16. One `u` takes back all that one `a` did, in every state, previous arrangements included.
+17. An amount on a page is whole, absent or marked as cut, however I scroll.
 
 ## Other rules that a user would notice
 - Self-inclusive rates count together on one base, nested, or side by side over one charge. Nested rates
@@ -61,6 +62,8 @@
   one that a form would refuse.
 - If the invoice panels have no room for whole amounts, they leave out Previous, and then Change. At 80
   columns, amounts under a billion reais always fit. The worked page has both columns.
+- If the first state in sight doesn't fit beside the rows' names, those are cut down to six columns, and
+  then the state's name is cut. An amount is only cut once the rows' names are down to their marks.
 - Undo goes back to the start of the session, and isn't saved.
 - If a save fails, or someone else has changed the file, the screen says so and the file is left alone.
   Work that's still unsaved at the end is printed as JSON, and the exit code is 1.

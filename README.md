@@ -45,6 +45,9 @@ The example's rates are only illustrations. In it, press End to select Freight, 
 | `p` | Print every worked calculation to worked-calculations.txt, or the file that `--report` names |
 | `?`, `q` | Help; quit. The workbook is saved as it changes |
 
+In the table of all states, the rows' names stay in sight, and ← and → go one state at a time. A line
+below it says how many more there are on each side. On any page, a `…` marks where text has been cut.
+
 `p` prints at once if there's no file, or it holds just what this run last printed or is about to print.
 It asks before replacing any other report, and never replaces a file that isn't a report.
 
@@ -172,7 +175,9 @@ work is lost. What a save puts in the file, and noticing that it's since been re
 - The keys and the screen. After each key of a random run, src/sessions.tests checks what changed, and
   the numbers in the invoice panels, the worked page and the totals of all states. src/view.tests
   checks that the invoice panels show amounts whole, from 60 columns up, that a form shows names whole
-  from 80, and that the selected state is named. A page that scrolls sideways can cut an amount.
+  from 80, and that the selected state is named.
+- That an amount on a page is whole, absent or marked as cut. src/pages.tests scrolls every page of
+  generated workbooks, and reads back each row.
 - That a form accepts a name that's left as it was, and refuses one more use of a name that already clashes.
 - That `p` asks before it replaces a report, and that a question changes no file without a yes.
   src/questions.tests runs the whole program while the report is edited, replaced and removed.
@@ -192,4 +197,4 @@ work is lost. What a save puts in the file, and noticing that it's since been re
 | workbook, saved, store | The states and sample invoices, their JSON, and the files |
 | comparison, worked | The tables and the worked calculations, as text |
 | app, form, pages | The state of the interface |
-| view, outline_view, invoice_view, form_view, question_view, main | The screen, the keys and the command line |
+| view, outline_view, invoice_view, page_view, form_view, question_view, main | The screen, the keys and the command line |

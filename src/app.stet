@@ -35,8 +35,8 @@ pub data App {
   form: Form? = none,
   question: Question? = none,
   page: Page? = none,
-  // How far the page is scrolled sideways.
-  first_column: Size = 0,
+  // How far the page is scrolled sideways. In the table of all states, a step is one state.
+  sideways_steps: Size = 0,
   notice: Notice = :quiet,
   // The view uses no files, so it leaves printing to main.
   report_request: ReportRequest? = none,
@@ -561,6 +561,6 @@ pub fn App.agree(edit self) {
 
 pub fn App.open_page(edit self, page: Page?) {
   @page = page
-  @first_column = 0
+  @sideways_steps = 0
   @notice = :quiet
 }

@@ -2,7 +2,7 @@
 import extra/term_ui as ui
 import extra/tui { Style }
 import ./comparison { Pair, aligned }
-import ./pages
+import ./pages { table_width }
 import ./workbook { Workbook }
 
 const min_width = 40
@@ -71,13 +71,11 @@ fn table_row(text: Str, cells: [Text], is_heading: Bool, is_bold: Bool) {
   ui.label(text, style: Style { color: if has_changed { :yellow } else { :usual }, bold: is_bold })
 }
 
-fn width_of(rows: [List<Text>]) -> Size { pages.width_of(aligned(rows)) }
-
-fn amounts_width(rows: [List<Text>]) -> Size { width_of(rows.map(row => [Text()] + row[1..])) }
+fn amounts_width(rows: [List<Text>]) -> Size { table_width(rows.map(row => [Text()] + row[1..])) }
 
 // Returns the width of the panels, with their borders.
 fn panel_width(rows: [List<Text>], screen_width: Size) -> Int {
-  wanted = max(width_of(rows) + 2, min_width)
+  wanted = max(table_width(rows) + 2, min_width)
   needed = min_title_width + amounts_width(rows) + 2
   max(
     min(wanted, max(screen_width - outline_width, screen_width / 2)),

@@ -1,7 +1,7 @@
 // The pages that are only for reading: a worked calculation, the states side by side, and help.
 import extra/tui
 import ./app { App }
-import ./comparison { Pair, across_states, aligned }
+import ./comparison { Pair, aligned }
 import ./worked { calculation }
 
 pub type Page = worked | states | help
@@ -50,16 +50,10 @@ pub fn Page.title(self, app: App) -> Text {
   }
 }
 
-pub fn Page.lines(self, app: App, width: Int) -> List<Text> {
-  match self {
-    :worked => worked_lines(app, width)
-    :states => aligned(across_states(app.book.value, app.sample, app.state))
-    :help => help.lines().map(line => Text(line))
-  }
-}
+pub fn help_lines() -> List<Text> { help.lines().map(line => Text(line)) }
 
 // The two arrangements are side by side if they fit, and otherwise the present one comes first.
-fn worked_lines(app: App, width: Int) -> List<Text> {
+pub fn worked_lines(app: App, width: Int) -> List<Text> {
   state = app.book.states[app.state]
   items = app.book.items(app.sample)
   now = calculation(state.outline, items)
@@ -78,6 +72,8 @@ fn worked_lines(app: App, width: Int) -> List<Text> {
 fn headed(title: Str, lines: [Text]) -> List<Text> { [Text(title)] + lines }
 
 pub fn width_of(lines: [Text]) -> Size { lines.map(line => tui.display_width(line)).max() else 0 }
+
+pub fn table_width(rows: [List<Text>]) -> Size { width_of(aligned(rows)) }
 
 // Steps are separated by empty lines, and each starts level with the one beside it.
 fn side_by_side(left: [Text], right: [Text]) -> List<Text> {

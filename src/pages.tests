@@ -1,4 +1,5 @@
 // Scrolling the pages sideways.
+import ./comparison { across_states }
 import ./saved
 import ./sketch { workbook_of }
 import ./typing { bottom, down, has_row, left, press, right, row }
@@ -126,9 +127,16 @@ test "however I scroll, an amount on a page is whole, absent or marked as cut" (
     expect press(edit app, left, size) == screens[max(first - 1, 0)]
   }
 
-  for page in [Page.worked, :help] {
+  for (page, lines) in [(Page.worked, worked_lines(app, width)), (Page.help, help_lines())] {
     app.open_page(page)
-    lines = page.lines(app, width)
     for _ in 0..=width_of(lines) / 20 { expect_cuts_marked(lines, press(edit app, right, size)) }
   }
+}
+
+test "a line is marked even if all that it has lost is its first sign" {
+  name = "A".repeat(each(14..=18))
+  var app = App.new(workbook_of("{name} 18 in; .Goods; .Discount; Freight"))
+  screen = press(edit app, "w{right}", (50, 60))
+  expect app.sideways_steps == 1
+  expect_cuts_marked(worked_lines(app, 47), screen)
 }

@@ -6,12 +6,11 @@ import ./form
 import ./form_view
 import ./invoice_view
 import ./outline_view
+import ./page_view
 import ./pages { Page }
 import ./question_view
 import ./workbook { Workbook }
 import ./worked
-
-const sideways_step = 20
 
 // This runs again after every key or timer, so change the state only inside a handler, such as
 // `if ui.is_pressed(…)` or `if ui.every(…)`.
@@ -90,18 +89,7 @@ fn placing_screen(edit app: App, held: Held) {
 }
 
 fn page_screen(edit app: App, page: Page) {
-  ui.panel(page.title(app), height: :fill, () => ui.with_size((columns, _) => {
-    // The scrollbar takes a column.
-    width = columns - 1
-    lines = page.lines(app, width)
-    ui.scroll_list("page", lines.size, at => ui.label(lines[at], first_column: app.first_column))
-
-    if ui.is_pressed(:left) { app.first_column = max(app.first_column - sideways_step, 0) }
-    if ui.is_pressed(:right) and app.first_column + width < pages.width_of(lines) {
-      app.first_column += sideways_step
-    }
-  }))
-
+  page_view.show(edit app, page)
   show_notice(app.notice, if page is :worked { worked.legend } else { "" })
   ui.label("↑↓←→ scroll  [ ] invoice  Tab state  p print  Esc back", style: Style { dim: true })
   if is_typed('p') { app.report_request = :unasked }

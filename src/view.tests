@@ -301,7 +301,7 @@ test "whatever the states are called, the bar has the selected one's whole name"
 
 test "the help fits an ordinary terminal's width" {
   expect screen_after("?").contains("Arranging")
-  expect pages.width_of(Page.help.lines(example_app(), 77)) <= 77
+  expect pages.width_of(pages.help_lines()) <= 77
 }
 
 test "a long invoice keeps its total in sight, and a long form its refusal" {
