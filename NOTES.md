@@ -1,8 +1,8 @@
 # Notes
 
 ## Open questions about the spec
-- What should `a` do if another state can't take the tax without breaking rule 6 or 14? The ticket doesn't
-  say. For now all of it is refused, since skipping that state would leave a difference that isn't real.
+- Should keys that are typed during a long `p` count as work? For now they wait until it's done, and are
+  dropped if a signal ends the run first, since nobody would have seen what they did, or could undo it.
 
 ## Rules that must always hold
 1. A tax starts from a whole that has what I nested under it, the self-inclusive taxes among itself and
@@ -28,6 +28,7 @@
 15. `a` changes only taxes of the selected one's name in other states, and no nesting, name or entered amount.
 16. One `u` takes back all that one `a` did, in every state, previous arrangements included.
 17. An amount on a page is whole, absent or marked as cut, however I scroll.
+18. Printing never costs me work that would otherwise have been saved or printed.
 
 ## Other rules that a user would notice
 - Self-inclusive rates count together on one base, nested, or side by side over one charge. Nested rates
@@ -70,6 +71,8 @@
 - Once a run has saved, it checks the file every second and at the end. Work that someone has replaced
   counts as unsaved, even if another run built on it, and a file that was removed is saved again. A run
   that only looks isn't warned.
+- `p` first tries to save the workbook. A signal abandons the report, and may leave a hidden part of it
+  beside the report's file, until a later `p`.
 - A file that isn't a valid workbook is refused, and left alone.
 - A paste declines a question, even if it's a y. The mouse doesn't answer one, and nor does a key that
   the program can't recognize, such as the keypad's 5 without Num Lock.

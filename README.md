@@ -155,6 +155,7 @@ tested.
 or a failure of the terminal, either your changes are saved as far as the program knows, or it tries to
 print the workbook and fails. If the terminal has been closed, that print goes nowhere, and the unsaved
 work is lost. What a save puts in the file, and noticing that it's since been replaced, are only tested.
+So is getting that far in the five seconds that the program has after a signal, even during `p`.
 
 ## Where the proofs stop
 - They cover calls that finish, so they don't rule out a panic or running out of memory. That the search
@@ -181,6 +182,8 @@ work is lost. What a save puts in the file, and noticing that it's since been re
 - That a form accepts a name that's left as it was, and refuses one more use of a name that already clashes.
 - That `p` asks before it replaces a report, and that a question changes no file without a yes.
   src/questions.tests runs the whole program while the report is edited, replaced and removed.
+- That printing costs no work. src/printing.tests ends runs while the report's disk is stalled, and
+  test/long_print.py ends the built program while it's working out a large report.
 - That a rounding difference is at most half a centavo for each unrounded tax and for the total.
 - Reading typed numbers, and which names and rates a refusal quotes.
 - What reaches the disk: saving as you work, a failing disk, a crash, a power cut, several runs that

@@ -60,6 +60,11 @@ fn save_changes(path: Path, edit state: State) {
   state.file.save(path, state.app.book) catch failure { state.save_problem = failure.message }
 }
 
+fn save_now(path: Path, edit state: State) {
+  state.file.check_last_save(path)
+  save_changes(path, edit state)
+}
+
 // Work goes on after a save has failed. The warning stays up, and the save is tried again.
 fn autosave(path: Path, edit state: State) {
   if state.file.last_save is :in_file and ui.every("check", check_interval) {
@@ -73,12 +78,17 @@ fn autosave(path: Path, edit state: State) {
   if state.save_problem is some(problem) { view.show_save_problem(problem) }
 }
 
-fn print_if_requested(path: Path, edit printer: Printer, edit app: App) {
-  request = app.report_request.take() else return
-  app.notice = :done("Printed every worked calculation to {path.display()}.")
-  printer.print(path, app.book.value, may_replace: request is :agreed) catch e {
+fn print_if_requested(path: Path, report: Path, edit state: State) {
+  request = state.app.report_request.take() else return
+
+  // Printing can take minutes, and the timers that save don't run meanwhile.
+  save_now(path, edit state)
+
+  edit app = state.app
+  app.notice = :done("Printed every worked calculation to {report.display()}.")
+  state.printer.print(report, app.book.value, may_replace: request is :agreed) catch e {
     match e {
-      store.OtherReport(_) => app.ask(:replace_report(path.display()))
+      store.OtherReport(_) => app.ask(:replace_report(report.display()))
       Failure(failure) => app.notice = :refused("Not printed: {failure.message}.")
     }
   }
@@ -92,7 +102,7 @@ fn run_on_screen(path: Path, report: Path, edit state: State) -> ui.Ending {
   (ending, received) = terminal.full_screen(time_to_stop, screen => with ScreenIo = screen.io() {
     ui.run(edit state, (edit draft, edit provider) => with ui.View = edit provider {
       view.show(edit draft.app)
-      print_if_requested(report, edit draft.printer, edit draft.app)
+      print_if_requested(path, report, edit draft)
       autosave(path, edit draft)
     })
   }) catch e {
@@ -110,8 +120,7 @@ fn print_unsaved(book: Workbook) { Console.print(saved.encode(book)) }
 
 // This is the last chance to keep the user's work, however the program is ending.
 fn save_or_print(path: Path, edit state: State) {
-  state.file.check_last_save(path)
-  save_changes(path, edit state)
+  save_now(path, edit state)
   problem = state.save_problem else return
   print_unsaved(state.app.book.value)
   fail Failure { message: "can't save the workbook, so it's printed above: {problem}" }

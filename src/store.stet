@@ -1,6 +1,8 @@
 // The program's files: the workbook, and the printed report.
+import cores
 import io
 import json
+import tasks
 import ./outline
 import ./saved
 import ./workbook { Workbook }
@@ -88,8 +90,28 @@ pub data OtherReport {}
 
 // Writes the worked calculations to a text file. It never replaces a file that isn't a report, and
 // needs `may_replace` for a report that's neither this one nor the one that it last printed.
+//
+// The program has only seconds to save or print the work after a signal. So both the calculation
+// and the writing are done by other threads, where a signal can abandon them.
 pub fn Printer.print(edit self, path: Path, book: Workbook, may_replace: Bool) {
-  report = worked.report(book).into_bytes()
+  stopping = Failure { message: "the program is stopping" }
+
+  // Running out of memory would otherwise undo the screen's event, and so forget a save made in it.
+  @last_printed = tasks.isolated(() => {
+    report = cores.compute(() => Frozen.of(worked.report(book).into_bytes())) else fail stopping
+    cores.without_blocking(
+      () => @write(path, report.value, may_replace)
+    ) catch cores.Interrupted(_) {
+      fail stopping
+    }
+
+    report
+  }) catch tasks.StopReport(stop) {
+    fail Failure { message: "{stop}" }
+  }
+}
+
+fn Printer.write(self, path: Path, report: [u8], may_replace: Bool) {
   io.update(path, had => {
     found = had else return report
     if not found.starts_with(worked.heading) {
@@ -104,6 +126,4 @@ pub fn Printer.print(edit self, path: Path, book: Workbook, may_replace: Bool) {
   }) catch io.Error(e) {
     fail Failure { message: "{e}" }
   }
-
-  @last_printed = Frozen.of(report)
 }

@@ -30,14 +30,14 @@ book["states"] = [{"name": f"State {n}", "outline": outline, "previous": outline
 
 
 class Run:
-    def __init__(self):
+    def __init__(self, **variables):
         BOOK.write_text(json.dumps(book))
         REPORT.unlink(missing_ok=True)
         self.output = b""
         self.pid, self.terminal = pty.fork()
         if self.pid == 0:
             fcntl.ioctl(0, termios.TIOCSWINSZ, struct.pack("4H", 28, 80, 0, 0))
-            os.execl(os.environ["PROGRAM"], "taxnest", BOOK)
+            os.execle(os.environ["PROGRAM"], "taxnest", BOOK, {**os.environ, **variables})
         self.press(b"", b"Invoice total")
 
     def read(self):
@@ -94,3 +94,11 @@ run.end_while_printing(signal.SIGTERM)
 assert b"can't save the workbook" in run.output, run.output[-200:]
 assert has_edit(run.output[run.output.index(b"{") : run.output.rindex(b"}") + 1])
 assert BOOK.read_text() == theirs
+
+# The report doesn't fit in this much memory, and saving has to go on after that.
+run = Run(STET_MEMORY="100M")
+run.press(b"\x1b[Brpiq")
+while run.read():
+    pass
+assert os.waitpid(run.pid, 0)[1] == 0, run.output[-200:]
+assert has_edit(BOOK.read_bytes()) and not REPORT.exists()
