@@ -1,0 +1,36 @@
+// A tax whose name differs in case, between states or from the previous arrangement.
+import ./app { App }
+import ./saved
+import ./typing { expect_screen, has_row, row }
+import ./worked
+
+const example: [u8] = embed "../examples/two-states.json"
+
+test "ICMS and Icms share a row in every comparison" {
+  var app = App.new(saved.decode(example))
+  changes = "IPI 147,98 147,98 Icms 303,36 303,36 FECP 29,60 29,60"
+  expect_screen(edit app, "\t{row(2)}\rIcms\r\r", ["Icms 20,5% incl.", "Icms 303,36 303,36"])
+  expect_screen(edit app, "w", [
+    changes,
+    "COFINS 79,56 79,56 Total",
+    "ICMS = 20,5%",
+    "Icms = 20,5%",
+  ])
+  expect_screen(edit app, "v", [
+    "ICMS 229,79 303,36 rate 18% incl. 20,5% incl. base 1.276,621951… 1.479,780645… PIS",
+  ])
+
+  report = worked.report(app.book.value)
+  expect has_row(report, "ICMS 229,79 303,36") and has_row(report, "Icms 303,36 303,36")
+  expect not has_row(report, "Icms -") and not report.contains("-303,36")
+}
+
+test "a row isn't spelled as in an invoice that has no total" {
+  var app = App.new(saved.decode(example))
+  expect_screen(edit app, "{row(2)}\rIcms\r\r{row(6)}tISS\r5\rv", [
+    "ICMS - 303,36 rate 20,5% incl.",
+  ])
+
+  without_total = saved.decode(example).rearranged(0, app.outline())
+  expect has_row(worked.report(without_total), "ICMS 229,79 -")
+}
