@@ -26,6 +26,7 @@ ROUND = {
     "half_up": lambda x: math.floor(x + Fraction(1, 2)),
 }
 DIFFERENCE = "Rounding difference"
+SPELLINGS = ["TÁ", "Tá", "tá"]
 
 # All amounts are in centavos. `parts` has what's nested under a base, and `lines` what's billed.
 Step = namedtuple("Step", "taxes parts whole exact held")
@@ -249,12 +250,21 @@ def calculation(bill):
 
 
 def titles(bills):
-    found = dict.fromkeys(name for bill in bills for name in bill.lines)
-    return sorted(found, key=lambda name: name == DIFFERENCE)
+    """Names that differ only in case have one row, spelled as in the first bill that has it."""
+    found = {}
+    for bill in bills:
+        for name in bill.lines:
+            found.setdefault(name.lower(), name)
+    return sorted(found.values(), key=lambda name: name == DIFFERENCE)
+
+
+def billed(bill, title):
+    return next((amount for name, amount in bill.lines.items() if name.lower() == title.lower()), None)
 
 
 def line_cell(bill, name):
-    return reais(bill.lines[name]) if name in bill.lines else "-"
+    amount = billed(bill, name)
+    return "-" if amount is None else reais(amount)
 
 
 def total_cell(bill):
@@ -271,7 +281,7 @@ def change_cell(before, after, amount_of=lambda bill: bill.total):
 def what_changed(previous, now):
     yield ["R$", "Previous", "Now", "Change"]
     for name in titles([now, previous]):
-        change = change_cell(previous, now, lambda bill: bill.lines.get(name, 0))
+        change = change_cell(previous, now, lambda bill: billed(bill, name) or 0)
         yield [name, line_cell(previous, name), line_cell(now, name), change]
     yield ["Total", total_cell(previous), total_cell(now), change_cell(previous, now)]
 
@@ -280,7 +290,7 @@ def terms(bill, name):
     found = {}
     for step in bill.steps:
         for tax in step.taxes:
-            if tax["name"] == name:
+            if tax["name"].lower() == name.lower():
                 found = {setting: percent(rate(tax, setting)) for setting in ["rate", "margin", "reduction"] if setting in tax}
                 found["rate"] += " incl." * tax["is_self_inclusive"]
                 found["base"] = reais(base_of(tax, step.whole))
@@ -347,7 +357,8 @@ def add_settings(rng, nodes):
 
 
 def random_outline(rng, has_settings):
-    nodes = random_nodes(rng, (f"T{n}" for n in range(rng.randint(0, 2), 1000)), 3)
+    names = (f"{rng.choice(SPELLINGS)}{n}" for n in range(rng.randint(0, 2), 1000))
+    nodes = random_nodes(rng, names, 3)
     if has_settings:
         add_settings(rng, nodes)
     return nodes + sorted(set(CHARGES) - names_in(nodes))
