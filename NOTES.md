@@ -21,7 +21,7 @@
     is overwritten, unless I said yes to a question that named it.
 11. A question that I decline, or never answer, changes neither my workbook nor any file.
 12. Every workbook that an earlier version opened still opens, with the same amounts. One with no margin,
-    reduction or deduction prints just as it did before there were any.
+    reduction or deduction prints just as it did before there were any, apart from rows that rule 19 joins.
 13. A tax is exactly its rate of its own base, less what it deducts, and never below zero, until it's
     rounded as marked.
 14. A tax is deducted at most once, and only by a tax that it's nested under, whatever I edit afterward.
@@ -29,6 +29,7 @@
 16. One `u` takes back all that one `a` did, in every state, previous arrangements included.
 17. An amount on a page is whole, absent or marked as cut, however I scroll.
 18. Printing never costs me work that would otherwise have been saved or printed.
+19. A tax has one row in a comparison, whatever the case of its name.
 
 ## Other rules that a user would notice
 - Self-inclusive rates count together on one base, nested, or side by side over one charge. Nested rates

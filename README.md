@@ -48,6 +48,10 @@ The example's rates are only illustrations. In it, press End to select Freight, 
 In the table of all states, the rows' names stay in sight, and ← and → go one state at a time. A line
 below it says how many more there are on each side. On any page, a `…` marks where text has been cut.
 
+A tax has one row in a comparison, whatever the case of its name. Across states, it's spelled as in the
+first state that has an amount for it. Beside a previous arrangement, it's spelled as now, or as
+previously if there's no total now.
+
 `p` prints at once if there's no file, or it holds just what this run last printed or is about to print.
 It asks before replacing any other report, and never replaces a file that isn't a report.
 
@@ -170,7 +174,7 @@ So is getting that far in the five seconds that the program has after a signal, 
 ## What's only tested, or checked as it runs
 - The printed report. test/model.py works out 2,300 random workbooks with a separate model, and compares
   every line that the built program prints: the worked steps, the invoices, the Previous and Change
-  columns, and the table of all states.
+  columns, and the table of all states. Its taxes' names differ in case from outline to outline.
 - That a fair edit isn't refused. src/small_outlines.tests tries moves, additions, removals, splits and
   joins on some 13,000 outlines of up to five lines, and with a deduction on those of up to four.
 - The keys and the screen. After each key of a random run, src/sessions.tests checks what changed, and

@@ -1,7 +1,8 @@
 // Tables that set one sample invoice beside itself under other outlines.
 import big { Integer }
 import unicode
-import ./invoice { Invoice, Problem, Subject }
+import ./invoice { Billed, Invoice, Problem, Subject }
+import ./names { is_same_name }
 import ./numbers { show_centavos, show_change, show_exact, show_rate }
 import ./outline { Outline }
 import ./steps { Item, Levy }
@@ -19,26 +20,40 @@ fn Outcome.total(self) -> Integer? {
 
 fn Outcome.total_cell(self) -> Text { @total().map(show_centavos) else "no total" }
 
-fn Outcome.amount_of(self, subject: Subject) -> Integer? {
-  if self is :billed(invoice) { invoice.amount_of(subject) } else { none }
+fn Outcome.lines(self) -> List<Billed> {
+  if self is :billed(invoice) { invoice.lines } else { [] }
 }
 
-fn Outcome.amount_cell(self, subject: Subject) -> Text {
-  @amount_of(subject).map(show_centavos) else "-"
+// A row of a comparison, with an amount for each of the invoices that has that line.
+data Compared { subject: Subject, amounts: List<Integer?> }
+
+// Lines with the same key share a row, and its number gives the order of the rows.
+fn row_key(subject: Subject) -> (Int, Text) {
+  match subject {
+    :charge(name) => (0, name)
+    :tax(name) => (1, unicode.name_key(name))
+    :difference => (2, "")
+  }
 }
 
-fn Outcome.subjects(self) -> List<Subject> {
-  if self is :billed(invoice) { invoice.lines.map(line => line.subject) } else { [] }
+// Pairs up the invoices' lines. Each row is spelled as in the first invoice that has it.
+fn compare(invoices: [List<Billed>]) -> List<Compared> {
+  var rows = Map<(Int, Text), Compared>()
+  for at, lines in invoices {
+    for line in lines {
+      edit compared = rows.get_or_insert_by(row_key(line.subject), () => Compared {
+        subject: line.subject,
+        amounts: List.filled(invoices.size, none),
+      })
+
+      compared.amounts[at] = line.centavos
+    }
+  }
+
+  rows.values().sorted_by(compared => row_key(compared.subject).0)
 }
 
-// Returns each subject once: charges, then taxes, then a difference.
-fn in_order(subjects: [Subject]) -> List<Subject> {
-  Set.of(subjects).keys().sorted_by(subject => match subject {
-    :charge(_) => 0
-    :tax(_) => 1
-    :difference => 2
-  })
-}
+fn amount_cell(amount: Integer?) -> Text { amount.map(show_centavos) else "-" }
 
 fn total_change(from: Outcome, to: Outcome) -> Text {
   (some(before), some(after)) = (from.total(), to.total()) else return ""
@@ -46,11 +61,9 @@ fn total_change(from: Outcome, to: Outcome) -> Text {
 }
 
 // A line that only one of two invoices has changes by its whole amount.
-fn line_change(from: Outcome, to: Outcome, subject: Subject) -> Text {
-  if from is :no_total(_) or to is :no_total(_) { return "" }
-  before = from.amount_of(subject) else Integer.from_int(0)
-  after = to.amount_of(subject) else Integer.from_int(0)
-  show_change(after.sub(before))
+fn line_change(before: Integer?, after: Integer?) -> Text {
+  zero = Integer.from_int(0)
+  show_change((after else zero).sub(before else zero))
 }
 
 // One sample invoice under a state's outline, and under the one before it if there was one.
@@ -76,17 +89,15 @@ pub fn Pair.total_row(self, title: Str) -> List<Text> {
 // Returns a heading, a row for each line, and the total.
 pub fn Pair.rows(self) -> List<List<Text>> {
   var rows: List<List<Text>> = [@heading("R$")]
-  for subject in in_order(@now.subjects() + (@previous?.subjects() else [])) {
+  for line in compare([@now.lines(), @previous?.lines() else []]) {
+    (title, now, before) = (line.subject.title(), line.amounts[0], line.amounts[1])
     rows.push(
       if @previous is some(previous) {
-        [
-          subject.title(),
-          previous.amount_cell(subject),
-          @now.amount_cell(subject),
-          line_change(previous, @now, subject),
-        ]
+        has_totals = previous is :billed(_) and @now is :billed(_)
+        change = if has_totals { line_change(before, now) } else { "" }
+        [title, amount_cell(before), amount_cell(now), change]
       } else {
-        [subject.title(), @now.amount_cell(subject)]
+        [title, amount_cell(now)]
       }
     )
   }
@@ -97,7 +108,9 @@ pub fn Pair.rows(self) -> List<List<Text>> {
 fn Outcome.levy_of(self, tax: Str) -> Levy? {
   :billed(invoice) = self else return none
   for step in invoice.steps {
-    if step.levies.first_where(levy => levy.tax.name == tax) is some(levy) { return levy }
+    if step.levies.first_where(levy => is_same_name(levy.tax.name, tax)) is some(levy) {
+      return levy
+    }
   }
 
   none
@@ -122,9 +135,9 @@ fn Term.cell(self, levy: Levy) -> Text {
 pub fn across_states(book: Workbook, sample: Size, home: Size) -> List<List<Text>> {
   outcomes = book.states.map(state => Outcome.of(state.outline, book.items(sample)))
   var rows: List<List<Text>> = [row("R$", book.states.map(state => Text(state.name)))]
-  for subject in in_order(outcomes.flat_map(outcome => outcome.subjects())) {
-    rows.push(row(subject.title(), outcomes.map(outcome => outcome.amount_cell(subject))))
-    :tax(name) = subject else continue
+  for line in compare(outcomes.map(outcome => outcome.lines())) {
+    rows.push(row(line.subject.title(), line.amounts.map(amount_cell)))
+    :tax(name) = line.subject else continue
     levies = outcomes.map(outcome => outcome.levy_of(name))
     for term in Term.all {
       cells = levies.map(levy => if levy is some(found) { term.cell(found) } else { "" })

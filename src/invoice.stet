@@ -132,7 +132,3 @@ fn bill(items: [Item], levies: [Levy], total: Integer) -> List<Billed> {
 
   lines
 }
-
-pub fn Invoice.amount_of(self, subject: Subject) -> Integer? {
-  @lines.first_where(line => line.subject == subject)?.centavos
-}

@@ -104,7 +104,7 @@ test "a difference is at most half a centavo for each unrounded tax and the tota
 
   invoice = Invoice.of(arrangement, items_of(goods, freight, 0))
   unrounded = outline.taxes_in(arrangement.lines).count(tax => tax.mark is :exact)
-  if invoice.amount_of(:difference) is some(difference) {
+  if invoice.lines.first_where(line => line.subject is :difference)?.centavos is some(difference) {
     expect unrounded >= 2 and difference.abs().to_int() is some(size) and 2 * size <= unrounded + 1
   }
 }
