@@ -1,7 +1,8 @@
 // What's selected during a move, and after it.
 import ./app { App }
 import ./saved
-import ./typing { bottom, down, escape, expect_screen, left, row }
+import ./sketch { workbook_of }
+import ./typing { bottom, down, escape, expect_screen, left, press, right, row, top }
 
 const example: [u8] = embed "../examples/two-states.json"
 
@@ -19,4 +20,40 @@ test "undoing a move selects the row that I moved" {
   var app = App.new(saved.decode(example))
   expect_screen(edit app, "{bottom}m{down}\ru", ["Total 1.504,28"])
   expect app.cursor_row() == 7
+}
+
+// Three shared bases, an empty one, and a charge with two lines.
+const crowded = "A 1 & B 2; .C 3 & D 4 & E 5; ..Goods; .F 6; .Discount; G 7 & H 8; .Goods; Freight"
+
+fn selected_name(app: App) -> Text? {
+  if app.selected_tax() is some(tax) { return Text(tax.name) }
+  app.title_of((try app.cursor).line)
+}
+
+test "whichever row I move, however and wherever, it stays selected, also after Esc or an undo" {
+  set_time_limit(120s)
+  var start = App.new(workbook_of(crowded)), moves: List<Text> = [left, right], made = 0
+  _ = press(edit start, row(each(1..=12)))
+  for key in ["m", "c"] {
+    if key == "c" and start.selected_charge() is none { continue }
+    for base in 0..=4 {
+      for ending in ["\r", escape] { moves.push("{key}{row(base)}{ending}") }
+    }
+  }
+
+  for keys in moves {
+    var app = copy start
+
+    // A row is still held if it can't go there.
+    _ = press(edit app, keys + escape)
+    expect selected_name(app) == selected_name(start)
+    if app.book != start.book {
+      made += 1
+      _ = press(edit app, "{top}u")
+    }
+
+    expect app.book == start.book and app.cursor == start.cursor
+  }
+
+  expect made > 0
 }
