@@ -66,7 +66,8 @@
   columns, amounts under a billion reais always fit. The worked page has both columns.
 - If the first state in sight doesn't fit beside the rows' names, those are cut down to six columns, and
   then the state's name is cut. An amount is only cut once the rows' names are down to their marks.
-- Undo goes back to the start of the session, and isn't saved.
+- A row stays selected when I move it, and is selected again if I cancel or undo its move, or its `c`.
+  Undoing a redo goes back to the row that was selected when I pressed `U`.
 - If a save fails, or someone else has changed the file, the screen says so and the file is left alone.
   Work that's still unsaved at the end is printed as JSON, and the exit code is 1.
 - Once a run has saved, it checks the file every second and at the end. Work that someone has replaced

@@ -11,8 +11,8 @@ import ./workbook { Charge, Conflict, State, Workbook }
 // What the line at the foot of the screen says about the last key.
 pub type Notice = quiet | done(Text) | refused(Text)
 
-// A line that has been picked up, to be moved or repeated under the row that's selected next.
-pub data Held { line: Size, is_repeat: Bool }
+// A row that has been picked up, to be moved or repeated under the one that's selected next.
+pub data Held { spot: Spot, is_repeat: Bool }
 
 pub type Removal = state(Size) | sample(Size) | charge(Size)
 
@@ -234,44 +234,51 @@ fn App.place_of(self, parent: Size?) -> Text {
   if parent is some(at) { "under {@title_of(at)}" } else { "outside every tax" }
 }
 
-fn App.move(edit self, at: Size, parent: Size?) {
-  @rearrange(edits.move(@outline(), at, parent), "Moved {@title_of(at)} {@place_of(parent)}.")
+// Taxes that share a base move together, and the selection stays on the same one of them.
+fn App.moved(self, spot: Spot, parent: Size?) -> Edited {
+  edited = edits.move(@outline(), spot.line, parent)
+  Edited { ..edited, spot: edited.spot.map(landed => Spot { ..spot, line: landed.line }) }
+}
+
+fn App.move(edit self, spot: Spot, parent: Size?) {
+  @rearrange(@moved(spot, parent), "Moved {@title_of(spot.line)} {@place_of(parent)}.")
 }
 
 pub fn App.move_out(edit self) {
   claim if succeeds { @is_rearranged_from(old self) }
 
-  at = @cursor?.line else fail Unfit.needs_line
-  parent = parent_of(@lines(), at) else fail Unfit.is_outermost
-  @move(at, parent_of(@lines(), parent))
+  spot = @cursor else fail Unfit.needs_line
+  parent = parent_of(@lines(), spot.line) else fail Unfit.is_outermost
+  @move(spot, parent_of(@lines(), parent))
 }
 
 // Nests the selected line under the nearest tax at its level, looking up first.
 pub fn App.move_in(edit self) {
   claim if succeeds { @is_rearranged_from(old self) }
 
-  at = @cursor?.line else fail Unfit.needs_line
-  beside = children_of(@lines(), parent_of(@lines(), at))
-    .filter(other => other != at and @lines()[other].entry is :taxes(_))
-  parent =
-    beside.last_where(other => other < at) else beside.first() else fail Unfit.has_no_neighbor
-  @move(at, parent)
+  spot = @cursor else fail Unfit.needs_line
+  beside = children_of(@lines(), parent_of(@lines(), spot.line))
+    .filter(other => other != spot.line and @lines()[other].entry is :taxes(_))
+  parent = beside.last_where(other => other < spot.line)
+    else beside.first()
+    else fail Unfit.has_no_neighbor
+  @move(spot, parent)
 }
 
 pub fn App.pick_up(edit self, is_repeat: Bool) {
-  at = @cursor?.line else fail Unfit.needs_line
+  spot = @cursor else fail Unfit.needs_line
   if is_repeat and @selected_charge() is none { fail Unfit.needs_charge }
-  @held = Held { line: at, is_repeat }
-  @cursor = parent_of(@lines(), at).map(parent => Spot { line: parent })
+  @held = Held { spot, is_repeat }
+  @cursor = parent_of(@lines(), spot.line).map(parent => Spot { line: parent })
 }
 
 // Returns the outline that putting the held line down here would give.
 fn App.placed(self, held: Held) -> Edited {
-  if held.is_repeat and @lines()[held.line].entry is :charge(name) {
+  if held.is_repeat and @lines()[held.spot.line].entry is :charge(name) {
     return edits.add_charge(@outline(), name, @cursor?.line)
   }
 
-  edits.move(@outline(), held.line, @cursor?.line)
+  @moved(held.spot, @cursor?.line)
 }
 
 // Returns the workbook as it would be with the held line put down here, and a line that says so.
@@ -279,7 +286,7 @@ pub fn App.preview(self, held: Held) -> (Workbook, Notice) {
   claim result.0 == @book.value or result.0.states[@state].previous == @outline()
 
   verb = if held.is_repeat { "Also count" } else { "Move" }
-  question = "{verb} {@title_of(held.line)} {@place_of(@cursor?.line)}?"
+  question = "{verb} {@title_of(held.spot.line)} {@place_of(@cursor?.line)}?"
   was = @book.states[@state]
   (
     @book.with_state(@state, State {
@@ -303,12 +310,17 @@ pub fn App.put_down(edit self) {
 
   held = @held.take() else return
   verb = if held.is_repeat { "Also counted" } else { "Moved" }
-  @rearrange(@placed(held), "{verb} {@title_of(held.line)} {@place_of(@cursor?.line)}.")
+  summary = "{verb} {@title_of(held.spot.line)} {@place_of(@cursor?.line)}."
+  placed = @placed(held)
+
+  // Undo goes back to the row that's selected when the change is made.
+  @cursor = held.spot
+  @rearrange(placed, summary)
 }
 
 pub fn App.put_back(edit self) {
   held = @held.take() else return
-  @cursor = Spot { line: held.line }
+  @cursor = held.spot
 }
 
 pub fn App.replace_tax(edit self, tax: Tax, summary: Str) {

@@ -32,7 +32,7 @@ fn runs(app: App, row: Spot?) -> List<Run> {
     Run { text: " ≈", style: muted },
   ]
   line = app.lines()[spot.line]
-  guide = if app.held?.line == spot.line {
+  guide = if app.held?.spot.line == spot.line {
     Run { text: "{indent(line.depth)}» ", style: Style { color: :yellow, bold: true } }
   } else {
     Run { text: "{indent(line.depth)}│ ", style: muted }
