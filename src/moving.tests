@@ -57,3 +57,31 @@ test "whichever row I move, however and wherever, it stays selected, also after 
 
   expect made > 0
 }
+
+// Clicks this row of the outline, where the total's is 0.
+fn click(at: Size, column: Size = 10) -> Text {
+  "\x1b[<0;{column};{at + 3}M\x1b[<0;{column};{at + 3}m"
+}
+
+test "during a move, a click on & COFINS chooses its base" {
+  var app = App.new(saved.decode(example))
+  expect_screen(edit app, "{bottom}m{click(4)}\r", [
+    "Moved Freight under PIS & COFINS.",
+    "Total 1.504,28 1.552,10",
+  ])
+  expect_screen(edit app, "u", ["Total 1.504,28"])
+  expect selected_name(app) == "Freight"
+}
+
+test "during a move, no click chooses a tax that's further down" {
+  var app = App.new(saved.decode(example))
+  expect_screen(edit app, "{bottom}tISS\r5\r{top}fInsurance\r10\r\r\rm{click(5)}", [
+    "Not here: it's already there.",
+  ])
+  expect app.cursor is none
+  expect_screen(edit app, "{click(4)}\r", [
+    "Moved Insurance under PIS & COFINS.",
+    "ISS 5,00 5,00",
+    "Total 1.519,28 1.524,07",
+  ])
+}
