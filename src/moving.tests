@@ -2,7 +2,7 @@
 import ./app { App }
 import ./saved
 import ./sketch { workbook_of }
-import ./typing { bottom, down, escape, expect_screen, left, press, right, row, top }
+import ./typing { bottom, down, escape, expect_screen, left, press, right, row, top, up }
 
 const example: [u8] = embed "../examples/two-states.json"
 
@@ -84,4 +84,29 @@ test "during a move, no click chooses a tax that's further down" {
     "ISS 5,00 5,00",
     "Total 1.519,28 1.524,07",
   ])
+}
+
+test "from any base, a click chooses the clicked tax's base, and an arrow the next one" {
+  set_time_limit(120s)
+
+  // For each row of the crowded outline, the row at which its own base starts. A charge has none.
+  base_rows: List<Size?> = [0, 1, 1, 3, 3, 3, none, 7, none, 9, 9, none, none]
+  bases: List<Size> = [0, 1, 3, 7, 9]
+  from = each(0..bases.size)
+  var start = App.new(workbook_of(crowded))
+  _ = press(edit start, "{bottom}{each("m", "c")}{row(from)}")
+
+  var choices: List<(Text, Size)> = [
+    (up, bases[max(from - 1, 0)]),
+    (down, bases[min(from + 1, bases.size - 1)]),
+  ]
+  for at, base in base_rows {
+    for column in [2, 10, 39] { choices.push((click(at, column), base else bases[from])) }
+  }
+
+  for (keys, chosen) in choices {
+    var app = copy start
+    _ = press(edit app, keys)
+    expect app == App { ..start, cursor: start.rows()[chosen] }
+  }
 }
