@@ -45,6 +45,9 @@ The example's rates are only illustrations. In it, press End to select Freight, 
 | `p` | Print every worked calculation to worked-calculations.txt, or the file that `--report` names |
 | `?`, `q` | Help; quit. The workbook is saved as it changes |
 
+During `m` or `c`, ↑ and ↓ go from base to base. Clicking a tax chooses its base, and clicking a charge
+leaves the choice alone.
+
 In the table of all states, the rows' names stay in sight, and ← and → go one state at a time. A line
 below it says how many more there are on each side. On any page, a `…` marks where text has been cut.
 
@@ -183,6 +186,7 @@ So is getting that far in the five seconds that the program has after a signal, 
   from 80, and that the selected state is named.
 - That an amount on a page is whole, absent or marked as cut. src/pages.tests scrolls every page of
   generated workbooks, and reads back each row.
+- Which row is selected during a move and after it. src/moving.tests tries every row and base of one outline.
 - That a form accepts a name that's left as it was, and refuses one more use of a name that already clashes.
 - That `p` asks before it replaces a report, and that a question changes no file without a yes.
   src/questions.tests runs the whole program while the report is edited, replaced and removed.

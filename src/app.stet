@@ -75,6 +75,12 @@ pub fn App.select(edit self, row: Size) {
   if ahead.find_where(spot => @can_hold(spot)) is some(at) { @cursor = ahead[at] }
 }
 
+// Chooses the total, or the base of the tax on this row, for the held line. A charge has no base.
+pub fn App.choose_base(edit self, row: Spot?) {
+  base = row.map(spot => Spot { line: spot.line })
+  if @can_hold(base) { (@cursor, @notice) = (base, :quiet) }
+}
+
 fn App.can_hold(self, row: Spot?) -> Bool {
   spot = row else return true
   spot.tax == 0 and @lines()[spot.line].entry is :taxes(_)

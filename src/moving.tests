@@ -101,7 +101,11 @@ test "from any base, a click chooses the clicked tax's base, and an arrow the ne
     (down, bases[min(from + 1, bases.size - 1)]),
   ]
   for at, base in base_rows {
-    for column in [2, 10, 39] { choices.push((click(at, column), base else bases[from])) }
+    for column in [2, 10, 38] { choices.push((click(at, column), base else bases[from])) }
+
+    // A click with Ctrl held, and one during which the mouse slips a column.
+    choices.push((click(at).replace("<0;", "<16;"), base else bases[from]))
+    choices.push((click(at).replace("M", "M\x1b[<32;11;{at + 3}M"), base else bases[from]))
   }
 
   for (keys, chosen) in choices {
@@ -109,4 +113,11 @@ test "from any base, a click chooses the clicked tax's base, and an arrow the ne
     _ = press(edit app, keys)
     expect app == App { ..start, cursor: start.rows()[chosen] }
   }
+}
+
+test "a click chooses the tax that's shown there, when the outline has scrolled" {
+  var app = App.new(workbook_of(crowded))
+  screen = press(edit app, "{row(11)}m", (80, 14))
+  expect screen.lines()[2].contains("& E 5%")
+  expect press(edit app, click(0), (80, 14)).contains("Move Goods under C & D & E?")
 }

@@ -20,8 +20,13 @@ pub fn show(edit app: App) {
   ui.panel("Outline", width: :fill, height: :fill, () => {
     rows = app.rows()
     was = app.cursor_row()
-    selected =
-      ui.list("outline", rows.size, was, row => ui.styled_text(runs(app, rows[row]), wraps: false))
+    selected = ui.list("outline", rows.size, was, row => ui.row(() => {
+      ui.styled_text(runs(app, rows[row]), wraps: false)
+
+      // The list would report a click as it does an arrow key, which goes on to the next base.
+      if app.held is not none and ui.is_clicked() { app.choose_base(rows[row]) }
+    }))
+
     if selected != was { app.select(selected) }
   })
 }
