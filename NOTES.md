@@ -71,8 +71,7 @@
 - If a save fails, or someone else has changed the file, the screen says so and the file is left alone.
   Work that's still unsaved at the end is printed as JSON, and the exit code is 1.
 - Once a run has saved, it checks the file every second and at the end. Work that someone has replaced
-  counts as unsaved, even if another run built on it, and a file that was removed is saved again. A run
-  that only looks isn't warned.
+  counts as unsaved, even if another run built on it, and a file that was removed is saved again.
 - `p` first tries to save the workbook. A signal abandons the report, and may leave a hidden part of it
   beside the report's file, until a later `p`.
 - A file that isn't a valid workbook is refused, and left alone.

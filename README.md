@@ -67,6 +67,11 @@ A form won't give a charge the name of a tax in any state's outline, present or 
 name of a charge, or either of them "Total", "= Total" or "Rounding difference", whatever the case. A
 saved workbook that already has such a name still works, and a form may leave that name as it is.
 
+## Limits
+- Undo ends when you quit, even for `a`. The file keeps only one previous arrangement for each state.
+- A run that only looks doesn't notice if the file is changed, and goes on showing and printing what it read.
+- `--report` is only for `p`. `--print` always prints to standard output, and leaves that file alone.
+
 ## Margins, reductions and deductions
 examples/special-bases.json shows tax substitution (ICMS-ST), a reduced base and the rate differential
 (DIFAL). On a tax, `b` opens the form for them:
