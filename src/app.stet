@@ -307,7 +307,9 @@ pub fn App.preview(self, held: Held) -> (Workbook, Notice) {
 }
 
 pub fn App.put_down(edit self) {
-  claim if succeeds and old @held is not none { @is_rearranged_from(old self) }
+  claim if succeeds and old @held is some(held) {
+    @is_rearranged_from(App { ..old self, cursor: held.spot })
+  }
 
   // What's put down is what was previewed.
   claim if succeeds and old @held is some(held) and (old self).preview(held) returns (shown, _) {
