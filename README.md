@@ -71,6 +71,9 @@ saved workbook that already has such a name still works, and a form may leave th
 - Undo ends when you quit, even for `a`. The file keeps only one previous arrangement for each state.
 - A run that only looks doesn't notice if the file is changed, and goes on showing and printing what it read.
 - `--report` is only for `p`. `--print` always prints to standard output, and leaves that file alone.
+- Keys that you type during a long `p` wait for it, and are dropped if a signal ends the run first.
+- Moving one of a charge's lines to the top level says "outside every tax", even if another of its lines
+  is still taxed. The amounts are right.
 
 ## Margins, reductions and deductions
 examples/special-bases.json shows tax substitution (ICMS-ST), a reduced base and the rate differential
