@@ -1,19 +1,12 @@
 // Margins, reductions and deductions, typed into the example, against figures worked out by hand.
 import ./app { App }
+import ./examples { example_after, example_app, special_app }
 import ./saved
 import ./typing { bottom, down, expect_refusal, expect_screen, row, top }
 
-const example: [u8] = embed "../examples/two-states.json"
-const second_example: [u8] = embed "../examples/special-bases.json"
 const left = "\x1b[D"
 
 const add_substitution = "tICMS-ST\r18\rb40\r\ricms\r"
-
-fn example_after(keys: Str) -> App {
-  var app = App.new(saved.decode(example))
-  expect_screen(edit app, keys, [])
-  app
-}
 
 test "ICMS-ST has a margin and deducts ICMS, in one change" {
   var app = example_after(add_substitution)
@@ -59,7 +52,7 @@ test "a reduction lowers the base of a self-inclusive tax" {
 }
 
 test "DIFAL is in its own whole after its deduction, and never below zero" {
-  var app = example_after("")
+  var app = example_app()
   expect_screen(edit app, "{row(2)}\r\r7\r", ["ICMS 229,79 78,79", "Total 1.504,28 1.338,18"])
   expect_screen(edit app, "{top}tDIFAL\r20,5\rib\r\rICMS\rw", [
     "Base = (1.338,18 - 78,79) ÷ (100% - 20,5%)",
@@ -121,6 +114,6 @@ test "margins and reductions count toward the limit of 100%" {
 }
 
 test "the second example has ICMS-ST, a reduced base and DIFAL" {
-  var app = App.new(saved.decode(second_example))
+  var app = special_app()
   expect_screen(edit app, "v", ["Total 1.653,57 1.362,62 1.584,14"])
 }

@@ -3,19 +3,17 @@
 import tasks
 import server/scenarios { read_file, start_command }
 import ./app { App }
+import ./examples { example_app, example_book, special_app, special_book, special_file }
 import ./main as program
 import ./saved
 import ./sketch { sketch_of }
 import ./typing { bottom, expect_refusal, expect_screen, row, top }
 
-const example: [u8] = embed "../examples/two-states.json"
-const second_example: [u8] = embed "../examples/special-bases.json"
-
 // Returns the keys that select the tax on this row, and give it a rate.
 fn set_rate(at: Size, rate: Str) -> Text { "{row(at)}\r\r{rate}\r" }
 
 test "a new rate reaches the other state, and I stay where I was" {
-  var app = App.new(saved.decode(example))
+  var app = example_app()
   expect_screen(edit app, "{set_rate(1, "6,5")}a", [
     "Made IPI the same: 1 state changed. ←→",
     "Total 1.504,28 1.459,60",
@@ -25,7 +23,7 @@ test "a new rate reaches the other state, and I stay where I was" {
 }
 
 test "a is undone and redone in one step, and is a copy that's made once" {
-  var app = App.new(saved.decode(example))
+  var app = example_app()
   expect_screen(edit app, "{set_rate(1, "6,5")}au", ["Total 1.504,28 1.459,60"])
   expect_screen(edit app, "\t", ["Total 1.627,77"])
   expect app.book.states[1].previous is none
@@ -34,7 +32,7 @@ test "a is undone and redone in one step, and is a copy that's made once" {
 }
 
 test "the tax keeps its place, and the selected state its previous arrangement" {
-  var app = App.new(saved.decode(example))
+  var app = example_app()
   before = sketch_of(app.book.states[1].outline)
   expect_screen(edit app, "{row(2)}a\t", [
     "ICMS 303,36 258,04",
@@ -46,19 +44,19 @@ test "the tax keeps its place, and the selected state its previous arrangement" 
 }
 
 test "with nothing to change, a says why, and I can still redo" {
-  var app = App.new(saved.decode(example))
+  var app = example_app()
   expect_screen(edit app, "{set_rate(1, "6,5")}u{row(3)}a", [
     "Nothing to change: the states that have PIS already agree.",
   ])
   expect_screen(edit app, "{bottom}a", ["select a tax"])
   expect_screen(edit app, "{top}a", ["select a tax"])
   expect_screen(edit app, "\t{row(3)}a", ["Nothing to change: no other state has FECP."])
-  expect app.book.value == saved.decode(example) and app.past.is_empty()
+  expect app.book.value == example_book() and app.past.is_empty()
   expect_screen(edit app, "U", ["Total 1.504,28 1.459,60"])
 }
 
 test "marks and a reduction are copied, and so is clearing one" {
-  var app = App.new(saved.decode(example))
+  var app = example_app()
   expect_screen(edit app, "{row(4)}irrb\r20\r\ra\t", [
     "PIS 17,27 15,94",
     "COFINS 79,56 58,72",
@@ -71,7 +69,7 @@ test "marks and a reduction are copied, and so is clearing one" {
 }
 
 test "a state keeps its own spellings, and those that lack the tax are counted and left alone" {
-  var app = App.new(saved.decode(second_example))
+  var app = special_app()
   expect_screen(edit app, "sMinas\r{row(3)}\rIcms\r12\r{row(1)}b0\r\r-\r\ricms-st\r\r", [
     "Total 1.662,08",
   ])
@@ -85,11 +83,11 @@ test "a state keeps its own spellings, and those that lack the tax are counted a
     "Icms 142,75 142,75",
     "Total 1.662,08 1.620,74",
   ])
-  expect app.book.states[..3] == saved.decode(second_example).states
+  expect app.book.states[..3] == special_book().states
 }
 
 test "the next run has what a did, and every state's previous arrangement" with scenarios {
-  scenarios.run(program.main, autostart: false, files: [("book.json", second_example)], () => {
+  scenarios.run(program.main, autostart: false, files: [("book.json", special_file)], () => {
     run = start_command("book.json", has_terminal: true)
     run.type_text("\t{set_rate(1, "5")}\t\t{set_rate(2, "5")}a")
     _ = tasks.sleep(500ms)
@@ -104,23 +102,23 @@ test "the next run has what a did, and every state's previous arrangement" with 
 }
 
 test "if one state would reach 100%, no state changes, and I'm told which" {
-  var app = App.new(saved.decode(example))
+  var app = example_app()
   expect_screen(edit app, "\tsAcre\r\t\t{row(3)}x\t\t{set_rate(2, "88,75")}", ["Changed ICMS."])
   expect_refusal(app, "a", "in Acre, self-inclusive rates must stay under 100%")
   expect_screen(edit app, "{set_rate(2, "88,749999")}a", ["2 states changed"])
 }
 
 test "if one state can't deduct the same tax, no state changes, and I'm told which" {
-  var app = App.new(saved.decode(second_example))
+  var app = special_app()
   expect_screen(edit app, "\t{row(1)}b\r\rICMS\r", ["Changed IPI: less ICMS."])
   expect_refusal(app, "a", "in Substitution, only one of ICMS-ST and IPI can deduct ICMS.")
 
-  app = App.new(saved.decode(example))
+  app = example_app()
   expect_screen(edit app, "\t{row(1)}b\r\rFECP\r", ["Changed IPI: less FECP."])
   expect_refusal(app, "a", "in São Paulo, IPI can deduct FECP only while")
 }
 
 test "the help explains a" {
-  var app = App.new(saved.decode(example))
+  var app = example_app()
   expect_screen(edit app, "?", ["a make it the same in every state that has it"])
 }

@@ -1,13 +1,11 @@
 // What's selected during a move, and after it.
 import ./app { App }
-import ./saved
+import ./examples { example_app }
 import ./sketch { workbook_of }
 import ./typing { bottom, down, escape, expect_screen, left, press, right, row, top, up }
 
-const example: [u8] = embed "../examples/two-states.json"
-
 test "COFINS is still selected after I cancel its move, and after I move it" {
-  var app = App.new(saved.decode(example))
+  var app = example_app()
   expect_screen(edit app, "{row(4)}m{escape}i", [
     "COFINS no longer counts",
     "PIS 1,65% incl.",
@@ -17,7 +15,7 @@ test "COFINS is still selected after I cancel its move, and after I move it" {
 }
 
 test "undoing a move selects the row that I moved" {
-  var app = App.new(saved.decode(example))
+  var app = example_app()
   expect_screen(edit app, "{bottom}m{down}\ru", ["Total 1.504,28"])
   expect app.cursor_row() == 7
 }
@@ -64,7 +62,7 @@ fn click(at: Size, column: Size = 10) -> Text {
 }
 
 test "during a move, a click on & COFINS chooses its base" {
-  var app = App.new(saved.decode(example))
+  var app = example_app()
   expect_screen(edit app, "{bottom}m{click(4)}\r", [
     "Moved Freight under PIS & COFINS.",
     "Total 1.504,28 1.552,10",
@@ -74,7 +72,7 @@ test "during a move, a click on & COFINS chooses its base" {
 }
 
 test "during a move, no click chooses a tax that's further down" {
-  var app = App.new(saved.decode(example))
+  var app = example_app()
   expect_screen(edit app, "{bottom}tISS\r5\r{top}fInsurance\r10\r\r\rm{click(5)}", [
     "Not here: it's already there.",
   ])

@@ -1,14 +1,12 @@
 // Scrolling the pages sideways.
 import ./comparison { across_states }
-import ./saved
+import ./examples { example_app }
 import ./sketch { workbook_of }
 import ./typing { bottom, down, has_row, left, press, right, row }
 
-const example: [u8] = embed "../examples/two-states.json"
-
 test "seven states scroll one at a time, beside the rows' names" {
   size = (each(80, 60), 28)
-  var app = App.new(saved.decode(example))
+  var app = example_app()
   screen = press(edit app, "sPará\rsAcre\rsGoiás\rsCeará\rsPiauí\rv{right}", size)
   for cells in [
     "R$ Bahia",
@@ -29,7 +27,7 @@ test "seven states scroll one at a time, beside the rows' names" {
 }
 
 test "a narrow worked page marks the amounts that it cuts at the left" {
-  var app = App.new(saved.decode(example))
+  var app = example_app()
   whole = press(edit app, "{bottom}m{down}{down}\r]w", (60, 28))
   expect has_row(whole, "Goods 48.250,90") and has_row(whole, "Discount -2.412,55")
 

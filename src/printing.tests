@@ -2,11 +2,11 @@
 import tasks
 import unix { SignalKind }
 import server/scenarios { main_host, read_file, start_command, write_file }
+import ./examples { example_file }
 import ./main as program
 import ./typing { down }
 import ./worked
 
-const example: [u8] = embed "../examples/two-states.json"
 const report = "worked-calculations.txt"
 
 // What has become of my edit by the time that I print.
@@ -14,7 +14,7 @@ type Work = just_made | saved | just_removed | not_saved
 
 // Returns what the workbook's file holds after the signal, and the work that was printed.
 fn kept_after(work: Work, keys: Str, signal: SignalKind) -> (Text?, Text?) {
-  write_file("book.json", example)
+  write_file("book.json", example_file)
   run = start_command("book.json", has_terminal: true)
   _ = tasks.sleep(500ms)
   if work is :not_saved { write_file("book.json", "Someone else's") }
@@ -45,7 +45,7 @@ test "however a run ends while p is still going, it keeps just what it would hav
 }
 
 test "p prints while saving fails" with scenarios {
-  scenarios.run(program.main, autostart: false, files: [("book.json", example)], () => {
+  scenarios.run(program.main, autostart: false, files: [("book.json", example_file)], () => {
     run = start_command("book.json", has_terminal: true)
     _ = tasks.sleep(500ms)
     write_file("book.json", "Someone else's")

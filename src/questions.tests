@@ -3,11 +3,11 @@ import random
 import tasks
 import extra/tui
 import server/scenarios { HostProcess, read_file, start_command, write_file }
+import ./examples { example_file }
 import ./main as program
 import ./saved
 import ./worked
 
-const example: [u8] = embed "../examples/two-states.json"
 const report = "worked-calculations.txt"
 
 fn start() -> HostProcess { start_command("book.json", has_terminal: true) }
@@ -35,7 +35,7 @@ fn add_note() -> Text {
 fn asks_to_replace(screen: Str) -> Bool { screen.contains("Replace {report}?") }
 
 test "p asks before it prints over my note" with scenarios {
-  scenarios.run(program.main, autostart: false, files: [("book.json", example)], () => {
+  scenarios.run(program.main, autostart: false, files: [("book.json", example_file)], () => {
     run = start()
     expect press(run, "p").contains("Printed every")
     noted = add_note()
@@ -55,7 +55,7 @@ test "p asks before it prints over my note" with scenarios {
 }
 
 test "p prints at once over its own last report, or over the same one" with scenarios {
-  scenarios.run(program.main, autostart: false, files: [("book.json", example)], () => {
+  scenarios.run(program.main, autostart: false, files: [("book.json", example_file)], () => {
     run = start()
     expect press(run, "p").contains("Printed every") and read_file(report) == fresh_report()
     expect press(run, "\x1b[Fm\x1b[B\x1b[B\rp").contains("Printed every")
@@ -67,7 +67,7 @@ test "p prints at once over its own last report, or over the same one" with scen
 }
 
 test "a file that stops being a report while the question is open is left alone" with scenarios {
-  scenarios.run(program.main, autostart: false, files: [("book.json", example)], () => {
+  scenarios.run(program.main, autostart: false, files: [("book.json", example_file)], () => {
     run = start()
     _ = press(run, "p")
     _ = add_note()
@@ -79,7 +79,7 @@ test "a file that stops being a report while the question is open is left alone"
 
 test "of two runs that print different reports at once, one prints and the other asks"
     with scenarios {
-  scenarios.run(program.main, autostart: false, files: [("book.json", example)], () => {
+  scenarios.run(program.main, autostart: false, files: [("book.json", example_file)], () => {
     runs = [start(), start_command("new.json", has_terminal: true)]
     for run in runs { run.type_text("p") }
     asks = runs.map(run => asks_to_replace(press(run, "")))
@@ -94,7 +94,7 @@ test "whatever happens to the report, p replaces it unasked only if nothing of m
     with scenarios {
   set_time_limit(120s)
   seed = each(0..12)
-  scenarios.run(program.main, autostart: false, files: [("book.json", example)], () => {
+  scenarios.run(program.main, autostart: false, files: [("book.json", example_file)], () => {
     steps = Step.all[..] + [:print, :print, :print, :print, :agree, :agree, :add_a_note, :remove]
     var rng = random.new(u64(seed)), run = start()
     var expected: Text? = none, last_printed: Text? = none, is_asking = false
@@ -139,12 +139,12 @@ test "whatever happens to the report, p replaces it unasked only if nothing of m
 
 test "a removal that I never answer leaves the file as it was" with scenarios {
   (keys, ending) = (each("X", "D", "\x1b[Fx"), each("qq", "\x03", "hangup"))
-  scenarios.run(program.main, autostart: false, files: [("book.json", example)], () => {
+  scenarios.run(program.main, autostart: false, files: [("book.json", example_file)], () => {
     run = start()
     _ = press(run, keys)
     if ending == "hangup" { run.signal(:hup) } else { run.type_text(ending) }
     code = run.wait_for_exit(10s)
-    expect read_file("book.json") == example.utf8()
+    expect read_file("book.json") == example_file.utf8()
     expect code == match ending {
       "qq" => 0
       "hangup" => 129

@@ -5,16 +5,14 @@ import random
 import extra/term_ui as ui
 import ./app { App }
 import ./edits
+import ./examples { example_app }
 import ./invoice { Invoice }
 import ./names { Name }
 import ./numbers { show_centavos, show_change }
 import ./outline { Outline, Tax }
-import ./saved
 import ./view
 import ./workbook { State, Workbook }
 import ./worked
-
-const example: [u8] = embed "../examples/two-states.json"
 
 type Effect =
   | looks
@@ -212,7 +210,7 @@ test "each key changes only what it should, and every screen follows" {
   set_time_limit(120s)
   var changed_by = Set<Gesture>()
   for seed in 0..12 {
-    var app = App.new(saved.decode(example)), rng = random.new(u64(seed))
+    var app = example_app(), rng = random.new(u64(seed))
     for turn in 0..40 {
       gesture = Gesture.all[rng.below(Gesture.all.size)]
       before = copy app
@@ -257,7 +255,7 @@ fn at_stake(app: App, key: Str) -> Name? {
 
 test "wherever I am, a removing key takes only what it named, and only after a yes" {
   set_time_limit(120s)
-  var app = App.new(saved.decode(example)), rng = random.new(u64(each(0..6)))
+  var app = example_app(), rng = random.new(u64(each(0..6)))
   for turn in 0..25 {
     _ = press(
       edit app,

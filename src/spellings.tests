@@ -1,13 +1,10 @@
 // A tax whose name differs in case, between states or from the previous arrangement.
-import ./app { App }
-import ./saved
+import ./examples { example_app, example_book }
 import ./typing { expect_screen, has_row, row }
 import ./worked
 
-const example: [u8] = embed "../examples/two-states.json"
-
 test "ICMS and Icms share a row in every comparison" {
-  var app = App.new(saved.decode(example))
+  var app = example_app()
   changes = "IPI 147,98 147,98 Icms 303,36 303,36 FECP 29,60 29,60"
   expect_screen(edit app, "\t{row(2)}\rIcms\r\r", ["Icms 20,5% incl.", "Icms 303,36 303,36"])
   expect_screen(edit app, "w", [
@@ -26,11 +23,11 @@ test "ICMS and Icms share a row in every comparison" {
 }
 
 test "a row isn't spelled as in an invoice that has no total" {
-  var app = App.new(saved.decode(example))
+  var app = example_app()
   expect_screen(edit app, "{row(2)}\rIcms\r\r{row(6)}tISS\r5\rv", [
     "ICMS - 303,36 rate 20,5% incl.",
   ])
 
-  without_total = saved.decode(example).rearranged(0, app.outline())
+  without_total = example_book().rearranged(0, app.outline())
   expect has_row(worked.report(without_total), "ICMS 229,79 -")
 }

@@ -1,19 +1,11 @@
 // A Session runs the view with no terminal.
 import ./app { Question }
 import ./comparison { Pair }
+import ./examples { example_app, example_book, example_file, screen_after }
 import ./saved
 import ./sketch { sketch_of, workbook_of }
 import ./typing { down, escape, has_row, left, press, right, up }
 import ./workbook { Charge }
-
-const example: [u8] = embed "../examples/two-states.json"
-
-fn example_app() -> App { App.new(saved.decode(example)) }
-
-fn screen_after(keys: Str) -> Text {
-  var app = example_app()
-  press(edit app, keys)
-}
 
 test "the screen has the outline, one invoice's lines, and every invoice's total" {
   screen = screen_after("")
@@ -107,7 +99,7 @@ test "undo brings back a charge that was removed, and redo removes it again" {
   var app = example_app()
   expect not press(edit app, "{down.repeat(7)}xy").contains("│ Freight")
   _ = press(edit app, "\tu")
-  expect app.book.value == saved.decode(example) and app.state == 0
+  expect app.book.value == example_book() and app.state == 0
   expect press(edit app, "u").contains("nothing to undo")
   _ = press(edit app, "U")
   expect app.book.charges.size == 2
@@ -120,7 +112,7 @@ test "X asks about the state, and the last one is refused with no question" {
   _ = press(edit app, "XY")
   expect app.book.states.map(state => state.name) == ["Bahia"]
   expect press(edit app, "X").contains("at least one state") and app.question is none
-  expect has_row(press(edit app, "u"), "Total 1.504,28") and app.book.value == saved.decode(example)
+  expect has_row(press(edit app, "u"), "Total 1.504,28") and app.book.value == example_book()
 }
 
 test "x asks about a charge's last line, but not about a tax" {
@@ -225,7 +217,7 @@ test "a form refuses a name that another of an invoice's lines has" {
   )
   var app = example_app()
   screen = press(edit app, keys)
-  expect app.book.value == saved.decode(example)
+  expect app.book.value == example_book()
   expect screen.contains(reason) and app.form is not none
   expect has_row(screen_after(rename_freight("Total freight")), "Total freight 100,00")
 }
@@ -239,7 +231,7 @@ test "a tax's name is taken for as long as a previous arrangement has it" {
 }
 
 test "a saved charge with a tax's name opens, prints and is edited, but can't take that name back" {
-  var app = App.new(saved.decode(example.replace("Freight", "ICMS")))
+  var app = App.new(saved.decode(example_file.replace("Freight", "ICMS")))
   expect has_row(press(edit app, ""), "Total 1.504,28")
   expect has_row(worked.report(app.book.value), "= Total 1.504,28")
   expect has_row(press(edit app, each("\x1b[F\r\r200\r\r\r", "N\r\r200\r\r")), "Total 1.604,28")
@@ -510,5 +502,5 @@ test "whatever keys are typed, the workbook can be saved, and undo goes back to 
   }
 
   _ = press(edit app, "{escape}{escape}{"u".repeat(app.past.size)}")
-  expect app.book.value == saved.decode(example)
+  expect app.book.value == example_book()
 }
