@@ -2,16 +2,14 @@
 import ./app { App }
 import ./examples { example_after, example_app, special_app }
 import ./saved
-import ./typing { bottom, down, expect_refusal, expect_screen, row, top }
-
-const left = "\x1b[D"
+import ./typing { bottom, down, expect_page, expect_refusal, expect_screen, left, press, row, top }
 
 const add_substitution = "tICMS-ST\r18\rb40\r\ricms\r"
 
 test "ICMS-ST has a margin and deducts ICMS, in one change" {
   var app = example_after(add_substitution)
   expect_screen(edit app, "", ["ICMS 229,79 229,79", "Total 1.775,05 1.653,57", "76.424,72"])
-  expect_screen(edit app, "w", [
+  expect_page(app, "w", [
     "Margin of ICMS-ST: 1.504,28 × (100% + 40%) = 2.105,992",
     "= 379,07856 - 229,79",
     "= 149,28856",
@@ -38,7 +36,8 @@ test "a deduction lasts through a move, a new name, a copy and a save" {
 
 test "a reduction lowers the base of a self-inclusive tax" {
   var app = example_after(row(2))
-  expect_screen(edit app, "b\r51,11\r\rw", [
+  _ = press(edit app, "b\r51,11\r\r")
+  expect_page(app, "w", [
     "Whole = 1.046,83 ÷ (100% - 8,8002%)",
     "= 1.147,842429…",
     "Base of ICMS = 561,180163…",
@@ -54,18 +53,17 @@ test "a reduction lowers the base of a self-inclusive tax" {
 test "DIFAL is in its own whole after its deduction, and never below zero" {
   var app = example_app()
   expect_screen(edit app, "{row(2)}\r\r7\r", ["ICMS 229,79 78,79", "Total 1.504,28 1.338,18"])
-  expect_screen(edit app, "{top}tDIFAL\r20,5\rib\r\rICMS\rw", [
+  _ = press(edit app, "{top}tDIFAL\r20,5\rib\r\rICMS\r")
+  expect_page(app, "w", [
     "Base = (1.338,18 - 78,79) ÷ (100% - 20,5%)",
     "= 1.584,138364…",
     "DIFAL 245,96",
     "= Total 1.584,14",
   ])
-  expect_screen(edit app, "\r\r4\rw", [
-    "DIFAL is held at zero",
-    "DIFAL = 4% × 1.338,18,",
-    "= Total 1.338,18",
-  ])
-  expect_screen(edit app, "{top}tFCP\r2\rijw", [
+  _ = press(edit app, "\r\r4\r")
+  expect_page(app, "w", ["DIFAL is held at zero", "DIFAL = 4% × 1.338,18,", "= Total 1.338,18"])
+  _ = press(edit app, "{top}tFCP\r2\rij")
+  expect_page(app, "w", [
     "Step 4: FCP and DIFAL",
     "Base = 1.338,18 ÷ (100% - 2%)",
     "DIFAL = 4% × 1.365,489795…",
@@ -73,15 +71,14 @@ test "DIFAL is in its own whole after its deduction, and never below zero" {
     "DIFAL 0,00 0,00",
     "Total 1.365,49 1.365,49",
   ])
-  expect_screen(edit app, "{row(2)}\r\r5,8\rw", [
-    "= 1.365,932754…", "FCP 27,32", "DIFAL 0,43", "= Total 1.365,93",
-  ])
+  _ = press(edit app, "{row(2)}\r\r5,8\r")
+  expect_page(app, "w", ["= 1.365,932754…", "FCP 27,32", "DIFAL 0,43", "= Total 1.365,93"])
 }
 
 test "taxes that share a whole each have their own base and deduction" {
   var app =
     example_after("\ttICMS-ST\r20,5\rtFECP-ST\r2\rj{row(2)}b40\r10\rICMS\r{row(1)}b40\r\rFECP\r")
-  expect_screen(edit app, "v", [
+  expect_page(app, "v", [
     "ICMS-ST - 117,09 rate 20,5% margin 40% reduction 10% base 2.050,9902 deducted 303,36",
     "FECP-ST - 15,98 rate 2% margin 40% base 2.278,878 deducted 29,60",
     "Total 1.504,28 1.760,84",
@@ -115,5 +112,5 @@ test "margins and reductions count toward the limit of 100%" {
 
 test "the second example has ICMS-ST, a reduced base and DIFAL" {
   var app = special_app()
-  expect_screen(edit app, "v", ["Total 1.653,57 1.362,62 1.584,14"])
+  expect_page(app, "v", ["Total 1.653,57 1.362,62 1.584,14"])
 }

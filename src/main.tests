@@ -6,6 +6,7 @@ import unix { FakeTerminal }
 import ./edits
 import ./outline { Tax }
 import ./sketch { outline_of, sketch_of, workbook_of }
+import ./typing { ctrl_c, top }
 
 with Env = FakeEnv { vars: Map(), arguments: ["book.json"] },
   Fs, Disk = FakeDisk.new(),
@@ -25,7 +26,7 @@ test "q quits, and the terminal is put back" {
 
 test "Ctrl-C isn't a success" {
   run_as_written()
-  Stdin.after(1s, "\x03")
+  Stdin.after(1s, ctrl_c)
   expect main() == 130
 }
 
@@ -63,7 +64,7 @@ const with_ipi = "IPI 10; .Goods; .Freight; .Discount"
 test "work is saved however the program ends" {
   run_as_written()
   Stdin.after(1s, "tIPI\r10\r")
-  match each("q", "\x03", "signal") {
+  match each("q", ctrl_c, "signal") {
     "signal" => Signals.after(1010ms, :term)
     key => Stdin.after(1010ms, key)
   }
@@ -131,13 +132,13 @@ test "whoever does what to the file, my work ends up in it or printed, and their
   run_as_written()
   set_time_limit(120s)
   happenings = [each(Happening.all), each(Happening.all), each(Happening.all)]
-  ending = each("q", "\x03", "signal")
+  ending = each("q", ctrl_c, "signal")
   theirs = saved.encode(workbook_of("Goods; Freight; Discount"))
   var versions: List<Workbook> = [Workbook.starter()], is_theirs = false
   for at, happening in happenings {
     match happening {
       :i_edit => {
-        Stdin.after(1s * (at + 1), "tT{at}\r1\r\x1b[H")
+        Stdin.after(1s * (at + 1), "tT{at}\r1\r{top}")
         book = versions[versions.size - 1]
         taxed = edits.add_tax(book.states[0].outline, Tax { name: "T{at}", rate: 1 }, none)
         versions.push(book.rearranged(0, taxed.outline))

@@ -7,7 +7,7 @@ import ./examples { example_app, example_book, special_app, special_book, specia
 import ./main as program
 import ./saved
 import ./sketch { sketch_of }
-import ./typing { bottom, expect_refusal, expect_screen, row, top }
+import ./typing { bottom, expect_page, expect_refusal, expect_screen, press, row, top }
 
 // Returns the keys that select the tax on this row, and give it a rate.
 fn set_rate(at: Size, rate: Str) -> Text { "{row(at)}\r\r{rate}\r" }
@@ -27,8 +27,10 @@ test "a is undone and redone in one step, and is a copy that's made once" {
   expect_screen(edit app, "{set_rate(1, "6,5")}au", ["Total 1.504,28 1.459,60"])
   expect_screen(edit app, "\t", ["Total 1.627,77"])
   expect app.book.states[1].previous is none
-  expect_screen(edit app, "Uv", ["Total 1.459,60 1.575,98"])
-  expect_screen(edit app, "{set_rate(1, "10")}v", ["Total 1.504,28 1.575,98"])
+  _ = press(edit app, "U")
+  expect_page(app, "v", ["Total 1.459,60 1.575,98"])
+  _ = press(edit app, "{set_rate(1, "10")}")
+  expect_page(app, "v", ["Total 1.504,28 1.575,98"])
 }
 
 test "the tax keeps its place, and the selected state its previous arrangement" {
@@ -120,5 +122,5 @@ test "if one state can't deduct the same tax, no state changes, and I'm told whi
 
 test "the help explains a" {
   var app = example_app()
-  expect_screen(edit app, "?", ["a make it the same in every state that has it"])
+  expect_page(app, "?", ["a make it the same in every state that has it"])
 }

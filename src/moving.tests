@@ -2,7 +2,9 @@
 import ./app { App }
 import ./examples { example_app }
 import ./sketch { workbook_of }
-import ./typing { bottom, down, escape, expect_screen, left, press, right, row, top, up }
+import ./typing {
+  bottom, click, down, escape, expect_screen, left, press, right, row, slipping_click, top, up,
+}
 
 test "COFINS is still selected after I cancel its move, and after I move it" {
   var app = example_app()
@@ -56,11 +58,6 @@ test "whichever row I move, however and wherever, it stays selected, also after 
   expect made > 0
 }
 
-// Clicks this row of the outline, where the total's is 0.
-fn click(at: Size, column: Size = 10) -> Text {
-  "\x1b[<0;{column};{at + 3}M\x1b[<0;{column};{at + 3}m"
-}
-
 test "during a move, a click on & COFINS chooses its base" {
   var app = example_app()
   expect_screen(edit app, "{bottom}m{click(4)}\r", [
@@ -100,10 +97,8 @@ test "from any base, a click chooses the clicked tax's base, and an arrow the ne
   ]
   for at, base in base_rows {
     for column in [2, 10, 38] { choices.push((click(at, column), base else bases[from])) }
-
-    // A click with Ctrl held, and one during which the mouse slips a column.
-    choices.push((click(at).replace("<0;", "<16;"), base else bases[from]))
-    choices.push((click(at).replace("M", "M\x1b[<32;11;{at + 3}M"), base else bases[from]))
+    choices.push((click(at, with_ctrl: true), base else bases[from]))
+    choices.push((slipping_click(at), base else bases[from]))
   }
 
   for (keys, chosen) in choices {

@@ -6,6 +6,7 @@ import server/scenarios { HostProcess, read_file, start_command, write_file }
 import ./examples { example_file }
 import ./main as program
 import ./saved
+import ./typing { bottom, ctrl_c, down, top }
 import ./worked
 
 const report = "worked-calculations.txt"
@@ -13,7 +14,7 @@ const report = "worked-calculations.txt"
 fn start() -> HostProcess { start_command("book.json", has_terminal: true) }
 
 // Types the keys, leaves time for a save, and returns the text on the screen.
-fn press(run: HostProcess, keys: Str) -> Text {
+fn type_into(run: HostProcess, keys: Str) -> Text {
   run.type_text(keys)
   _ = tasks.sleep(500ms)
   var screen = tui.Pane.new(80, 24, 0)
@@ -37,18 +38,18 @@ fn asks_to_replace(screen: Str) -> Bool { screen.contains("Replace {report}?") }
 test "p asks before it prints over my note" with scenarios {
   scenarios.run(program.main, autostart: false, files: [("book.json", example_file)], () => {
     run = start()
-    expect press(run, "p").contains("Printed every")
+    expect type_into(run, "p").contains("Printed every")
     noted = add_note()
-    screen = press(run, "p")
+    screen = type_into(run, "p")
     expect read_file(report) == noted
     expect asks_to_replace(screen)
 
-    declined = press(run, "n")
+    declined = type_into(run, "n")
     expect not asks_to_replace(declined) and not declined.contains("New sample invoice")
     expect not declined.contains("Printed every") and read_file(report) == noted
 
-    expect asks_to_replace(press(run, "wp"))
-    printed = press(run, "y")
+    expect asks_to_replace(type_into(run, "wp"))
+    printed = type_into(run, "y")
     expect printed.contains("Printed every") and printed.contains("Worked calculation: Small order")
     expect read_file(report) == fresh_report()
   })
@@ -57,23 +58,24 @@ test "p asks before it prints over my note" with scenarios {
 test "p prints at once over its own last report, or over the same one" with scenarios {
   scenarios.run(program.main, autostart: false, files: [("book.json", example_file)], () => {
     run = start()
-    expect press(run, "p").contains("Printed every") and read_file(report) == fresh_report()
-    expect press(run, "\x1b[Fm\x1b[B\x1b[B\rp").contains("Printed every")
+    expect type_into(run, "p").contains("Printed every") and read_file(report) == fresh_report()
+    expect type_into(run, "{bottom}m{down}{down}\rp").contains("Printed every")
     expect read_file(report) == fresh_report() and fresh_report().contains("1.538,43")
     run.type_text("q")
     expect run.wait_for_exit(1s) == 0
-    expect press(start(), "p").contains("Printed every")
+    expect type_into(start(), "p").contains("Printed every")
   })
 }
 
 test "a file that stops being a report while the question is open is left alone" with scenarios {
   scenarios.run(program.main, autostart: false, files: [("book.json", example_file)], () => {
     run = start()
-    _ = press(run, "p")
+    _ = type_into(run, "p")
     _ = add_note()
-    expect asks_to_replace(press(run, "p"))
+    expect asks_to_replace(type_into(run, "p"))
     write_file(report, "Shopping list")
-    expect press(run, "y").contains("holds something else") and read_file(report) == "Shopping list"
+    expect type_into(run, "y").contains("holds something else")
+      and read_file(report) == "Shopping list"
   })
 }
 
@@ -82,7 +84,7 @@ test "of two runs that print different reports at once, one prints and the other
   scenarios.run(program.main, autostart: false, files: [("book.json", example_file)], () => {
     runs = [start(), start_command("new.json", has_terminal: true)]
     for run in runs { run.type_text("p") }
-    asks = runs.map(run => asks_to_replace(press(run, "")))
+    asks = runs.map(run => asks_to_replace(type_into(run, "")))
     expect asks[0] != asks[1] and (read_file(report) == fresh_report()) == asks[1]
   })
 }
@@ -109,7 +111,7 @@ test "whatever happens to the report, p replaces it unasked only if nothing of m
           is_asking = not is_asking and not is_safe and not is_other
         }
         :agree => (keys, prints, is_asking) = ("y", is_asking and not is_other, false)
-        :edit_book => (keys, is_asking) = ("\x1b[H\x1b[Br", false)
+        :edit_book => (keys, is_asking) = ("{top}{down}r", false)
         :hang_up => {
           run.signal(:hup)
           expect run.wait_for_exit(10s) is not none
@@ -129,7 +131,7 @@ test "whatever happens to the report, p replaces it unasked only if nothing of m
         }
       }
 
-      screen = press(run, keys)
+      screen = type_into(run, keys)
       if prints { (expected, last_printed) = (fresh_report(), fresh_report()) }
       expect read_file(report) == expected
       expect asks_to_replace(screen) == is_asking
@@ -138,10 +140,10 @@ test "whatever happens to the report, p replaces it unasked only if nothing of m
 }
 
 test "a removal that I never answer leaves the file as it was" with scenarios {
-  (keys, ending) = (each("X", "D", "\x1b[Fx"), each("qq", "\x03", "hangup"))
+  (keys, ending) = (each("X", "D", "{bottom}x"), each("qq", ctrl_c, "hangup"))
   scenarios.run(program.main, autostart: false, files: [("book.json", example_file)], () => {
     run = start()
-    _ = press(run, keys)
+    _ = type_into(run, keys)
     if ending == "hangup" { run.signal(:hup) } else { run.type_text(ending) }
     code = run.wait_for_exit(10s)
     expect read_file("book.json") == example_file.utf8()

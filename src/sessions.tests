@@ -2,7 +2,6 @@
 // every screen has to show the right invoices in the right columns.
 import big { Integer }
 import random
-import extra/term_ui as ui
 import ./app { App }
 import ./edits
 import ./examples { example_app }
@@ -10,7 +9,7 @@ import ./invoice { Invoice }
 import ./names { Name }
 import ./numbers { show_centavos, show_change }
 import ./outline { Outline, Tax }
-import ./view
+import ./typing { bottom, delete, down, escape, left, press, right, singly_spaced, up }
 import ./workbook { State, Workbook }
 import ./worked
 
@@ -27,18 +26,18 @@ type Effect =
 
 // A # stands for a number that makes the name a new one.
 table Gesture   | keys: Str                         | effect: Effect {
-  up            | "\x1b[A"                          | :looks
-  down          | "\x1b[B"                          | :looks
-  far_down      | "\x1b[B\x1b[B\x1b[B"              | :looks
-  end           | "\x1b[F"                          | :looks
-  next_state    | "\t\x1b[B"                        | :looks
+  up            | up                                | :looks
+  down          | down                              | :looks
+  far_down      | "{down}{down}{down}"              | :looks
+  end           | bottom                            | :looks
+  next_state    | "\t{down}"                        | :looks
   next_sample   | "]"                               | :looks
-  canceled_move | "m\x1b[B"                         | :looks
-  take_out      | "\x1b[D"                          | :arranges
-  nest          | "\x1b[C"                          | :arranges
-  move_down     | "m\x1b[B\r"                       | :arranges
-  move_up       | "m\x1b[A\r"                       | :arranges
-  count_again   | "c\x1b[A\r"                       | :arranges
+  canceled_move | "m{down}"                         | :looks
+  take_out      | left                              | :arranges
+  nest          | right                             | :arranges
+  move_down     | "m{down}\r"                       | :arranges
+  move_up       | "m{up}\r"                         | :arranges
+  count_again   | "c{up}\r"                         | :arranges
   inclusion     | "i"                               | :arranges
   rounding      | "r"                               | :arranges
   join          | "j"                               | :arranges
@@ -55,15 +54,13 @@ table Gesture   | keys: Str                         | effect: Effect {
   remove_state  | "Xy"                              | :removes_state
 }
 
-// Types the keys, and returns each stretch of text between the screen's borders, singly spaced.
-fn press(edit app: App, keys: Str) -> List<Text> {
-  var session = ui.Session.new((200, 200))
-  session.send_keys(keys, uses_alt: false)
-  frame = session.render((edit provider) => with ui.View = edit provider { view.show(edit app) })
-  frame.text().replace("│", "\n").lines().map(spaced).filter(row => not row.is_empty())
-}
+// This is large enough that nothing is cut off.
+const size = (200, 200)
 
-fn spaced(text: Str) -> Text { text.words().list().join(" ") }
+// Returns each stretch of text between the screen's borders, singly spaced.
+fn stretches(screen: Str) -> List<Text> {
+  screen.replace("│", "\n").lines().map(singly_spaced).filter(text => not text.is_empty())
+}
 
 // Returns the states that there should be after a key that changed the workbook.
 fn expected_states(before: App, after: App, effect: Effect) -> List<State> {
@@ -159,10 +156,10 @@ fn expect_invoices(app: App, screen: [Text]) {
       "{total_of(previous)} {total_of(now)} {change_of(previous, now)}"
     }
 
-    expect screen.has(spaced("{name} {totals}"))
+    expect screen.has(singly_spaced("{name} {totals}"))
     if sample != app.sample { continue }
 
-    expect screen.has(spaced("Total {totals}"))
+    expect screen.has(singly_spaced("Total {totals}"))
     for line in now?.lines else [] {
       was = previous?.lines.first_where(other => other.subject == line.subject)?.centavos
       earlier = if state.previous is none { "" } else { was.map(show_centavos) else "-" }
@@ -173,7 +170,7 @@ fn expect_invoices(app: App, screen: [Text]) {
       }
 
       expect screen.has(
-        spaced("{line.subject.title()} {earlier} {show_centavos(line.centavos)} {change}")
+        singly_spaced("{line.subject.title()} {earlier} {show_centavos(line.centavos)} {change}")
       )
     }
   }
@@ -183,19 +180,19 @@ fn expect_states_page(app: App, screen: [Text]) {
   invoices = app.book.states.map(state => invoice_for(app.book.value, state.outline, app.sample))
   changes = invoices.map(other => change_of(invoices[app.state], other))
   expect screen.has("Total {invoices.map(total_of).join(" ")}")
-  expect screen.has(spaced("against {app.book.states[app.state].name} {changes.join(" ")}"))
+  expect screen.has(singly_spaced("against {app.book.states[app.state].name} {changes.join(" ")}"))
 }
 
 // The previous calculation is on the left, and the present one on the right.
 fn expect_worked_page(app: App, screen: [Text]) {
   (state, items) = (app.book.states[app.state], app.book.items(app.sample))
-  for line in worked.calculation(state.outline, items).map(spaced) {
+  for line in worked.calculation(state.outline, items).map(singly_spaced) {
     expect screen.any(row => row.ends_with(line))
   }
 
   previous = state.previous else return
   expect screen.has("PREVIOUS NOW")
-  for line in worked.calculation(previous, items).map(spaced) {
+  for line in worked.calculation(previous, items).map(singly_spaced) {
     expect screen.any(row => row.starts_with(line))
   }
 
@@ -203,7 +200,9 @@ fn expect_worked_page(app: App, screen: [Text]) {
     invoice_for(app.book.value, previous, app.sample),
     invoice_for(app.book.value, state.outline, app.sample),
   )
-  expect screen.has(spaced("Total {total_of(earlier)} {total_of(now)} {change_of(earlier, now)}"))
+  expect screen.has(
+    singly_spaced("Total {total_of(earlier)} {total_of(now)} {change_of(earlier, now)}")
+  )
 }
 
 test "each key changes only what it should, and every screen follows" {
@@ -216,15 +215,15 @@ test "each key changes only what it should, and every screen follows" {
       before = copy app
 
       // Escape closes a form that was refused, and puts back a line that's still held.
-      screen = press(edit app, gesture.keys.replace("#", "{turn}") + "\x1b")
+      screen = stretches(press(edit app, gesture.keys.replace("#", "{turn}") + escape, size))
       if app.book != before.book {
         changed_by.add(gesture)
         expect_effect(before, app, gesture.effect)
       }
 
       expect_invoices(app, screen)
-      states_page = press(edit app, "v")
-      worked_page = press(edit app, "qw")
+      states_page = stretches(press(edit app, "v", size))
+      worked_page = stretches(press(edit app, "qw", size))
       app.open_page(none)
       expect_states_page(app, states_page)
       expect_worked_page(app, worked_page)
@@ -259,18 +258,19 @@ test "wherever I am, a removing key takes only what it named, and only after a y
   for turn in 0..25 {
     _ = press(
       edit app,
-      Gesture.all[rng.below(Gesture.all.size)].keys.replace("#", "{turn}") + "\x1b",
+      Gesture.all[rng.below(Gesture.all.size)].keys.replace("#", "{turn}") + escape,
+      size,
     )
-    for key in ["X", "D", "x", "\x1b[3~"] {
+    for key in ["X", "D", "x", delete] {
       var trial = copy app
-      screen = press(edit trial, key)
+      screen = stretches(press(edit trial, key, size))
       expect names_in(trial.book.value) == names_in(app.book.value)
       expect screen.any(row => row.starts_with("Press y")) == (at_stake(app, key) is not none)
 
       name = at_stake(app, key) else continue
       expect screen.any(row => row.starts_with("Remove") and row.ends_with(" {name}?"))
       expect trial.book == app.book
-      _ = press(edit trial, "y")
+      _ = press(edit trial, "y", size)
       expect names_in(trial.book.value) == names_in(app.book.value).filter(other => other != name)
       trial.undo()
       expect trial.book == app.book

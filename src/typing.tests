@@ -9,10 +9,34 @@ pub const up = "\x1b[A"
 pub const down = "\x1b[B"
 pub const right = "\x1b[C"
 pub const left = "\x1b[D"
+pub const page_up = "\x1b[5~"
+pub const delete = "\x1b[3~"
+pub const shift_tab = "\x1b[Z"
+pub const f1 = "\x1bOP"
 pub const escape = "\x1b"
+pub const ctrl_c = "\x03"
+
+pub fn with_alt(key: Str) -> Text { escape + key }
+
+pub fn paste(text: Str) -> Text { "\x1b[200~{text}\x1b[201~" }
 
 // Returns the keys that select this row, where the total's is 0.
 pub fn row(at: Size) -> Text { top + down.repeat(at) }
+
+// The mouse's actions are on a row of the outline, counted as `row` does if it hasn't scrolled.
+fn mouse(code: Int, at: Size, column: Size) -> Text { "\x1b[<{code};{column};{at + 3}" }
+
+pub fn click(at: Size, column: Size = 10, with_ctrl: Bool = false) -> Text {
+  button = mouse(if with_ctrl { 16 } else { 0 }, at, column)
+  "{button}M{button}m"
+}
+
+// A click during which the mouse slips a column.
+pub fn slipping_click(at: Size) -> Text {
+  "{mouse(0, at, 10)}M{mouse(32, at, 11)}M{mouse(0, at, 10)}m"
+}
+
+pub fn wheel_up(at: Size, column: Size) -> Text { "{mouse(64, at, column)}M" }
 
 // Types the keys, and returns the text on the screen.
 pub fn press(edit app: App, keys: Str, size: (Int, Int) = (80, 24)) -> Text {
@@ -21,16 +45,24 @@ pub fn press(edit app: App, keys: Str, size: (Int, Int) = (80, 24)) -> Text {
   session.render((edit provider) => with ui.View = edit provider { view.show(edit app) }).text()
 }
 
+pub fn singly_spaced(text: Str) -> Text { text.words().list().join(" ") }
+
 // Whether some row of the screen has these cells in a run, however they're spaced.
 pub fn has_row(screen: Str, cells: Str) -> Bool {
-  screen.lines().any(line => line.words().list().join(" ").contains(cells))
+  screen.lines().any(line => singly_spaced(line).contains(cells))
 }
 
 // Types the keys, and expects each of the texts on the screen, however it's spaced or wrapped.
 pub fn expect_screen(edit app: App, keys: Str, texts: [Str]) {
-  screen = press(edit app, keys, (200, 120)).replace("│", " ").words().list().join(" ")
+  screen = singly_spaced(press(edit app, keys, (200, 120)).replace("│", " "))
   for text in texts { expect screen.contains(text) }
-  app.open_page(none)
+}
+
+// Expects the texts on the page that this key opens.
+pub fn expect_page(app: App, key: Str, texts: [Str]) {
+  var trial = copy app
+  expect_screen(edit trial, key, texts)
+  expect trial.page is not none
 }
 
 pub fn expect_refusal(app: App, keys: Str, reason: Str) {

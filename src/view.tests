@@ -4,7 +4,10 @@ import ./comparison { Pair }
 import ./examples { example_app, example_book, example_file, screen_after }
 import ./saved
 import ./sketch { sketch_of, workbook_of }
-import ./typing { down, escape, has_row, left, press, right, up }
+import ./typing {
+  bottom, click, ctrl_c, delete, down, escape, f1, has_row, left, page_up, paste, press, right,
+  shift_tab, singly_spaced, top, up, wheel_up, with_alt,
+}
 import ./workbook { Charge }
 
 test "the screen has the outline, one invoice's lines, and every invoice's total" {
@@ -22,7 +25,7 @@ test "the selected row is explained in words" {
 }
 
 test "keys turn to the other states and invoices, and wrap around" {
-  expect screen_after(each("\t", "\x1b[Z")).contains("1.627,77")
+  expect screen_after(each("\t", shift_tab)).contains("1.627,77")
   expect screen_after("\t\t") == screen_after("")
   expect screen_after(each("]", "[[")).contains("48.250,90")
 }
@@ -134,25 +137,24 @@ test "any key but y declines a question, and does nothing else" {
     :replace_report("report.txt"),
   )
 
-  // After the arrows come Delete, Shift-Tab, Page Up, F1, Alt-Y and a pasted y.
   var keys: List<Text> = [
     up,
     down,
     left,
     right,
-    "\x1b[3~",
-    "\x1b[Z",
-    "\x1b[5~",
-    "\x1bOP",
-    "\x1by",
-    "\x1b[200~y\x1b[201~",
+    delete,
+    shift_tab,
+    page_up,
+    f1,
+    with_alt("y"),
+    paste("y"),
   ]
   for code in 0..128 { keys.push("{Char(u8(code))}") }
 
   var before = example_app()
   _ = press(edit before, down.repeat(7))
   for key in keys {
-    if key is "y" | "Y" | "\x03" { continue }
+    if key is "y" | "Y" or key == ctrl_c { continue }
     var app = App { ..before, question }, session = ui.Session.new((80, 24))
     session.send_keys(key)
     _ = session.render((edit provider) => with ui.View = edit provider { show(edit app) })
@@ -161,7 +163,7 @@ test "any key but y declines a question, and does nothing else" {
 }
 
 test "the mouse neither answers a question nor selects another row behind it" {
-  click_or_wheel = each("\x1b[<0;5;3M\x1b[<0;5;3m", "\x1b[<64;5;3M")
+  click_or_wheel = each(click(0, 5), wheel_up(0, 5))
   asked = "{down.repeat(7)}x"
   expect screen_after(asked + click_or_wheel) == screen_after(asked)
   expect screen_after("{asked}{click_or_wheel}y") == screen_after("{asked}y")
@@ -204,7 +206,7 @@ test "a form that's refused stays open, and changes nothing" {
 }
 
 // Returns the keys that rename the example's last row, which is its freight.
-fn rename_freight(name: Str) -> Text { "\x1b[F\r{name}\r\r\r\r" }
+fn rename_freight(name: Str) -> Text { "{bottom}\r{name}\r\r\r\r" }
 
 test "a form refuses a name that another of an invoice's lines has" {
   (keys, reason) = each(
@@ -227,14 +229,14 @@ test "a tax's name is taken for as long as a previous arrangement has it" {
   screen = press(edit app, "\t{down.repeat(3)}x{rename_freight("FECP")}")
   expect screen.contains("FECP is a tax in Bahia's previous arrangement.")
   _ = press(edit app, escape)
-  expect has_row(press(edit app, "\x1b[H{down}r{rename_freight("FECP")}"), "FECP 100,00 100,00")
+  expect has_row(press(edit app, "{top}{down}r{rename_freight("FECP")}"), "FECP 100,00 100,00")
 }
 
 test "a saved charge with a tax's name opens, prints and is edited, but can't take that name back" {
   var app = App.new(saved.decode(example_file.replace("Freight", "ICMS")))
   expect has_row(press(edit app, ""), "Total 1.504,28")
   expect has_row(worked.report(app.book.value), "= Total 1.504,28")
-  expect has_row(press(edit app, each("\x1b[F\r\r200\r\r\r", "N\r\r200\r\r")), "Total 1.604,28")
+  expect has_row(press(edit app, each("{bottom}\r\r200\r\r\r", "N\r\r200\r\r")), "Total 1.604,28")
   expect press(edit app, rename_freight("Freight")).contains("Changed Freight.")
   expect press(edit app, rename_freight("ICMS")).contains("ICMS is a tax in São Paulo.")
   expect app.book.charges[1].name == "Freight"
@@ -258,7 +260,7 @@ test "a new state starts as a copy, and then changes alone" {
 
 test "the worked calculation scrolls, and follows the selected invoice" {
   expect screen_after("w").contains("Base = 950,00 ÷ (100% - 1,65% - 7,6%)")
-  expect has_row(screen_after("w]\x1b[F"), "= Total 69.898,09")
+  expect has_row(screen_after("w]{bottom}"), "= Total 69.898,09")
   expect screen_after("w{escape}") == screen_after("")
 }
 
@@ -270,7 +272,7 @@ test "a wide screen has the previous calculation beside the new one" {
 }
 
 test "the states are side by side, and scroll if there are many" {
-  expect has_row(screen_after("v\x1b[F"), "Total 1.504,28 1.627,77")
+  expect has_row(screen_after("v{bottom}"), "Total 1.504,28 1.627,77")
   many = "sAcre\rsPará\rsGoiás\rv"
   expect not screen_after(many).lines()[2].contains("Goiás")
   expect screen_after("{many}{right.repeat(9)}").lines()[2].contains("Goiás")
@@ -313,7 +315,7 @@ test "a form tells long names apart" {
   var app = example_app()
   _ = press(
     edit app,
-    "\x1b[F\rFrete rodoviário municipal\r\r\r\rfFrete rodoviário interestadual\r\r\r\r",
+    "{bottom}\rFrete rodoviário municipal\r\r\r\rfFrete rodoviário interestadual\r\r\r\r",
   )
   screen = press(edit app, "N")
   expect has_row(screen, "│ Frete rodoviário municipal 100,00")
@@ -322,7 +324,7 @@ test "a form tells long names apart" {
   long_name = "Pedido de revenda para Feira de Santana"
   _ = press(edit app, escape)
   _ = press(edit app, "]N{long_name}\r\r\r\r\r")
-  expect has_row(press(edit app, "\x1b[H{down.repeat(5)}\r"), "│ {long_name} 48.250,90")
+  expect has_row(press(edit app, "{top}{down.repeat(5)}\r"), "│ {long_name} 48.250,90")
 }
 
 test "a form shows amounts whole, and from 80 columns, names of up to 40 columns" {
@@ -347,7 +349,7 @@ test "a form shows amounts whole, and from 80 columns, names of up to 40 columns
   for (keys, amount) in [
     ("N", largest),
     ("n", largest),
-    ("\x1b[H{down}\r", largest),
+    ("{top}{down}\r", largest),
     ("g", "0,00"),
   ] {
     screen = press(edit app, keys, (columns, 24))
@@ -357,7 +359,7 @@ test "a form shows amounts whole, and from 80 columns, names of up to 40 columns
 }
 
 test "a large invoice doesn't cut off the changes on an ordinary terminal" {
-  screen = screen_after("]N\r12.000.000\r900.000\r\r[\x1b[Fm{down}{down}")
+  screen = screen_after("]N\r12.000.000\r900.000\r\r[{bottom}m{down}{down}")
   expect has_row(screen, "Total 1.504,28 1.538,43 +34,15")
   expect has_row(screen, "18.634.792,97 18.942.110,04 +307.317,07")
 }
@@ -386,12 +388,12 @@ test "an amount is shown whole or not at all, and 80 columns show all that are u
 test "a deep line's name stays in sight" {
   var app = App.new(workbook_of(nested))
   for tax in 0..20 { _ = press(edit app, "tT{tax}\r1\r") }
-  expect press(edit app, "\x1b[F").contains("22 │ Goods")
+  expect press(edit app, bottom).contains("22 │ Goods")
 }
 
 test "b on any row but a tax asks for one" {
   var app = example_app()
-  expect press(edit app, each("b", "\x1b[Fb")).contains("select a tax") and app.form is none
+  expect press(edit app, each("b", "{bottom}b")).contains("select a tax") and app.form is none
 }
 
 test "b sets, keeps and clears each setting" {
@@ -435,10 +437,7 @@ test "however long its names, a row shows that it has settings, and its descript
   size = (each(60, 80), 24)
   screen = press(edit app, "", size)
   expect screen.contains("│ *aaa") and screen.contains("│ bbb")
-  expect press(edit app, down, size)
-    .words()
-    .list()
-    .join(" ")
+  expect singly_spaced(press(edit app, down, size))
     .contains("With margin 40%, reduction 51,11%, less {inner}:")
 }
 
@@ -451,7 +450,7 @@ const gestures = [
   escape,
   "\r",
   "\t",
-  "\x1b[F",
+  bottom,
   "[",
   "]",
   "m",
@@ -485,7 +484,7 @@ const gestures = [
   "a",
 ]
 
-type Key = Int where 0 <= it < 40
+type Key = Int where 0 <= it < gestures.size
 type Side = Int where 0 <= it <= 120
 
 test "whatever keys are typed, the workbook can be saved, and undo goes back to the start" (
