@@ -1,8 +1,12 @@
-// Margins, reductions and deductions, typed into the example, against figures worked out by hand.
+// Margins, reductions and deductions, typed into their form. The figures were worked out by hand.
 import ./app { App }
-import ./examples { example_after, example_app, special_app }
+import ./examples { example_after, example_app, screen_after, special_app }
 import ./saved
-import ./typing { bottom, down, expect_page, expect_refusal, expect_screen, left, press, row, top }
+import ./sketch { nested, workbook_of }
+import ./typing {
+  bottom, down, expect_page, expect_refusal, expect_screen, left, outline_after, press, row, top,
+  up,
+}
 
 const add_substitution = "tICMS-ST\r18\rb40\r\ricms\r"
 
@@ -113,4 +117,43 @@ test "margins and reductions count toward the limit of 100%" {
 test "the second example has ICMS-ST, a reduced base and DIFAL" {
   var app = special_app()
   expect_page(app, "v", ["Total 1.653,57 1.362,62 1.584,14"])
+}
+
+test "b on any row but a tax asks for one" {
+  var app = example_app()
+  expect press(edit app, each("b", "{bottom}b")).contains("select a tax") and app.form is none
+}
+
+test "b sets, keeps and clears each setting" {
+  (keys, settings) = each(
+    ("\r\r\r", " +40 -10 <B"),
+    ("7,5%\r100\r b\r", " +7,5 -100 <B"),
+    ("0\r\r\r", " -10 <B"),
+    ("\r0,00\r\r", " +40 <B"),
+    ("\r\r-\r", " +40 -10"),
+    ("0\r0\r-\r", ""),
+  )
+  expect outline_after(nested.replace("A 10", "A 10 +40 -10 <B"), "{down}b{keys}")
+    == nested.replace("A 10", "A 10{settings}")
+}
+
+test "a tax whose name is a dash can be deducted, and the form says how to clear it" {
+  var app = App.new(workbook_of(nested))
+  expect screen_after("{down}b").contains(" - to clear Less")
+  expect press(edit app, "{down}{down}\r-\r\r{up}b").contains(" -- to clear Less")
+  expect press(edit app, "\r\r-\r").contains("Changed A: less -.")
+  expect press(edit app, "b\r\r--\r").contains("Changed A: no margin, reduction or deduction.")
+}
+
+test "a b form that's refused stays open with its reason, and changes nothing" {
+  (keys, reason) = each(
+    ("-5\r\r\r", "the margin has to be a percentage"),
+    ("5\rhalf\r\r", "the reduction has to be a percentage"),
+    ("5\r100,000001\r\r", "at most 100%"),
+    ("400\r\r\r", "must stay under 100%"),
+    ("5\r5\ra\r", "B can deduct A only"),
+  )
+  var app = App.new(workbook_of(nested))
+  expect press(edit app, "{down}{down}b{keys}", (each(60, 80), 24)).contains(reason)
+  expect app.form is not none and app.book.value == workbook_of(nested)
 }

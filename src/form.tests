@@ -1,7 +1,9 @@
 import unicode
+import ./examples { screen_after }
 import ./outline { Outline, taxes_in }
 import ./saved
-import ./sketch { outline_of, workbook_of }
+import ./sketch { nested, outline_of, sketch_of, workbook_of }
+import ./typing { down, escape, has_row, outline_after, press }
 import ./workbook { State, Workbook }
 
 const own_lines: List<Text> = ["Total", "= Total", "Rounding difference"]
@@ -64,4 +66,56 @@ test "every form, on every row, accepts a name just if it's free or is left as i
       }
     }
   }
+}
+
+test "an outline is built from the starter" {
+  var app = App.new(Workbook.starter())
+  screen = press(edit app, "{down}tICMS\r18\ritIPI\r10\r")
+  expect sketch_of(app.outline()) == "IPI 10; .ICMS 18 in; ..Goods; Freight; Discount"
+  expect has_row(screen, "Total 1.269,51 1.391,46 +121,95")
+}
+
+test "a new charge goes under the selected tax, or beside the selected charge" {
+  expect outline_after(nested, "{down}fCrate\r5\r")
+    == "A 10; .B 20 in; ..Goods; .Discount; .Crate; Freight"
+  expect outline_after(nested, "{down.repeat(3)}gCrate\r5\r")
+    == "A 10; .B 20 in; ..Goods; ..Crate; .Discount; Freight"
+  expect outline_after(nested, "dCrate\r5\r") == "{nested}; Crate"
+  expect has_row(screen_after("dCoupon\r4,28\r\r\r"), "Total 1.500,00")
+}
+
+test "a field that's left empty keeps its value" {
+  expect outline_after(nested, "{down.repeat(2)}\r\r7,6\r") == nested.replace("20", "7,6")
+  expect outline_after(nested, "{down.repeat(3)}\rBolts\r\r") == nested.replace("Goods", "Bolts")
+}
+
+test "a form that's refused stays open, and changes nothing" {
+  (keys, reason) = each(
+    ("{down.repeat(2)}\r\r100\r", "self-inclusive rates must stay"),
+    ("t\r5\r", "it needs a name"),
+    ("tC\r\r", "has to be a percentage"),
+    ("ta\r5\r", "two taxes called"),
+    ("gCrate\r-5\r", "Sample needs an amount"),
+    ("ggoods\r5\r", "used twice"),
+  )
+  var app = App.new(workbook_of(nested))
+  expect press(edit app, keys).contains(reason) and app.form is not none
+  _ = press(edit app, escape)
+  expect app.form is none and app.book.value == workbook_of(nested)
+}
+
+test "a sample invoice is added, edited and removed" {
+  var app = App.new(workbook_of(nested))
+  expect has_row(press(edit app, "nLarge\r2.000\r\r0\r"), "Large 2.850,00")
+  expect has_row(press(edit app, "N\r\r0\r\r"), "Large 2.750,00")
+  expect press(edit app, "DyD").contains("at least one") and app.book.samples == ["Sample"]
+}
+
+test "a new state starts as a copy, and then changes alone" {
+  var app = App.new(workbook_of(nested))
+  _ = press(edit app, "sBahia\r{down}xSCeará\r")
+  expect app.book.states.map(state => state.name) == ["São Paulo", "Ceará"]
+  expect app.book.states[0].outline != app.book.states[1].outline
+  _ = press(edit app, "Xy")
+  expect app.book.value == workbook_of(nested)
 }

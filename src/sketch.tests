@@ -6,6 +6,9 @@ import ./numbers { Rate, read_rate, show_rate }
 import ./outline { Line, Mark, Outline, Tax }
 import ./workbook { State, Workbook }
 
+// A small outline with a charge at each depth.
+pub const nested = "A 10; .B 20 in; ..Goods; .Discount; Freight"
+
 fn after_sign(sketch: Str, sign: Str) -> Text? {
   word = try sketch.words().first_where(word => word.starts_with(sign))
   word[sign.size..]

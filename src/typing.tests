@@ -1,6 +1,7 @@
 // Helpers for tests that type keys and read the screen.
 import extra/term_ui as ui
 import ./app { App }
+import ./sketch { sketch_of, workbook_of }
 import ./view
 
 pub const top = "\x1b[H"
@@ -43,6 +44,13 @@ pub fn press(edit app: App, keys: Str, size: (Int, Int) = (80, 24)) -> Text {
   var session = ui.Session.new(size)
   session.send_keys(keys, uses_alt: false)
   session.render((edit provider) => with ui.View = edit provider { view.show(edit app) }).text()
+}
+
+// Returns the outline after these keys are typed.
+pub fn outline_after(sketch: Str, keys: Str) -> Text {
+  var app = App.new(workbook_of(sketch))
+  _ = press(edit app, keys)
+  sketch_of(app.outline())
 }
 
 pub fn singly_spaced(text: Str) -> Text { text.words().list().join(" ") }

@@ -1,14 +1,14 @@
 // A Session runs the view with no terminal.
 import ./app { Question }
 import ./comparison { Pair }
-import ./examples { example_app, example_book, example_file, screen_after }
+import ./examples { example_app, example_book, screen_after }
 import ./saved
-import ./sketch { sketch_of, workbook_of }
+import ./sketch { nested, sketch_of, workbook_of }
 import ./typing {
-  bottom, click, ctrl_c, delete, down, escape, f1, has_row, left, page_up, paste, press, right,
-  shift_tab, singly_spaced, top, up, wheel_up, with_alt,
+  bottom, click, ctrl_c, delete, down, escape, f1, has_row, left, outline_after, page_up, paste,
+  press, right, row, shift_tab, singly_spaced, up, wheel_up, with_alt,
 }
-import ./workbook { Charge }
+import ./workbook
 
 test "the screen has the outline, one invoice's lines, and every invoice's total" {
   screen = screen_after("")
@@ -29,15 +29,6 @@ test "keys turn to the other states and invoices, and wrap around" {
   expect screen_after("\t\t") == screen_after("")
   expect screen_after(each("]", "[[")).contains("48.250,90")
 }
-
-// Returns the outline after these keys are typed.
-fn outline_after(sketch: Str, keys: Str) -> Text {
-  var app = App.new(workbook_of(sketch))
-  _ = press(edit app, keys)
-  sketch_of(app.outline())
-}
-
-const nested = "A 10; .B 20 in; ..Goods; .Discount; Freight"
 
 test "moving freight recalculates every invoice beside the previous arrangement" {
   screen = screen_after("{down.repeat(7)}{right}")
@@ -169,95 +160,6 @@ test "the mouse neither answers a question nor selects another row behind it" {
   expect screen_after("{asked}{click_or_wheel}y") == screen_after("{asked}y")
 }
 
-test "an outline is built from the starter" {
-  var app = App.new(Workbook.starter())
-  screen = press(edit app, "{down}tICMS\r18\ritIPI\r10\r")
-  expect sketch_of(app.outline()) == "IPI 10; .ICMS 18 in; ..Goods; Freight; Discount"
-  expect has_row(screen, "Total 1.269,51 1.391,46 +121,95")
-}
-
-test "a new charge goes under the selected tax, or beside the selected charge" {
-  expect outline_after(nested, "{down}fCrate\r5\r")
-    == "A 10; .B 20 in; ..Goods; .Discount; .Crate; Freight"
-  expect outline_after(nested, "{down.repeat(3)}gCrate\r5\r")
-    == "A 10; .B 20 in; ..Goods; ..Crate; .Discount; Freight"
-  expect outline_after(nested, "dCrate\r5\r") == "{nested}; Crate"
-  expect has_row(screen_after("dCoupon\r4,28\r\r\r"), "Total 1.500,00")
-}
-
-test "a field that's left empty keeps its value" {
-  expect outline_after(nested, "{down.repeat(2)}\r\r7,6\r") == nested.replace("20", "7,6")
-  expect outline_after(nested, "{down.repeat(3)}\rBolts\r\r") == nested.replace("Goods", "Bolts")
-}
-
-test "a form that's refused stays open, and changes nothing" {
-  (keys, reason) = each(
-    ("{down.repeat(2)}\r\r100\r", "self-inclusive rates must stay"),
-    ("t\r5\r", "it needs a name"),
-    ("tC\r\r", "has to be a percentage"),
-    ("ta\r5\r", "two taxes called"),
-    ("gCrate\r-5\r", "Sample needs an amount"),
-    ("ggoods\r5\r", "used twice"),
-  )
-  var app = App.new(workbook_of(nested))
-  expect press(edit app, keys).contains(reason) and app.form is not none
-  _ = press(edit app, escape)
-  expect app.form is none and app.book.value == workbook_of(nested)
-}
-
-// Returns the keys that rename the example's last row, which is its freight.
-fn rename_freight(name: Str) -> Text { "{bottom}\r{name}\r\r\r\r" }
-
-test "a form refuses a name that another of an invoice's lines has" {
-  (keys, reason) = each(
-    (rename_freight("icms"), "ICMS is a tax in São Paulo."),
-    (rename_freight("total"), `"Total" is one of an invoice's own lines.`),
-    (rename_freight("Rounding difference"), `"Rounding difference" is one of`),
-    (rename_freight("FECP"), "FECP is a tax in Bahia."),
-    ("tGoods\r5\r", "Goods is a charge."),
-    ("t= Total\r5\r", `"= Total" is one of`),
-  )
-  var app = example_app()
-  screen = press(edit app, keys)
-  expect app.book.value == example_book()
-  expect screen.contains(reason) and app.form is not none
-  expect has_row(screen_after(rename_freight("Total freight")), "Total freight 100,00")
-}
-
-test "a tax's name is taken for as long as a previous arrangement has it" {
-  var app = example_app()
-  screen = press(edit app, "\t{down.repeat(3)}x{rename_freight("FECP")}")
-  expect screen.contains("FECP is a tax in Bahia's previous arrangement.")
-  _ = press(edit app, escape)
-  expect has_row(press(edit app, "{top}{down}r{rename_freight("FECP")}"), "FECP 100,00 100,00")
-}
-
-test "a saved charge with a tax's name opens, prints and is edited, but can't take that name back" {
-  var app = App.new(saved.decode(example_file.replace("Freight", "ICMS")))
-  expect has_row(press(edit app, ""), "Total 1.504,28")
-  expect has_row(worked.report(app.book.value), "= Total 1.504,28")
-  expect has_row(press(edit app, each("{bottom}\r\r200\r\r\r", "N\r\r200\r\r")), "Total 1.604,28")
-  expect press(edit app, rename_freight("Freight")).contains("Changed Freight.")
-  expect press(edit app, rename_freight("ICMS")).contains("ICMS is a tax in São Paulo.")
-  expect app.book.charges[1].name == "Freight"
-}
-
-test "a sample invoice is added, edited and removed" {
-  var app = App.new(workbook_of(nested))
-  expect has_row(press(edit app, "nLarge\r2.000\r\r0\r"), "Large 2.850,00")
-  expect has_row(press(edit app, "N\r\r0\r\r"), "Large 2.750,00")
-  expect press(edit app, "DyD").contains("at least one") and app.book.samples == ["Sample"]
-}
-
-test "a new state starts as a copy, and then changes alone" {
-  var app = App.new(workbook_of(nested))
-  _ = press(edit app, "sBahia\r{down}xSCeará\r")
-  expect app.book.states.map(state => state.name) == ["São Paulo", "Ceará"]
-  expect app.book.states[0].outline != app.book.states[1].outline
-  _ = press(edit app, "Xy")
-  expect app.book.value == workbook_of(nested)
-}
-
 test "the worked calculation scrolls, and follows the selected invoice" {
   expect screen_after("w").contains("Base = 950,00 ÷ (100% - 1,65% - 7,6%)")
   expect has_row(screen_after("w]{bottom}"), "= Total 69.898,09")
@@ -311,53 +213,6 @@ test "a long invoice keeps its total in sight, and a long form its refusal" {
     and has_row(screen_with_form, "│ Part 29 1,00")
 }
 
-test "a form tells long names apart" {
-  var app = example_app()
-  _ = press(
-    edit app,
-    "{bottom}\rFrete rodoviário municipal\r\r\r\rfFrete rodoviário interestadual\r\r\r\r",
-  )
-  screen = press(edit app, "N")
-  expect has_row(screen, "│ Frete rodoviário municipal 100,00")
-  expect has_row(screen, "│ Frete rodoviário interestadual 0,00")
-
-  long_name = "Pedido de revenda para Feira de Santana"
-  _ = press(edit app, escape)
-  _ = press(edit app, "]N{long_name}\r\r\r\r\r")
-  expect has_row(press(edit app, "{top}{down.repeat(5)}\r"), "│ {long_name} 48.250,90")
-}
-
-test "a form shows amounts whole, and from 80 columns, names of up to 40 columns" {
-  set_time_limit(120s)
-  (width, letters, columns) = (each(2, 18, 20, 38, 40), each("aé", "税"), each(60, 80, 81, 120))
-  name = letters.repeat(width / 2)
-  largest = "92.233.720.368.547.758,07"
-  var app = App.new(Workbook.starter())
-  _ = press(edit app, "N{name}\r\r\r\r{down}\r{name}\r{largest}\r")
-
-  // With many fields, a scrollbar takes a column.
-  for more in 0..each(0, 12) {
-    charge = app.book.charges[1]
-    app.set_charge(app.book.charges.size, Charge { ..charge, name: "Part {more}" })
-    app.set_sample(
-      app.book.samples.size,
-      "Order {more}",
-      app.book.charges.map(other => other.amounts[0]),
-    )
-  }
-
-  for (keys, amount) in [
-    ("N", largest),
-    ("n", largest),
-    ("{top}{down}\r", largest),
-    ("g", "0,00"),
-  ] {
-    screen = press(edit app, keys, (columns, 24))
-    expect has_row(screen, if columns >= 80 { "│ {name} {amount} " } else { " {amount} " })
-    app.form = none
-  }
-}
-
 test "a large invoice doesn't cut off the changes on an ordinary terminal" {
   screen = screen_after("]N\r12.000.000\r900.000\r\r[{bottom}m{down}{down}")
   expect has_row(screen, "Total 1.504,28 1.538,43 +34,15")
@@ -389,45 +244,6 @@ test "a deep line's name stays in sight" {
   var app = App.new(workbook_of(nested))
   for tax in 0..20 { _ = press(edit app, "tT{tax}\r1\r") }
   expect press(edit app, bottom).contains("22 │ Goods")
-}
-
-test "b on any row but a tax asks for one" {
-  var app = example_app()
-  expect press(edit app, each("b", "{bottom}b")).contains("select a tax") and app.form is none
-}
-
-test "b sets, keeps and clears each setting" {
-  (keys, settings) = each(
-    ("\r\r\r", " +40 -10 <B"),
-    ("7,5%\r100\r b\r", " +7,5 -100 <B"),
-    ("0\r\r\r", " -10 <B"),
-    ("\r0,00\r\r", " +40 <B"),
-    ("\r\r-\r", " +40 -10"),
-    ("0\r0\r-\r", ""),
-  )
-  expect outline_after(nested.replace("A 10", "A 10 +40 -10 <B"), "{down}b{keys}")
-    == nested.replace("A 10", "A 10{settings}")
-}
-
-test "a tax whose name is a dash can be deducted, and the form says how to clear it" {
-  var app = App.new(workbook_of(nested))
-  expect screen_after("{down}b").contains(" - to clear Less")
-  expect press(edit app, "{down}{down}\r-\r\r{up}b").contains(" -- to clear Less")
-  expect press(edit app, "\r\r-\r").contains("Changed A: less -.")
-  expect press(edit app, "b\r\r--\r").contains("Changed A: no margin, reduction or deduction.")
-}
-
-test "a b form that's refused stays open with its reason, and changes nothing" {
-  (keys, reason) = each(
-    ("-5\r\r\r", "the margin has to be a percentage"),
-    ("5\rhalf\r\r", "the reduction has to be a percentage"),
-    ("5\r100,000001\r\r", "at most 100%"),
-    ("400\r\r\r", "must stay under 100%"),
-    ("5\r5\ra\r", "B can deduct A only"),
-  )
-  var app = App.new(workbook_of(nested))
-  expect press(edit app, "{down}{down}b{keys}", (each(60, 80), 24)).contains(reason)
-  expect app.form is not none and app.book.value == workbook_of(nested)
 }
 
 test "however long its names, a row shows that it has settings, and its description gives them" {
