@@ -1,9 +1,10 @@
-// What's selected during a move, and after it.
+// Moving a row or counting it again, and what's selected meanwhile and afterward.
 import ./app { App }
-import ./examples { example_app }
-import ./sketch { workbook_of }
+import ./examples { example_app, screen_after }
+import ./sketch { nested, sketch_of, workbook_of }
 import ./typing {
-  bottom, click, down, escape, expect_screen, left, press, right, row, slipping_click, top, up,
+  bottom, click, down, escape, expect_screen, has_row, left, outline_after, press, right, row,
+  slipping_click, top, up,
 }
 
 test "COFINS is still selected after I cancel its move, and after I move it" {
@@ -113,4 +114,43 @@ test "a click chooses the tax that's shown there, when the outline has scrolled"
   screen = press(edit app, "{row(11)}m", (80, 14))
   expect screen.lines()[2].contains("& E 5%")
   expect press(edit app, click(0), (80, 14)).contains("Move Goods under C & D & E?")
+}
+
+test "moving freight recalculates every invoice beside the previous arrangement" {
+  screen = screen_after("{down.repeat(7)}{right}")
+  expect screen.contains("Moved Freight under IPI.")
+  expect has_row(screen, "IPI 127,66 137,66 +10,00")
+  expect has_row(screen, "Total 1.504,28 1.514,28 +10,00")
+  expect has_row(screen, "Pallet 69.898,09 70.112,09 +214,00")
+}
+
+test "the arrows nest a line and take it out" {
+  expect outline_after(nested, "{down.repeat(4)}{right}")
+    == "A 10; .B 20 in; ..Goods; ..Discount; Freight"
+  expect outline_after(nested, "{down.repeat(3)}{left}{left}")
+    == "A 10; .B 20 in; .Discount; Goods; Freight"
+}
+
+test "a long move is previewed, and then compared with where it started" {
+  var app = App.new(workbook_of(nested))
+  preview = press(edit app, "{down.repeat(5)}m{down}{down}{down}")
+  expect preview.contains("Move Freight under B?") and has_row(preview, "Total 1.420,00 1.457,50")
+  expect sketch_of(app.outline()) == nested
+
+  expect has_row(press(edit app, "\r"), "Total 1.420,00 1.457,50 +37,50")
+  expect app.book.states[0].previous.map(sketch_of) == nested
+}
+
+test "a move can be canceled, or can go back up" {
+  expect outline_after(nested, "{down.repeat(5)}m{down}{escape}") == nested
+  expect outline_after(nested, "{down.repeat(3)}m{up}{up}\r")
+    == "A 10; .B 20 in; .Discount; Goods; Freight"
+}
+
+test "a charge that's counted again is billed once, and its extra line can be removed" {
+  var app = App.new(workbook_of("A 10; .Goods; B 5; Freight; Discount"))
+  screen = press(edit app, "{down.repeat(2)}c{down}\r")
+  expect screen.contains("Goods (again)") and has_row(screen, "Total 1.150,00 1.200,00 +50,00")
+  _ = press(edit app, "x")
+  expect sketch_of(app.outline()) == "A 10; .Goods; B 5; Freight; Discount"
 }

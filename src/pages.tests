@@ -1,8 +1,8 @@
-// Scrolling the pages sideways.
+// What the pages show, and how they scroll.
 import ./comparison { across_states }
-import ./examples { example_app }
+import ./examples { example_app, screen_after }
 import ./sketch { workbook_of }
-import ./typing { bottom, down, has_row, left, press, right, row }
+import ./typing { bottom, down, escape, has_row, left, press, right, row }
 
 test "seven states scroll one at a time, beside the rows' names" {
   size = (each(80, 60), 28)
@@ -137,4 +137,29 @@ test "a line is marked even if all that it has lost is its first sign" {
   screen = press(edit app, "w{right}", (50, 60))
   expect app.sideways_steps == 1
   expect_cuts_marked(worked_lines(app, 47), screen)
+}
+
+test "the worked calculation scrolls, and follows the selected invoice" {
+  expect screen_after("w").contains("Base = 950,00 ÷ (100% - 1,65% - 7,6%)")
+  expect has_row(screen_after("w]{bottom}"), "= Total 69.898,09")
+  expect screen_after("w{escape}") == screen_after("")
+}
+
+test "a wide screen has the previous calculation beside the new one" {
+  var app = example_app()
+  screen = press(edit app, "{down.repeat(7)}{right}w", (140, 60))
+  expect has_row(screen, "PREVIOUS NOW") and has_row(screen, "= Total 1.504,28 = Total 1.514,28")
+  expect screen.contains("IPI = 10% × 1.276,62") and screen.contains("IPI = 10% × 1.376,62")
+}
+
+test "the states are side by side, and scroll if there are many" {
+  expect has_row(screen_after("v{bottom}"), "Total 1.504,28 1.627,77")
+  many = "sAcre\rsPará\rsGoiás\rv"
+  expect not screen_after(many).lines()[2].contains("Goiás")
+  expect screen_after("{many}{right.repeat(9)}").lines()[2].contains("Goiás")
+}
+
+test "the help fits an ordinary terminal's width" {
+  expect screen_after("?").contains("Arranging")
+  expect width_of(help_lines()) <= 77
 }

@@ -1,12 +1,19 @@
-// Runs the whole program on a simulated machine, to see what its questions do to the files.
+// The program's questions. To see what they do to the files, some tests run the whole program on a
+// simulated machine.
 import random
 import tasks
+import extra/term_ui as ui
 import extra/tui
 import server/scenarios { HostProcess, read_file, start_command, write_file }
-import ./examples { example_file }
+import ./app { App, Question }
+import ./examples { example_app, example_book, example_file, screen_after }
 import ./main as program
 import ./saved
-import ./typing { bottom, ctrl_c, down, top }
+import ./typing {
+  bottom, click, ctrl_c, delete, down, f1, has_row, left, page_up, paste, press, right, shift_tab,
+  top, up, wheel_up, with_alt,
+}
+import ./view
 import ./worked
 
 const report = "worked-calculations.txt"
@@ -153,4 +160,65 @@ test "a removal that I never answer leaves the file as it was" with scenarios {
       else => 130
     }
   })
+}
+
+test "X asks about the state, and the last one is refused with no question" {
+  var app = example_app()
+  expect press(edit app, "X").contains("Remove the state São Paulo?")
+  expect press(edit app, "q") == screen_after("")
+  _ = press(edit app, "XY")
+  expect app.book.states.map(state => state.name) == ["Bahia"]
+  expect press(edit app, "X").contains("at least one state") and app.question is none
+  expect has_row(press(edit app, "u"), "Total 1.504,28") and app.book.value == example_book()
+}
+
+test "x asks about a charge's last line, but not about a tax" {
+  var app = example_app()
+  screen = press(edit app, "{down.repeat(7)}x", (each(60, 80), 24))
+  expect screen.contains("Remove the charge Freight?")
+    and screen.contains("every state and invoice")
+  expect screen.contains("Press y to go ahead, or any other key to cancel.")
+  expect has_row(press(edit app, "y"), "Total 1.404,28")
+  expect has_row(press(edit app, "u"), "Total 1.504,28")
+  expect has_row(screen_after("{down}x"), "Total 1.504,28 1.376,62")
+}
+
+test "any key but y declines a question, and does nothing else" {
+  question = each(
+    Question.remove(:state(0)),
+    :remove(:sample(0)),
+    :remove(:charge(1)),
+    :replace_report("report.txt"),
+  )
+
+  var keys: List<Text> = [
+    up,
+    down,
+    left,
+    right,
+    delete,
+    shift_tab,
+    page_up,
+    f1,
+    with_alt("y"),
+    paste("y"),
+  ]
+  for code in 0..128 { keys.push("{Char(u8(code))}") }
+
+  var before = example_app()
+  _ = press(edit before, down.repeat(7))
+  for key in keys {
+    if key is "y" | "Y" or key == ctrl_c { continue }
+    var app = App { ..before, question }, session = ui.Session.new((80, 24))
+    session.send_keys(key)
+    _ = session.render((edit provider) => with ui.View = edit provider { view.show(edit app) })
+    expect app == before and not session.has_quit()
+  }
+}
+
+test "the mouse neither answers a question nor selects another row behind it" {
+  click_or_wheel = each(click(0, 5), wheel_up(0, 5))
+  asked = "{down.repeat(7)}x"
+  expect screen_after(asked + click_or_wheel) == screen_after(asked)
+  expect screen_after("{asked}{click_or_wheel}y") == screen_after("{asked}y")
 }

@@ -1,12 +1,12 @@
 // A Session runs the view with no terminal.
-import ./app { Question }
+import ./app
 import ./comparison { Pair }
 import ./examples { example_app, example_book, screen_after }
 import ./saved
-import ./sketch { nested, sketch_of, workbook_of }
+import ./sketch { nested, workbook_of }
 import ./typing {
-  bottom, click, ctrl_c, delete, down, escape, f1, has_row, left, outline_after, page_up, paste,
-  press, right, row, shift_tab, singly_spaced, up, wheel_up, with_alt,
+  bottom, down, escape, has_row, left, outline_after, press, right, row, shift_tab, singly_spaced,
+  up,
 }
 import ./workbook
 
@@ -28,45 +28,6 @@ test "keys turn to the other states and invoices, and wrap around" {
   expect screen_after(each("\t", shift_tab)).contains("1.627,77")
   expect screen_after("\t\t") == screen_after("")
   expect screen_after(each("]", "[[")).contains("48.250,90")
-}
-
-test "moving freight recalculates every invoice beside the previous arrangement" {
-  screen = screen_after("{down.repeat(7)}{right}")
-  expect screen.contains("Moved Freight under IPI.")
-  expect has_row(screen, "IPI 127,66 137,66 +10,00")
-  expect has_row(screen, "Total 1.504,28 1.514,28 +10,00")
-  expect has_row(screen, "Pallet 69.898,09 70.112,09 +214,00")
-}
-
-test "the arrows nest a line and take it out" {
-  expect outline_after(nested, "{down.repeat(4)}{right}")
-    == "A 10; .B 20 in; ..Goods; ..Discount; Freight"
-  expect outline_after(nested, "{down.repeat(3)}{left}{left}")
-    == "A 10; .B 20 in; .Discount; Goods; Freight"
-}
-
-test "a long move is previewed, and then compared with where it started" {
-  var app = App.new(workbook_of(nested))
-  preview = press(edit app, "{down.repeat(5)}m{down}{down}{down}")
-  expect preview.contains("Move Freight under B?") and has_row(preview, "Total 1.420,00 1.457,50")
-  expect sketch_of(app.outline()) == nested
-
-  expect has_row(press(edit app, "\r"), "Total 1.420,00 1.457,50 +37,50")
-  expect app.book.states[0].previous.map(sketch_of) == nested
-}
-
-test "a move can be canceled, or can go back up" {
-  expect outline_after(nested, "{down.repeat(5)}m{down}{escape}") == nested
-  expect outline_after(nested, "{down.repeat(3)}m{up}{up}\r")
-    == "A 10; .B 20 in; .Discount; Goods; Freight"
-}
-
-test "a charge that's counted again is billed once, and its extra line can be removed" {
-  var app = App.new(workbook_of("A 10; .Goods; B 5; Freight; Discount"))
-  screen = press(edit app, "{down.repeat(2)}c{down}\r")
-  expect screen.contains("Goods (again)") and has_row(screen, "Total 1.150,00 1.200,00 +50,00")
-  _ = press(edit app, "x")
-  expect sketch_of(app.outline()) == "A 10; .Goods; B 5; Freight; Discount"
 }
 
 test "keys mark a tax, join it to another and remove it" {
@@ -99,87 +60,6 @@ test "undo brings back a charge that was removed, and redo removes it again" {
   expect app.book.charges.size == 2
 }
 
-test "X asks about the state, and the last one is refused with no question" {
-  var app = example_app()
-  expect press(edit app, "X").contains("Remove the state São Paulo?")
-  expect press(edit app, "q") == screen_after("")
-  _ = press(edit app, "XY")
-  expect app.book.states.map(state => state.name) == ["Bahia"]
-  expect press(edit app, "X").contains("at least one state") and app.question is none
-  expect has_row(press(edit app, "u"), "Total 1.504,28") and app.book.value == example_book()
-}
-
-test "x asks about a charge's last line, but not about a tax" {
-  var app = example_app()
-  screen = press(edit app, "{down.repeat(7)}x", (each(60, 80), 24))
-  expect screen.contains("Remove the charge Freight?")
-    and screen.contains("every state and invoice")
-  expect screen.contains("Press y to go ahead, or any other key to cancel.")
-  expect has_row(press(edit app, "y"), "Total 1.404,28")
-  expect has_row(press(edit app, "u"), "Total 1.504,28")
-  expect has_row(screen_after("{down}x"), "Total 1.504,28 1.376,62")
-}
-
-test "any key but y declines a question, and does nothing else" {
-  question = each(
-    Question.remove(:state(0)),
-    :remove(:sample(0)),
-    :remove(:charge(1)),
-    :replace_report("report.txt"),
-  )
-
-  var keys: List<Text> = [
-    up,
-    down,
-    left,
-    right,
-    delete,
-    shift_tab,
-    page_up,
-    f1,
-    with_alt("y"),
-    paste("y"),
-  ]
-  for code in 0..128 { keys.push("{Char(u8(code))}") }
-
-  var before = example_app()
-  _ = press(edit before, down.repeat(7))
-  for key in keys {
-    if key is "y" | "Y" or key == ctrl_c { continue }
-    var app = App { ..before, question }, session = ui.Session.new((80, 24))
-    session.send_keys(key)
-    _ = session.render((edit provider) => with ui.View = edit provider { show(edit app) })
-    expect app == before and not session.has_quit()
-  }
-}
-
-test "the mouse neither answers a question nor selects another row behind it" {
-  click_or_wheel = each(click(0, 5), wheel_up(0, 5))
-  asked = "{down.repeat(7)}x"
-  expect screen_after(asked + click_or_wheel) == screen_after(asked)
-  expect screen_after("{asked}{click_or_wheel}y") == screen_after("{asked}y")
-}
-
-test "the worked calculation scrolls, and follows the selected invoice" {
-  expect screen_after("w").contains("Base = 950,00 ÷ (100% - 1,65% - 7,6%)")
-  expect has_row(screen_after("w]{bottom}"), "= Total 69.898,09")
-  expect screen_after("w{escape}") == screen_after("")
-}
-
-test "a wide screen has the previous calculation beside the new one" {
-  var app = example_app()
-  screen = press(edit app, "{down.repeat(7)}{right}w", (140, 60))
-  expect has_row(screen, "PREVIOUS NOW") and has_row(screen, "= Total 1.504,28 = Total 1.514,28")
-  expect screen.contains("IPI = 10% × 1.276,62") and screen.contains("IPI = 10% × 1.376,62")
-}
-
-test "the states are side by side, and scroll if there are many" {
-  expect has_row(screen_after("v{bottom}"), "Total 1.504,28 1.627,77")
-  many = "sAcre\rsPará\rsGoiás\rv"
-  expect not screen_after(many).lines()[2].contains("Goiás")
-  expect screen_after("{many}{right.repeat(9)}").lines()[2].contains("Goiás")
-}
-
 test "the selected state is named, even after two long names" {
   long_names = "sRio Grande do Sul (interestadual)\rsRio Grande do Norte (interestadual)\r"
   expect screen_after("{long_names}sAcre\r").lines()[0].contains("Acre")
@@ -193,11 +73,6 @@ test "whatever the states are called, the bar has the selected one's whole name"
     bar = press(edit app, "\t", (columns, 24)).lines()[0]
     expect bar.contains(" {app.book.states[app.state].name}")
   }
-}
-
-test "the help fits an ordinary terminal's width" {
-  expect screen_after("?").contains("Arranging")
-  expect pages.width_of(pages.help_lines()) <= 77
 }
 
 test "a long invoice keeps its total in sight, and a long form its refusal" {
