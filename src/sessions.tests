@@ -4,11 +4,12 @@ import big { Integer }
 import random
 import ./app { App }
 import ./edits
-import ./examples { example_app }
+import ./examples { example_app, example_book }
 import ./invoice { Invoice }
 import ./names { Name }
 import ./numbers { show_centavos, show_change }
 import ./outline { Outline, Tax }
+import ./saved
 import ./typing { bottom, delete, down, escape, left, press, right, singly_spaced, up }
 import ./workbook { State, Workbook }
 import ./worked
@@ -55,7 +56,7 @@ table Gesture   | keys: Str                         | effect: Effect {
 }
 
 // This is large enough that nothing is cut off.
-const size = (200, 200)
+const large_screen = (200, 200)
 
 // Returns each stretch of text between the screen's borders, singly spaced.
 fn stretches(screen: Str) -> List<Text> {
@@ -215,15 +216,16 @@ test "each key changes only what it should, and every screen follows" {
       before = copy app
 
       // Escape closes a form that was refused, and puts back a line that's still held.
-      screen = stretches(press(edit app, gesture.keys.replace("#", "{turn}") + escape, size))
+      screen =
+        stretches(press(edit app, gesture.keys.replace("#", "{turn}") + escape, large_screen))
       if app.book != before.book {
         changed_by.add(gesture)
         expect_effect(before, app, gesture.effect)
       }
 
       expect_invoices(app, screen)
-      states_page = stretches(press(edit app, "v", size))
-      worked_page = stretches(press(edit app, "qw", size))
+      states_page = stretches(press(edit app, "v", large_screen))
+      worked_page = stretches(press(edit app, "qw", large_screen))
       app.open_page(none)
       expect_states_page(app, states_page)
       expect_worked_page(app, worked_page)
@@ -259,21 +261,85 @@ test "wherever I am, a removing key takes only what it named, and only after a y
     _ = press(
       edit app,
       Gesture.all[rng.below(Gesture.all.size)].keys.replace("#", "{turn}") + escape,
-      size,
+      large_screen,
     )
     for key in ["X", "D", "x", delete] {
       var trial = copy app
-      screen = stretches(press(edit trial, key, size))
+      screen = stretches(press(edit trial, key, large_screen))
       expect names_in(trial.book.value) == names_in(app.book.value)
       expect screen.any(row => row.starts_with("Press y")) == (at_stake(app, key) is not none)
 
       name = at_stake(app, key) else continue
       expect screen.any(row => row.starts_with("Remove") and row.ends_with(" {name}?"))
       expect trial.book == app.book
-      _ = press(edit trial, "y", size)
+      _ = press(edit trial, "y", large_screen)
       expect names_in(trial.book.value) == names_in(app.book.value).filter(other => other != name)
       trial.undo()
       expect trial.book == app.book
     }
   }
+}
+
+// Unlike a Gesture, these may leave a form, a question or a page open, or a line held.
+const loose_keys = [
+  up,
+  down,
+  "{down}{down}{down}",
+  left,
+  right,
+  escape,
+  "\r",
+  "\t",
+  bottom,
+  "[",
+  "]",
+  "m",
+  "m{down}\r",
+  "c{down}\r",
+  "i",
+  "r",
+  "j",
+  "x",
+  "u",
+  "U",
+  "D",
+  "X",
+  "xy",
+  "Dy",
+  "Xy",
+  "w",
+  "v",
+  "?",
+  "tA\r45\r",
+  "tB\r55\ri",
+  "\r\r70\r",
+  "dCoupon\r2000\r\r\r",
+  "gBolts\r1\r2\r3\r",
+  "nOther\r\r\r\r",
+  "sAcre\r",
+  "b40\r10\ricms\r",
+  "b\r100\rPIS\r",
+  "b0\r0\r-\r",
+  "\rRenamed\r\r",
+  "a",
+]
+
+type Key = Int where 0 <= it < loose_keys.size
+type Side = Int where 0 <= it <= 120
+
+test "whatever keys are typed, the workbook can be saved, and undo goes back to the start" (
+  choices: List<Key>,
+  size: (Side, Side),
+) {
+  set_time_limit(120s)
+  var app = example_app()
+  for choice in choices.first_items(40) {
+    before = copy app.book
+    _ = press(edit app, loose_keys[choice], size)
+    expect saved.decode(saved.encode(app.book.value)) == app.book.value
+    if loose_keys[choice].size == 1 and app.notice is :refused(_) { expect app.book == before }
+  }
+
+  _ = press(edit app, "{escape}{escape}{"u".repeat(app.past.size)}")
+  expect app.book.value == example_book()
 }

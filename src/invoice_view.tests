@@ -1,0 +1,45 @@
+// How the invoice panels fit long invoices and large amounts on the screen.
+import ./app { App }
+import ./examples { screen_after }
+import ./sketch { nested, workbook_of }
+import ./typing { bottom, down, has_row, press }
+
+test "a long invoice keeps its total in sight, and a long form its refusal" {
+  var app = App.new(workbook_of(nested))
+  for part in 0..30 { _ = press(edit app, "gPart {part}\r1\r") }
+  screen = press(edit app, "")
+  expect has_row(screen, "Total 1.450,00")
+    and has_row(screen, "B 250,00")
+    and screen.contains(" more")
+
+  screen_with_form = press(edit app, "n{"\r".repeat(34)}")
+  expect screen_with_form.contains("it needs a name")
+    and has_row(screen_with_form, "│ Part 29 1,00")
+}
+
+test "a large invoice doesn't cut off the changes on an ordinary terminal" {
+  screen = screen_after("]N\r12.000.000\r900.000\r\r[{bottom}m{down}{down}")
+  expect has_row(screen, "Total 1.504,28 1.538,43 +34,15")
+  expect has_row(screen, "18.634.792,97 18.942.110,04 +307.317,07")
+}
+
+test "an amount is shown whole or not at all, and 80 columns show all that are under a billion" {
+  (digits, columns, rate) = (each(1..=16), each(60, 72, 80, 100), each("0", "11", "900"))
+  var app = App.new(workbook_of(nested))
+  screen = press(edit app, "N\r{"7".repeat(digits)}\r\r0\r{down}\r\r{rate}\r", (columns, 24))
+  pair = Pair.of(app.book.value, 0, 0)
+  rows = pair.rows()[1..] + [pair.total_row("Sample")]
+  amounts = rows.flat_map(row => copy row[1..])
+
+  // Any other number in the panels is just digits, or a rate.
+  for word in screen.lines()[1..20].join(" ").replace("│", " ").words() {
+    if word[0] is '+' | '-' | '0'..='9' and word.to_int() is none and not word.has('%') {
+      expect amounts.has(Text(word))
+    }
+  }
+
+  fits = columns >= 80 and amounts.all(amount => amount.trim_prefix("+").size <= 14)
+  for row in rows {
+    expect has_row(screen, if fits { row[1..].join(" ").trim() } else { row[2] })
+  }
+}
