@@ -1,9 +1,9 @@
 import unicode
-import ./examples { screen_after }
+import ./examples { example_app, screen_after }
 import ./outline { Outline, taxes_in }
 import ./saved
 import ./sketch { nested, outline_of, sketch_of, workbook_of }
-import ./typing { down, escape, has_row, outline_after, press }
+import ./typing { down, escape, has_row, outline_after, press, row }
 import ./workbook { State, Workbook }
 
 const own_lines: List<Text> = ["Total", "= Total", "Rounding difference"]
@@ -118,4 +118,13 @@ test "a new state starts as a copy, and then changes alone" {
   expect app.book.states[0].outline != app.book.states[1].outline
   _ = press(edit app, "Xy")
   expect app.book.value == workbook_of(nested)
+}
+
+test "a charge that's added under a tax is a move in that state, and is untaxed in the others" {
+  var app = example_app()
+  screen = press(edit app, "{row(2)}fInsurance\r10,00\r\r\r", (80, 28))
+  expect screen.contains("Added Insurance under ICMS. In the other states, it's outside every tax.")
+  expect has_row(screen, "ICMS 229,79 231,99") and has_row(screen, "Total 1.514,28 1.517,70")
+  expect has_row(press(edit app, "\t", (80, 28)), "Total 1.637,77")
+  expect app.book.states[1].previous is none
 }

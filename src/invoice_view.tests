@@ -1,8 +1,8 @@
 // How the invoice panels fit long invoices and large amounts on the screen.
 import ./app { App }
-import ./examples { screen_after }
+import ./examples { example_after, screen_after }
 import ./sketch { nested, workbook_of }
-import ./typing { bottom, down, has_row, press }
+import ./typing { bottom, down, frame_after, has_row, press, right }
 
 test "a long invoice keeps its total in sight, and a long form its refusal" {
   var app = App.new(workbook_of(nested))
@@ -42,4 +42,25 @@ test "an amount is shown whole or not at all, and 80 columns show all that are u
   for row in rows {
     expect has_row(screen, if fits { row[1..].join(" ").trim() } else { row[2] })
   }
+}
+
+// Returns the first word of each stretch of yellow text.
+fn yellow_titles(frame: tui.Frame) -> List<Text> {
+  frame.runs()
+    .flat_map(runs => runs.filter(run => run.style.color is :yellow))
+    .filter_map(run => Text(try run.text.words().first()))
+}
+
+test "large amounts push out Previous and then Change, and the rows that changed stay yellow" {
+  var app = example_after("{bottom}{right}")
+  large = frame_after(edit app, "N\r12.000.000.000\r\r\r", (60, 28))
+  expect has_row(large.text(), "R$ Now Change") and has_row(large.text(), "Total Now Change")
+  expect has_row(large.text(), "Total 17.738.359.237,86 +10,00")
+  expect not large.text().contains("Previous")
+  expect yellow_titles(large) == ["IPI", "Total", "Small", "Pallet"]
+
+  larger = frame_after(edit app, "N\r12.000.000.000.000.000\r\r\r", (60, 28))
+  expect has_row(larger.text(), "Total 17.738.359.201.773.872,01│")
+  expect has_row(larger.text(), "R$ Now│") and not larger.text().contains("Change ")
+  expect yellow_titles(larger) == ["IPI", "Total", "Small", "Pallet"]
 }

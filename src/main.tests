@@ -4,6 +4,7 @@ import system { FakeDisk, FakeEnv, FakeLog, FakeStdin, FakeStdout }
 import tasks
 import unix { FakeTerminal }
 import ./edits
+import ./examples { example_book, example_file }
 import ./outline { Tax }
 import ./sketch { outline_of, sketch_of, workbook_of }
 import ./typing { ctrl_c, top }
@@ -48,6 +49,14 @@ test "--print prints the calculations, and needs no terminal" {
   Env.arguments.push("--print")
   Terminal.attached = false
   expect main() == 0 and Stdout.out.utf8() == worked.report(book)
+}
+
+test "--print leaves alone the file that --report names" {
+  io.save("book.json", example_file)
+  io.save("r.txt", "My note")
+  Env.arguments.extend(["--print", "--report", "r.txt"])
+  expect main() == 0 and Stdout.out.utf8() == worked.report(example_book())
+  expect io.read_text("r.txt") == "My note"
 }
 
 test "--print doesn't make up a workbook" {

@@ -4,7 +4,7 @@ import ./examples { example_app, screen_after }
 import ./sketch { nested, sketch_of, workbook_of }
 import ./typing {
   bottom, click, down, escape, expect_screen, has_row, left, outline_after, press, right, row,
-  slipping_click, top, up,
+  selected_name, slipping_click, top, up,
 }
 
 test "COFINS is still selected after I cancel its move, and after I move it" {
@@ -25,11 +25,6 @@ test "undoing a move selects the row that I moved" {
 
 // Three shared bases, an empty one, and a charge with two lines.
 const crowded = "A 1 & B 2; .C 3 & D 4 & E 5; ..Goods; .F 6; .Discount; G 7 & H 8; .Goods; Freight"
-
-fn selected_name(app: App) -> Text? {
-  if app.selected_tax() is some(tax) { return Text(tax.name) }
-  app.title_of((try app.cursor).line)
-}
 
 test "whichever row I move, however and wherever, it stays selected, also after Esc or an undo" {
   set_time_limit(120s)
@@ -153,4 +148,16 @@ test "a charge that's counted again is billed once, and its extra line can be re
   expect screen.contains("Goods (again)") and has_row(screen, "Total 1.150,00 1.200,00 +50,00")
   _ = press(edit app, "x")
   expect sketch_of(app.outline()) == "A 10; .Goods; B 5; Freight; Discount"
+}
+
+test "c asks before it counts Freight again, and x takes that line away without asking" {
+  var app = example_app()
+  asked = press(edit app, "{bottom}c{down}", (80, 28))
+  expect asked.contains("Also count Freight under IPI?")
+    and has_row(asked, "Total 1.504,28 1.514,28")
+  expect press(edit app, "\r", (80, 28)).contains("Also counted Freight under IPI.")
+
+  removed = press(edit app, "x", (80, 28))
+  expect removed.contains("Removed one of the lines for Freight.") and app.question is none
+  expect has_row(removed, "Total 1.514,28 1.504,28")
 }

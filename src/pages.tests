@@ -2,7 +2,9 @@
 import ./comparison { across_states }
 import ./examples { example_app, screen_after }
 import ./sketch { workbook_of }
-import ./typing { bottom, down, escape, has_row, left, press, right, row }
+import ./typing {
+  bottom, down, escape, expect_screen, has_row, left, press, right, row, singly_spaced,
+}
 
 test "seven states scroll one at a time, beside the rows' names" {
   size = (each(80, 60), 28)
@@ -162,4 +164,34 @@ test "the states are side by side, and scroll if there are many" {
 test "the help fits an ordinary terminal's width" {
   expect screen_after("?").contains("Arranging")
   expect width_of(help_lines()) <= 77
+}
+
+test "a state with no total has no amounts in the table of all states, and doesn't order its rows" {
+  var app = example_app()
+  expect press(edit app, "{row(5)}{left}", (80, 28)).contains("No total: the discounts under PIS")
+  expect_screen(edit app, "", ["No total: the discounts under PIS exceed the", "rest of its base."])
+
+  expect rows_on(press(edit app, "v", (80, 28))).map(singly_spaced).first_items(21) == [
+    "R$ São Paulo Bahia",
+    "Goods - 1.000,00",
+    "Freight - 100,00",
+    "Discount - -50,00",
+    "IPI - 147,98",
+    "rate 10%",
+    "base 1.479,79",
+    "ICMS - 303,36",
+    "rate 20,5% incl.",
+    "base 1.479,780645…",
+    "FECP - 29,60",
+    "rate 2% incl.",
+    "base 1.479,780645…",
+    "PIS - 17,27",
+    "rate 1,65% incl.",
+    "base 1.046,831955…",
+    "COFINS - 79,56",
+    "rate 7,6% incl.",
+    "base 1.046,831955…",
+    "Total no total 1.627,77",
+    "against São Paulo",
+  ]
 }

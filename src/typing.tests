@@ -1,5 +1,6 @@
 // Helpers for tests that type keys and read the screen.
 import extra/term_ui as ui
+import extra/tui
 import ./app { App }
 import ./sketch { sketch_of, workbook_of }
 import ./view
@@ -39,11 +40,15 @@ pub fn slipping_click(at: Size) -> Text {
 
 pub fn wheel_up(at: Size, column: Size) -> Text { "{mouse(64, at, column)}M" }
 
-// Types the keys, and returns the text on the screen.
-pub fn press(edit app: App, keys: Str, size: (Int, Int) = (80, 24)) -> Text {
+pub fn frame_after(edit app: App, keys: Str, size: (Int, Int)) -> tui.Frame {
   var session = ui.Session.new(size)
   session.send_keys(keys, uses_alt: false)
-  session.render((edit provider) => with ui.View = edit provider { view.show(edit app) }).text()
+  session.render((edit provider) => with ui.View = edit provider { view.show(edit app) })
+}
+
+// Types the keys, and returns the text on the screen.
+pub fn press(edit app: App, keys: Str, size: (Int, Int) = (80, 24)) -> Text {
+  frame_after(edit app, keys, size).text()
 }
 
 // Returns the outline after these keys are typed.
@@ -51,6 +56,11 @@ pub fn outline_after(sketch: Str, keys: Str) -> Text {
   var app = App.new(workbook_of(sketch))
   _ = press(edit app, keys)
   sketch_of(app.outline())
+}
+
+pub fn selected_name(app: App) -> Text? {
+  if app.selected_tax() is some(tax) { return Text(tax.name) }
+  app.title_of((try app.cursor).line)
 }
 
 pub fn singly_spaced(text: Str) -> Text { text.words().list().join(" ") }

@@ -1,7 +1,7 @@
 // The screen as a whole, the bar of states, and the keys that have no test file of their own.
 import ./examples { example_app, example_book, screen_after }
 import ./sketch { workbook_of }
-import ./typing { down, outline_after, press, right, shift_tab }
+import ./typing { down, has_row, outline_after, press, right, row, selected_name, shift_tab }
 
 test "the screen has the outline, one invoice's lines, and every invoice's total" {
   screen = screen_after("")
@@ -58,4 +58,23 @@ test "whatever the states are called, the bar has the selected one's whole name"
     bar = press(edit app, "\t", (columns, 24)).lines()[0]
     expect bar.contains(" {app.book.states[app.state].name}")
   }
+}
+
+test "removing a charge selects the row above it, and undo selects the charge again" {
+  var app = example_app()
+  screen = press(edit app, "{row(6)}xy", (80, 28))
+  expect screen.contains("Removed Discount from every state and invoice. Press u to undo.")
+  expect has_row(screen, "Total 1.578,20") and selected_name(app) == "Goods"
+  _ = press(edit app, "u", (80, 28))
+  expect selected_name(app) == "Discount"
+}
+
+test "undo turns to the state that it changes, and redo turns back to where I pressed u" {
+  var app = example_app()
+  expect has_row(press(edit app, "{down}i\tu", (80, 28)), "Total 1.504,28")
+  expect app.state == 0 and selected_name(app) == "IPI"
+
+  redone = press(edit app, "U", (80, 28))
+  expect app.state == 1 and has_row(redone, "Total 1.627,77") and redone.contains("Redone.")
+  expect has_row(press(edit app, "\t", (80, 28)), "Total 1.504,28 1.518,47")
 }
