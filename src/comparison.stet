@@ -6,7 +6,11 @@ import ./names { is_same_name }
 import ./numbers { show_centavos, show_change, show_exact, show_rate }
 import ./outline { Outline }
 import ./steps { Item, Levy }
+import ./tables { Row, Table }
 import ./workbook { Workbook }
+
+// This heads the titles of an invoice's lines.
+pub const currency = "R$"
 
 pub type Outcome = billed(Invoice) | no_total(Problem)
 
@@ -77,32 +81,60 @@ pub fn Pair.of(book: Workbook, state: Size, sample: Size) -> Pair {
   }
 }
 
-pub fn Pair.heading(self, title: Str) -> List<Text> {
-  if @previous is none { [title, "Now"] } else { [title, "Previous", "Now", "Change"] }
+pub table Column | title: Str {
+  previous       | "Previous"
+  now            | "Now"
+  change         | "Change"
 }
 
-pub fn Pair.total_row(self, title: Str) -> List<Text> {
-  previous = @previous else return [title, @now.total_cell()]
-  [title, previous.total_cell(), @now.total_cell(), total_change(previous, @now)]
+pub fn heading(title: Str, columns: [Column]) -> Row {
+  Row { title, cells: columns.map(column => Text(column.title)) }
 }
 
-// Returns a heading, a row for each line, and the total.
-pub fn Pair.rows(self) -> List<List<Text>> {
-  var rows: List<List<Text>> = [@heading("R$")]
-  for line in compare([@now.lines(), @previous?.lines() else []]) {
-    (title, now, before) = (line.subject.title(), line.amounts[0], line.amounts[1])
-    rows.push(
-      if @previous is some(previous) {
-        has_totals = previous is :billed(_) and @now is :billed(_)
-        change = if has_totals { line_change(before, now) } else { "" }
-        [title, amount_cell(before), amount_cell(now), change]
-      } else {
-        [title, amount_cell(now)]
-      }
-    )
-  }
+// What each column says about one line of a Pair, or about its total.
+pub data PairRow { title: Text, previous: Text = "", now: Text = "", change: Text = "" }
 
-  rows + [@total_row("Total")]
+pub fn PairRow.has_changed(self) -> Bool { not @change.is_empty() }
+
+pub fn PairRow.in_columns(self, columns: [Column]) -> Row {
+  cells = columns.map(column => match column {
+    :previous => @previous
+    :now => @now
+    :change => @change
+  })
+
+  Row { title: @title, cells }
+}
+
+pub fn Pair.columns(self) -> List<Column> {
+  if @previous is none { [:now] } else { [:previous, :now, :change] }
+}
+
+pub fn Pair.total_row(self, title: Str) -> PairRow {
+  now = @now.total_cell()
+  previous = @previous else return PairRow { title, now }
+  PairRow { title, previous: previous.total_cell(), now, change: total_change(previous, @now) }
+}
+
+// Returns a row for each line, and then the total.
+pub fn Pair.rows(self) -> List<PairRow> {
+  has_totals = @previous is some(:billed(_)) and @now is :billed(_)
+  lines = compare([@now.lines(), @previous?.lines() else []]).map(line => {
+    (now, before) = (line.amounts[0], line.amounts[1])
+    PairRow {
+      title: line.subject.title(),
+      previous: amount_cell(before),
+      now: amount_cell(now),
+      change: if has_totals { line_change(before, now) } else { "" },
+    }
+  })
+
+  lines + [@total_row("Total")]
+}
+
+pub fn Pair.changes(self) -> Table {
+  columns = @columns()
+  Table { heading: heading(currency, columns), body: @rows().map(row => row.in_columns(columns)) }
 }
 
 fn Outcome.levy_of(self, tax: Str) -> Levy? {
@@ -132,29 +164,24 @@ fn Term.cell(self, levy: Levy) -> Text {
 
 // Returns one sample invoice with a column for each state, and how each total differs from that of
 // the state at `home`.
-pub fn across_states(book: Workbook, sample: Size, home: Size) -> List<List<Text>> {
+pub fn across_states(book: Workbook, sample: Size, home: Size) -> Table {
   outcomes = book.states.map(state => Outcome.of(state.outline, book.items(sample)))
-  var rows: List<List<Text>> = [row("R$", book.states.map(state => Text(state.name)))]
+  var body = List<Row>()
   for line in compare(outcomes.map(outcome => outcome.lines())) {
-    rows.push(row(line.subject.title(), line.amounts.map(amount_cell)))
+    body.push(Row { title: line.subject.title(), cells: line.amounts.map(amount_cell) })
     :tax(name) = line.subject else continue
     levies = outcomes.map(outcome => outcome.levy_of(name))
     for term in Term.all {
       cells = levies.map(levy => if levy is some(found) { term.cell(found) } else { "" })
-      if cells.any(cell => not cell.is_empty()) { rows.push(row("  {term.name}", cells)) }
+      if cells.any(cell => not cell.is_empty()) { body.push(Row { title: "  {term.name}", cells }) }
     }
   }
 
-  rows.push(row("Total", outcomes.map(outcome => outcome.total_cell())))
+  body.push(Row { title: "Total", cells: outcomes.map(outcome => outcome.total_cell()) })
   changes = outcomes.map(outcome => total_change(outcomes[home], outcome))
-  rows + [row("  against {book.states[home].name}", changes)]
-}
-
-fn row(title: Str, cells: [Text]) -> List<Text> { [Text(title)] + cells }
-
-// Lines up a table whose first column has titles, and whose others have amounts.
-pub fn aligned(rows: [List<Text>]) -> List<Text> {
-  alignments =
-    List.filled_by(rows[0].size, column => if column == 0 { unicode.Align.left } else { :right })
-  unicode.format_table(rows, alignments).lines().map(line => Text(line))
+  body.push(Row { title: "  against {book.states[home].name}", cells: changes })
+  Table {
+    heading: Row { title: currency, cells: book.states.map(state => Text(state.name)) },
+    body,
+  }
 }

@@ -5,7 +5,7 @@ const freight_outside = "ICMS 20 in; .Goods; .Discount; Freight"
 
 fn after_change(sketch: Str) -> Text {
   book = workbook_of(freight_outside).rearranged(0, outline_of(sketch))
-  aligned(Pair.of(book, 0, 0).rows()).join("\n")
+  Pair.of(book, 0, 0).changes().lines().join("\n")
 }
 
 test "moving freight shows the invoice beside the previous arrangement" {
@@ -35,13 +35,15 @@ test "nothing is compared with an invoice that has no total" {
 }
 
 test "an outline that hasn't been changed has one column" {
-  expect Pair.of(workbook_of(freight_outside), 0, 0).total_row("Total") == ["Total", "1.287,50"]
+  pair = Pair.of(workbook_of(freight_outside), 0, 0)
+  expect pair.total_row("Total").in_columns(pair.columns())
+    == Row { title: "Total", cells: ["1.287,50"] }
 }
 
 test "the same goods are compared across states" {
   other = State { name: "Bahia", outline: outline_of("ICMS 10; .Goods; .Freight; Discount") }
   book = workbook_of(freight_outside).with_state(1, other)
-  expect aligned(across_states(book, 0, 0)).join("\n") == """
+  expect across_states(book, 0, 0).lines().join("\n") == """
     R$                   São Paulo     Bahia
     Goods                 1.000,00  1.000,00
     Freight                 100,00    100,00
@@ -61,7 +63,7 @@ test "a tax has a row for each setting that some state gives it" {
   }
 
   book = workbook_of("A 20; .Goods; Freight; Discount").with_state(1, other)
-  expect aligned(across_states(book, 0, 0))[4..].join("\n") == """
+  expect across_states(book, 0, 0).lines()[4..].join("\n") == """
     A                       200,00    244,00
       rate                     20%       20%
       margin                             40%

@@ -3,7 +3,7 @@ import extra/term_ui as ui
 import extra/tui { Style }
 import ./app { App }
 import ./form
-import ./pages
+import ./tables { width_of }
 
 const min_label_width = 18
 const max_label_width = 40
@@ -19,7 +19,7 @@ pub fn show(edit app: App) {
   edit open = app.form else return
   var is_submitted = false, is_canceled = false
   wanted_width =
-    pages.width_of(open.fields.map(field => field.label)).clamp(min_label_width, max_label_width)
+    width_of(open.fields.map(field => field.label)).clamp(min_label_width, max_label_width)
   ui.dialog("form", copy open.title, width: :fixed(wanted_width + width_beside_labels), () => {
     count = open.fields.size
 

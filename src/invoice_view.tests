@@ -28,8 +28,8 @@ test "an amount is shown whole or not at all, and 80 columns show all that are u
   var app = App.new(workbook_of(nested))
   screen = press(edit app, "N\r{"7".repeat(digits)}\r\r0\r{down}\r\r{rate}\r", (columns, 24))
   pair = Pair.of(app.book.value, 0, 0)
-  rows = pair.rows()[1..] + [pair.total_row("Sample")]
-  amounts = rows.flat_map(row => copy row[1..])
+  rows = pair.rows() + [pair.total_row("Sample")]
+  amounts = rows.flat_map(row => row.in_columns(Column.all).cells)
 
   // Any other number in the panels is just digits, or a rate.
   for word in screen.lines()[1..20].join(" ").replace("│", " ").words() {
@@ -40,7 +40,8 @@ test "an amount is shown whole or not at all, and 80 columns show all that are u
 
   fits = columns >= 80 and amounts.all(amount => amount.trim_prefix("+").size <= 14)
   for row in rows {
-    expect has_row(screen, if fits { row[1..].join(" ").trim() } else { row[2] })
+    all_cells = "{row.previous} {row.now} {row.change}"
+    expect has_row(screen, if fits { all_cells.trim() } else { row.now })
   }
 }
 

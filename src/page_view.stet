@@ -3,17 +3,12 @@
 import extra/term_ui as ui
 import extra/tui { Style }
 import ./app { App }
-import ./comparison { across_states, aligned }
-import ./pages { Page, table_width, width_of }
+import ./comparison { across_states }
+import ./pages { Page }
+import ./tables { Table, width_of }
 
 // How many columns a page of text moves at each step.
 const step_width = 20
-
-// What `aligned` leaves between two columns.
-const gap = 2
-
-// The rows' names are shortened this far before a state's name is.
-const min_title_width = 6
 
 pub fn show(edit app: App, page: Page) {
   ui.panel(page.title(app), height: :fill, () => ui.with_size((columns, _) => {
@@ -47,14 +42,15 @@ fn scrolled_label(line: Str, first_column: Size) {
 
 // Shows the rows' names, and as many states as fit from the one at `first`. Returns whether there
 // are more to the right.
-fn show_states(rows: [List<Text>], first: Size, width: Int) -> Bool {
-  count = rows[0].size - 1
+fn show_states(states: Table, first: Size, width: Int) -> Bool {
+  count = states.column_count()
   var end = first + 1
-  while end < count and table_width(with_states(rows, first, end + 1)) <= width { end += 1 }
+  while end < count and states.columns(first, end + 1).layout().width() <= width { end += 1 }
 
-  shown = with_states(rows, first, end)
-  lines = aligned(if table_width(shown) <= width { shown } else { narrowed(shown, width) })
-  ui.scroll_list("page", lines.size, at => ui.label(lines[at]))
+  shown = states.columns(first, end)
+  layout = if shown.layout().width() <= width { shown.layout() } else { shown.narrow_layout(width) }
+  rows = shown.rows()
+  ui.scroll_list("page", rows.size, at => ui.label(layout.line(rows[at])))
   ui.row(style: Style { bold: true }, () => {
     if first > 0 { ui.label("← {first} more") }
     if end < count {
@@ -63,20 +59,4 @@ fn show_states(rows: [List<Text>], first: Size, width: Int) -> Bool {
   })
 
   end < count
-}
-
-fn with_states(rows: [List<Text>], first: Size, end: Size) -> List<List<Text>> {
-  rows.map(row => [row[0]] + row[first + 1..end + 1])
-}
-
-// Cuts a table of one state down to `width`: the rows' names first, then the state's, and the
-// amounts only if there's no other way.
-fn narrowed(rows: [List<Text>], width: Int) -> List<List<Text>> {
-  (room, cells) = (width - gap, rows.map(row => row[1]))
-  wanted = max(room - width_of(cells), min_title_width)
-
-  // Each column keeps room for its mark.
-  title_width = max(min(wanted, room - width_of(cells[1..])), 1)
-  cell_width = max(room - title_width, 1)
-  rows.map(row => [tui.truncate(row[0], title_width), tui.truncate(row[1], cell_width)])
 }

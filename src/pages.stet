@@ -1,12 +1,14 @@
 // The pages that are only for reading: a worked calculation, the states side by side, and help.
 import extra/tui
 import ./app { App }
-import ./comparison { Pair, aligned }
+import ./comparison { Pair }
+import ./tables { width_of }
 import ./worked { calculation }
 
 pub type Page = worked | states | help
 
-const gap = 4
+// The space between two calculations that are side by side.
+const gutter = 4
 
 const help = """
   A tax's base is everything nested under it, charges and other taxes alike.
@@ -61,8 +63,8 @@ pub fn worked_lines(app: App, width: Int) -> List<Text> {
 
   left = headed("PREVIOUS", calculation(previous, items))
   right = headed("NOW", now)
-  changes = headed("WHAT CHANGED", aligned(Pair.of(app.book.value, app.state, app.sample).rows()))
-  if width_of(left) + gap + width_of(right) > width {
+  changes = headed("WHAT CHANGED", Pair.of(app.book.value, app.state, app.sample).changes().lines())
+  if width_of(left) + gutter + width_of(right) > width {
     return right + [Text()] + left + [Text()] + changes
   }
 
@@ -71,13 +73,9 @@ pub fn worked_lines(app: App, width: Int) -> List<Text> {
 
 fn headed(title: Str, lines: [Text]) -> List<Text> { [Text(title)] + lines }
 
-pub fn width_of(lines: [Text]) -> Size { lines.map(line => tui.display_width(line)).max() else 0 }
-
-pub fn table_width(rows: [List<Text>]) -> Size { width_of(aligned(rows)) }
-
 // Steps are separated by empty lines, and each starts level with the one beside it.
 fn side_by_side(left: [Text], right: [Text]) -> List<Text> {
-  column = width_of(left) + gap
+  column = width_of(left) + gutter
   left_steps = left.split_where(line => line.is_empty()).map(step => copy step)
   right_steps = right.split_where(line => line.is_empty()).map(step => copy step)
   var lines = List<Text>()

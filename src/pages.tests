@@ -51,6 +51,8 @@ fn cells_of(line: Str) -> List<Text> {
 // Expects the table of all states to start at the state `first`, and returns how many it shows.
 fn expect_states_from(app: App, screen: Str, first: Size, width: Int) -> Size {
   whole = across_states(app.book.value, app.sample, app.state)
+    .rows()
+    .map(line => [line.title] + line.cells)
   widths = List.filled_by(whole[0].size, at => width_of(whole.map(cells => cells[at])))
   shown = rows_on(screen).map(cells_of)
   end = first + shown[0].size - 1

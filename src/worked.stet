@@ -1,10 +1,11 @@
 // The worked calculations, as lines of text that someone can follow with a calculator.
-import ./comparison { Outcome, Pair, across_states, aligned }
+import ./comparison { Outcome, Pair, across_states }
 import ./fraction { Fraction }
 import ./invoice { Invoice }
 import ./numbers { show_centavos, show_exact, show_in_full, show_rate, show_share }
 import ./outline { Line, Outline, Tax, end_of }
 import ./steps { Item, Levy, Step, amounts_of }
+import ./tables { Row, aligned }
 import ./workbook { Workbook }
 
 pub const heading = "Worked calculations, in R$"
@@ -48,9 +49,9 @@ fn indented(lines: [Text]) -> List<Text> { lines.map(line => "  {line}") }
 
 fn whole_lines(step: Step) -> List<Text> {
   names = step.items.map(item => item.name) + step.inner_levies.map(levy => levy.tax.name)
-  var rows = List<List<Text>>()
+  var rows = List<Row>()
   for at, amount in amounts_of(step.items, step.inner_levies) {
-    rows.push([names[at], show_exact(amount)])
+    rows.push(Row { title: names[at], cells: [show_exact(amount)] })
   }
 
   // Where no tax has a margin or a reduction, the whole is their base.
@@ -86,7 +87,9 @@ fn whole_formula(step: Step) -> Text {
   "{dividend} ÷ (100%{rates})"
 }
 
-fn sum_row(title: Str, sum: Fraction) -> List<Text> { ["= {title}", show_exact(sum)] }
+fn sum_row(title: Str, sum: Fraction) -> Row {
+  Row { title: "= {title}", cells: [show_exact(sum)] }
+}
 
 fn margin_factor(tax: Tax) -> Text? { " × (100% + {show_rate(try tax.margin)})" }
 
@@ -136,9 +139,12 @@ fn levy_lines(levy: Levy) -> List<Text> {
 }
 
 fn invoice_lines(invoice: Invoice) -> List<Text> {
-  var rows: List<List<Text>> =
-    invoice.lines.map(line => [line.subject.title(), show_centavos(line.centavos)])
-  rows.push(["= Total", show_centavos(invoice.total)])
+  var rows = invoice.lines.map(line => Row {
+    title: line.subject.title(),
+    cells: [show_centavos(line.centavos)],
+  })
+
+  rows.push(Row { title: "= Total", cells: [show_centavos(invoice.total)] })
   unrounded = steps.levies_of(invoice.steps).filter(levy => not levy.amount.is_whole())
   if unrounded.is_empty() { return aligned(rows) }
 
@@ -161,7 +167,7 @@ pub fn report(book: Workbook) -> Text {
   for sample, sample_name in book.samples {
     items = book.items(sample)
     if book.states.size > 1 {
-      section(edit text, "{sample_name}, in every state", aligned(across_states(book, sample, 0)))
+      section(edit text, "{sample_name}, in every state", across_states(book, sample, 0).lines())
     }
 
     for at, state in book.states {
@@ -169,7 +175,7 @@ pub fn report(book: Workbook) -> Text {
       section(edit text, title, calculation(state.outline, items))
       previous = state.previous else continue
       section(edit text, "{title}: the previous arrangement", calculation(previous, items))
-      section(edit text, "{title}: what changed", aligned(Pair.of(book, at, sample).rows()))
+      section(edit text, "{title}: what changed", Pair.of(book, at, sample).changes().lines())
     }
   }
 
