@@ -1,11 +1,12 @@
 // The state of the interface, and what the user can do to it. It knows nothing about the terminal.
 part app/selection, app/history, app/moves, app/taxes, app/form_changes, app/questions
 
+import unicode
 import ./clashes { has_no_new_tax, keeps_names_apart }
 import ./edits { Edited, Misfit, Spot, children_of, parent_of }
 import ./form { Form }
-import ./names { Name }
-import ./numbers { Money }
+import ./names { Name, is_same_name }
+import ./numbers { Money, Rate, Reduction }
 import ./outline { Line, Mark, Outline, Tax }
 import ./pages { Page }
 import ./workbook { Charge, Conflict, State, Workbook }

@@ -1,15 +1,20 @@
 // The forms in which the user types names, rates and amounts.
-import unicode { name_key }
 import ./app { App, Unfit }
 import ./clashes { keeps_names_apart }
-import ./edits
 import ./names { Name, read_name }
 import ./numbers { Money, Rate, Reduction, read_money, read_rate, show_money, show_rate }
 import ./outline { Line, Tax, spelling_in }
 import ./workbook { Charge, Kind }
 
-// What a form is about. A position just past the end of its list adds one.
-pub type Topic = new_tax | tax | base | charge(Size, Kind) | sample(Size) | state(Size)
+// What a form is about. A sample invoice or a state just past the end of its list is a new one.
+pub type Topic =
+  | new_tax
+  | tax
+  | base
+  | new_charge(Kind)
+  | charge(Size, Kind)
+  | sample(Size)
+  | state(Size)
 
 // A field that's left empty keeps its `current` value.
 pub data Field { label: Text, current: Text = "", typed: Text = "" }
@@ -49,11 +54,7 @@ pub fn new_tax() -> Form {
 
 pub fn new_charge(app: App, kind: Kind) -> Form {
   amounts = app.book.samples.map(sample => Field { label: sample, current: "0,00" })
-  Form {
-    topic: :charge(app.book.charges.size, kind),
-    title: "New {kind.name}",
-    fields: [name_field("")] + amounts,
-  }
+  Form { topic: :new_charge(kind), title: "New {kind.name}", fields: [name_field("")] + amounts }
 }
 
 // Returns the form for the selected tax or charge.
@@ -156,59 +157,14 @@ fn Form.apply(self, edit app: App) {
   claim if succeeds { keeps_names_apart((old app).book.value, app.book.value) }
 
   match @topic {
-    :new_tax => add_tax(edit app, Tax { name: @name(), rate: @rate() })
-    :tax => change_tax(edit app, @name(), @rate())
-    :base => set_base(edit app, @margin(), @reduction(), @less(app.lines()))
-    :charge(at, kind) =>
-      set_charge(edit app, at, Charge { name: @name(), kind, amounts: @amounts() })
+    :new_tax => app.add_tax(Tax { name: @name(), rate: @rate() })
+    :tax => app.change_tax(@name(), @rate())
+    :base => app.set_base(@margin(), @reduction(), @less(app.lines()))
+    :new_charge(kind) => app.add_charge(@charge(kind))
+    :charge(at, kind) => app.change_charge(at, @charge(kind))
     :sample(at) => app.set_sample(at, @name(), @amounts())
     :state(at) => app.set_state(at, @name())
   }
-}
-
-fn add_tax(edit app: App, tax: Tax) {
-  claim if succeeds { keeps_names_apart((old app).book.value, app.book.value) }
-
-  clashes.check_tax_name(app.book.value, tax.name)
-  added = edits.add_tax(app.outline(), tax, app.cursor?.line)
-  proof edits.adding_keeps_entries(app.lines(), added.outline.lines, app.cursor?.line else 0)
-  app.rearrange(added, "Added {tax.name}. Press i if it counts toward its own base.")
-}
-
-fn change_tax(edit app: App, name: Name, rate: Rate) {
-  claim if succeeds { keeps_names_apart((old app).book.value, app.book.value) }
-
-  (some(spot), some(was)) =
-    (app.cursor, app.selected_tax()) else panic("the cursor stays put while a form is open")
-  if name_key(name) != name_key(was.name) { clashes.check_tax_name(app.book.value, name) }
-  renamed = edits.rename_tax(app.outline(), was.name, name)
-  prove every key: Text {
-    if clashes.has_tax(renamed, key) {
-      key == name_key(name) or clashes.has_tax(app.outline(), key)
-    }
-  }
-
-  changed = edits.replace_tax(renamed, spot, Tax { ..was, name, rate })
-  app.rearrange(changed, "Changed {name}.")
-}
-
-fn set_base(edit app: App, margin: Rate?, reduction: Reduction?, less: Name?) {
-  claim if succeeds { keeps_names_apart((old app).book.value, app.book.value) }
-
-  was = app.selected_tax() else panic("the cursor stays put while a form is open")
-  tax = Tax { ..was, margin, reduction, less }
-  app.replace_tax(
-    tax,
-    "Changed {tax.name}: {tax.settings() else "no margin, reduction or deduction"}.",
-  )
-}
-
-fn set_charge(edit app: App, at: Size, charge: Charge) {
-  claim if succeeds { keeps_names_apart((old app).book.value, app.book.value) }
-
-  keeps_name = app.book.charges.get(at) is some(was) and name_key(charge.name) == name_key(was.name)
-  if not keeps_name { clashes.check_charge_name(app.book.value, charge.name) }
-  app.set_charge(at, charge)
 }
 
 fn Form.name(self) -> Name { read_name(@fields[0].value()) else fail Typo.no_name }
@@ -237,6 +193,8 @@ fn Form.less(self, lines: [Line]) -> Name? {
   if name == word_for_no_tax(lines) { return none }
   spelling_in(lines, name)
 }
+
+fn Form.charge(self, kind: Kind) -> Charge { Charge { name: @name(), kind, amounts: @amounts() } }
 
 fn Form.amounts(self) -> List<Money> {
   var amounts = List<Money>()

@@ -30,7 +30,7 @@ test "a form shows amounts whole, and from 80 columns, names of up to 40 columns
   // With many fields, a scrollbar takes a column.
   for more in 0..each(0, 12) {
     charge = app.book.charges[1]
-    app.set_charge(app.book.charges.size, Charge { ..charge, name: "Part {more}" })
+    app.add_charge(Charge { ..charge, name: "Part {more}" })
     app.set_sample(
       app.book.samples.size,
       "Order {more}",
