@@ -1,7 +1,7 @@
 // The outline on the screen, and what its selected row means in words.
 import extra/term_ui as ui
 import extra/tui { Run, Style }
-import ./app { App }
+import ./app { App, Pick }
 import ./edits { Spot }
 import ./numbers { show_rate }
 import ./outline { Line, Mark, Tax }
@@ -18,17 +18,22 @@ table short_mark(mark: Mark) -> Str {
 
 pub fn show(edit app: App) {
   ui.panel("Outline", width: :fill, height: :fill, () => {
-    rows = app.rows()
-    was = app.cursor_row()
-    selected = ui.list("outline", rows.size, was, row => ui.row(() => {
-      ui.styled_text(runs(app, rows[row]), wraps: false)
-
-      // The list would report a click as it does an arrow key, which goes on to the next base.
-      if app.held is not none and ui.is_clicked() { app.choose_base(rows[row]) }
-    }))
-
-    if selected != was { app.select(selected) }
+    if list_rows(app) is some(pick) { app.select(pick) }
   })
+}
+
+// Returns the row that the user has just picked, if any.
+fn list_rows(app: App) -> Pick? {
+  (rows, was) = (app.rows(), app.cursor_row())
+  var click: Pick? = none
+  selected = ui.list("outline", rows.size, was, row => ui.row(() => {
+    ui.styled_text(runs(app, rows[row]), wraps: false)
+
+    // The list reports a click as it does a step, and only a held line needs them told apart.
+    if app.held is not none and ui.is_clicked() { click = :click(row) }
+  }))
+
+  if selected == was { click } else { :step(selected) }
 }
 
 fn runs(app: App, row: Spot?) -> List<Run> {

@@ -13,28 +13,44 @@ pub fn App.rows(self) -> List<Spot?> {
 
 pub fn App.cursor_row(self) -> Size { @rows().find(@cursor) else panic("the cursor is on a row") }
 
-// A held line can only go under a base or the total, so then the other rows are skipped.
-pub fn App.select(edit self, row: Size) {
-  rows = @rows()
-  @notice = :quiet
-  if @held is none {
-    @cursor = rows[row]
-    return
+// A row that was clicked, or that a key or the wheel stepped to.
+pub type Pick = click(Size) | step(Size)
+
+// While a line is held, this selects the base that the pick stands for, if there is one.
+pub fn App.select(edit self, pick: Pick) {
+  row = match pick {
+    :click(row) | :step(row) if @held is none => row
+    :click(row) => @base_row_of(row) else return
+    :step(row) => @next_base_row(row)
   }
 
-  ahead = if row > @cursor_row() { copy rows[row..] } else { rows[..row + 1].reversed() }
-  if ahead.find_where(spot => @can_hold(spot)) is some(at) { @cursor = ahead[at] }
+  @cursor = @rows()[row]
+  @notice = :quiet
 }
 
-// Chooses the total, or the base of the tax on this row, for the held line. A charge has no base.
-pub fn App.choose_base(edit self, row: Spot?) {
-  base = row.map(spot => Spot { line: spot.line })
-  if @can_hold(base) { (@cursor, @notice) = (base, :quiet) }
-}
-
-fn App.can_hold(self, row: Spot?) -> Bool {
+// Whether a held line can go under this row, which is so for the total and a base's first tax.
+fn App.starts_base(self, row: Spot?) -> Bool {
   spot = row else return true
   spot.tax == 0 and @lines()[spot.line].entry is :taxes(_)
+}
+
+// Returns where the base of the tax on this row starts. A charge has no base.
+fn App.base_row_of(self, row: Size) -> Size? {
+  rows = @rows()
+  first = row - (rows[row]?.tax else 0)
+  if @starts_base(rows[first]) { first } else { none }
+}
+
+// Goes on from the cursor through `row` to the first base, or stays put if there's none.
+fn App.next_base_row(self, row: Size) -> Size {
+  (rows, from) = (@rows(), @cursor_row())
+  found = if row > from {
+    rows[row..].find_where(spot => @starts_base(spot)).map(at => row + at)
+  } else {
+    rows[..row + 1].find_last_where(spot => @starts_base(spot))
+  }
+
+  found else from
 }
 
 pub fn App.turn_sample(edit self, by: Int) {
