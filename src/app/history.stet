@@ -35,18 +35,24 @@ pub spec fn App.is_rearranged_from(self, earlier: App) -> Bool {
     and @can_undo_to(earlier)
 }
 
-// Every change to the workbook comes through here, so that it can be undone.
-pub fn App.commit(edit self, book: Workbook, summary: Str) {
-  claim @book.value == book and @can_undo_to(old self)
-
-  if book == @book.value { return }
+// Every change to the workbook comes through here, so that it can be undone. Returns whether there
+// was a change.
+fn App.record(edit self, book: Workbook) -> Bool {
+  if book == @book.value { return false }
   @past.push(@version())
   @undone.clear()
   @book = Frozen.of(book)
-  @notice = :done(summary)
+  true
 }
 
-pub fn App.rearrange(edit self, edited: Edited, summary: Str) {
+// Makes a change and reports it, or says nothing if the workbook is as it was.
+fn App.commit(edit self, book: Workbook, summary: Str) {
+  claim @book.value == book and @can_undo_to(old self)
+
+  if @record(book) { @notice = :done(summary) }
+}
+
+fn App.rearrange(edit self, edited: Edited, summary: Str) {
   claim if succeeds {
     @is_rearranged_from(old self) and @outline() == edited.outline
   }

@@ -1,7 +1,7 @@
 // The keys that change the selected tax.
 part of app
 
-pub fn App.replace_tax(edit self, tax: Tax, summary: Str) {
+fn App.replace_tax(edit self, tax: Tax, summary: Str) {
   @rearrange(edits.replace_tax(@outline(), @cursor else fail Unfit.needs_tax, tax), summary)
 }
 
@@ -61,11 +61,8 @@ pub fn App.match_tax(edit self) {
 
   tax = @selected_tax() else fail Unfit.needs_tax
   book = @book.with_tax_matched(@state, tax)
-  summary = match_summary(tax.name, @book.states, book.states)
-  @commit(book, summary)
-
-  // A commit says nothing if there was nothing to change.
-  @notice = :done(summary)
+  @notice = :done(match_summary(tax.name, @book.states, book.states))
+  _ = @record(book)
 }
 
 fn match_summary(name: Name, before: [State], after: [State]) -> Text {
