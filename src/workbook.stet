@@ -18,6 +18,13 @@ pub data Charge { name: Name, kind: Kind, amounts: List<Money> }
 // `previous` is the arrangement before the last change to this state's outline.
 pub data State { name: Name, outline: Outline, previous: Outline? = none }
 
+// Returns the state with a new outline, and with its old one to compare that with. It's none if the
+// outline is no different, since the state then keeps its previous arrangement.
+fn State.changed_to(self, arrangement: Outline) -> State? {
+  if arrangement == @outline { return none }
+  State { name: @name, outline: arrangement, previous: @outline }
+}
+
 pub type Workbook {
   pub readonly samples: List<Name>,
   pub readonly charges: List<Charge>,
@@ -174,9 +181,8 @@ pub fn Workbook.rearranged(self, state: Size, arrangement: Outline) -> Workbook 
   claim succeeds == lists_just(arrangement, @charges)
   claim if succeeds { is_rearranged(self, result, state, arrangement) }
 
-  was = @states[state]
-  if arrangement == was.outline { return self }
-  @with_state(state, State { ..was, outline: arrangement, previous: was.outline })
+  changed = @states[state].changed_to(arrangement) else return self
+  @with_state(state, changed)
 }
 
 // Whether the tax of `model`'s name is now like it in every state but `source`, and each state that
@@ -221,9 +227,7 @@ pub fn Workbook.with_tax_matched(self, source: Size, model: Tax) -> Workbook {
       fail Conflict.in_state(was.name, reason)
     }
 
-    if matched != was.outline {
-      states[at] = State { ..was, outline: matched, previous: was.outline }
-    }
+    if was.changed_to(matched) is some(changed) { states[at] = changed }
   }
 
   Workbook.of(@samples, @charges, states)

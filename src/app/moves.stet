@@ -57,17 +57,11 @@ pub fn App.preview(self, held: Held) -> (Workbook, Notice) {
 
   verb = if held.is_repeat { "Also count" } else { "Move" }
   question = "{verb} {@title_of(held.spot.line)} {@place_of(@cursor?.line)}?"
-  was = @book.states[@state]
-  (
-    @book.with_state(@state, State {
-      ..was,
-      outline: @placed(held).outline,
-      previous: was.outline,
-    }),
-    Notice.done(question),
-  ) catch reason {
-    (@book.value, Notice.refused("Not here: {reason}."))
+  book = @book.rearranged(@state, @placed(held).outline) catch reason {
+    return (@book.value, Notice.refused("Not here: {reason}."))
   }
+
+  (book, Notice.done(question))
 }
 
 pub fn App.put_down(edit self) {
