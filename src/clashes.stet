@@ -2,13 +2,14 @@
 // itself. This is a rule of the forms and not of a Workbook, since a file that breaks it still
 // opens.
 import unicode { name_key }
+import ./invoice { OwnLine }
 import ./names { Name }
 import ./outline { Outline }
 import ./workbook { Workbook }
 
 // What already has a name.
 pub type Clash =
-  | own_line(Text)
+  | own_line(OwnLine)
   | charge(Name)
   | tax(name: Name, state: Name)
   | previous_tax(name: Name, state: Name)
@@ -16,7 +17,7 @@ pub type Clash =
 pub Clash is Shown {
   fn text(self) -> Text {
     match self {
-      :own_line(name) => "\"{name}\" is one of an invoice's own lines"
+      :own_line(line) => "\"{line.title}\" is one of an invoice's own lines"
       :charge(name) => "{name} is a charge"
       :tax(name, state) => "{name} is a tax in {state}"
       :previous_tax(name, state) => "{name} is a tax in {state}'s previous arrangement"
@@ -24,7 +25,8 @@ pub Clash is Shown {
   }
 }
 
-// Here and below, `key` is a name's `name_key`, which is in lower case.
+// Here and below, `key` is a name's `name_key`, which is in lower case. These are spelled apart
+// from OwnLine's titles on purpose, so that the claims check those.
 pub spec fn is_reserved(key: Str) -> Bool {
   key == "total" or key == "= total" or key == "rounding difference"
 }
@@ -81,7 +83,7 @@ pub fn check_charge_name(book: Workbook, name: Name) {
   }
 
   key = name_key(name)
-  if own_line(key) is some(title) { fail Clash.own_line(title) }
+  if own_line(key) is some(line) { fail Clash.own_line(line) }
   for state in book.states {
     if find_tax(state.outline, key) is some(tax) { fail Clash.tax(tax, state.name) }
   }
@@ -100,18 +102,15 @@ pub fn check_tax_name(book: Workbook, name: Name) {
   claim if fails Clash.charge(_) { is_charge(book, wanted) }
 
   key = name_key(name)
-  if own_line(key) is some(title) { fail Clash.own_line(title) }
+  if own_line(key) is some(line) { fail Clash.own_line(line) }
   for charge in book.charges {
     if name_key(charge.name) == key { fail Clash.charge(charge.name) }
   }
 }
 
-table own_line(key: Str) -> Str? {
-  "total"               => "Total"
-  "= total"             => "= Total"
-  "rounding difference" => "Rounding difference"
-  else                  => none
-}
+const own_keys: List<Text> = OwnLine.all.map(line => name_key(line.title))
+
+fn own_line(key: Str) -> OwnLine? { OwnLine.all[try own_keys.find_where(own => own == key)] }
 
 fn find_tax(arrangement: Outline, key: Str) -> Name? {
   claim (result is not none) == has_tax(arrangement, key)

@@ -1,7 +1,7 @@
 // Tables that set one sample invoice beside itself under other outlines.
 import big { Integer }
 import unicode
-import ./invoice { Billed, Invoice, Problem, Subject }
+import ./invoice { Billed, Invoice, OwnLine, Problem, Subject }
 import ./names { is_same_name }
 import ./numbers { show_centavos, show_change, show_exact, show_rate }
 import ./outline { Outline }
@@ -129,7 +129,7 @@ pub fn Pair.rows(self) -> List<PairRow> {
     }
   })
 
-  lines + [@total_row("Total")]
+  lines + [@total_row(OwnLine.total.title)]
 }
 
 pub fn Pair.changes(self) -> Table {
@@ -177,7 +177,11 @@ pub fn across_states(book: Workbook, sample: Size, home: Size) -> Table {
     }
   }
 
-  body.push(Row { title: "Total", cells: outcomes.map(outcome => outcome.total_cell()) })
+  body.push(Row {
+    title: OwnLine.total.title,
+    cells: outcomes.map(outcome => outcome.total_cell()),
+  })
+
   changes = outcomes.map(outcome => total_change(outcomes[home], outcome))
   body.push(Row { title: "  against {book.states[home].name}", cells: changes })
   Table {

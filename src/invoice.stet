@@ -7,6 +7,13 @@ import ./steps {
   Item, Levy, Step, amounts_of, covers_discounts, has_no_refund, levies_of, steps_for,
 }
 
+// The lines that an invoice adds to its charges and taxes. No form gives their titles to another.
+pub table OwnLine | title: Str {
+  total           | "Total"
+  worked_total    | "= Total"
+  difference      | "Rounding difference"
+}
+
 pub type Subject =
   | charge(Name)
   | tax(Name)
@@ -16,7 +23,7 @@ pub type Subject =
 pub fn Subject.title(self) -> Str {
   match self {
     :charge(name) | :tax(name) => name
-    :difference => "Rounding difference"
+    :difference => OwnLine.difference.title
   }
 }
 

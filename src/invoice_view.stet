@@ -2,6 +2,7 @@
 import extra/term_ui as ui
 import extra/tui { Style }
 import ./comparison { Column, Pair, PairRow, currency, heading }
+import ./invoice { OwnLine }
 import ./tables { Layout, Row, min_title_width }
 import ./workbook { Workbook }
 
@@ -34,7 +35,7 @@ pub fn show(book: Workbook, state: Size, sample: Size, screen_width: Size, heigh
   }
 
   first = (sample - count / 2).clamp(0, book.samples.size - count)
-  var totals = Listing { title: "Total", rows: [] }
+  var totals = Listing { title: OwnLine.total.title, rows: [] }
   for at in first..first + count {
     totals.rows.push(Pair.of(book, state, at).total_row(book.samples[at]))
   }

@@ -1,7 +1,7 @@
 // The worked calculations, as lines of text that someone can follow with a calculator.
 import ./comparison { Outcome, Pair, across_states }
 import ./fraction { Fraction }
-import ./invoice { Invoice }
+import ./invoice { Invoice, OwnLine }
 import ./numbers { show_centavos, show_exact, show_in_full, show_rate, show_share }
 import ./outline { Line, Outline, Tax, end_of }
 import ./steps { Item, Levy, Step, amounts_of }
@@ -144,15 +144,16 @@ fn invoice_lines(invoice: Invoice) -> List<Text> {
     cells: [show_centavos(line.centavos)],
   })
 
-  rows.push(Row { title: "= Total", cells: [show_centavos(invoice.total)] })
+  rows.push(Row { title: OwnLine.worked_total.title, cells: [show_centavos(invoice.total)] })
   unrounded = steps.levies_of(invoice.steps).filter(levy => not levy.amount.is_whole())
   if unrounded.is_empty() { return aligned(rows) }
 
   names = unrounded.map(levy => Text(levy.tax.name)).join(", ")
+  total = OwnLine.total.title
   aligned(rows) + [
     "Shown to the nearest centavo, but added unrounded: {names}.",
-    "Total = {show_in_full(invoice.exact_total)}",
-    "      ≈ {show_centavos(invoice.total)}, rounded half up",
+    "{total} = {show_in_full(invoice.exact_total)}",
+    "{" ".repeat(total.char_count())} ≈ {show_centavos(invoice.total)}, rounded half up",
   ]
 }
 
