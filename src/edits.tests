@@ -22,9 +22,9 @@ test "a tax moves with its base, but not into it" {
 
 test "an edit that brings self-inclusive rates to 100% is refused" {
   before = outline_of("A 60 in; .Goods; B 40 in; .Freight")
-  expect move(before, 2, 0) fails :reaches_whole(_)
-  expect add_charge(before, "Goods", 2) fails :reaches_whole(_)
-  expect join(outline_of("A 60 in; .B 40 in"), 0) fails :reaches_whole(_)
+  expect move(before, 2, 0) fails :reaches_100_percent(_)
+  expect add_charge(before, "Goods", 2) fails :reaches_100_percent(_)
+  expect join(outline_of("A 60 in; .B 40 in"), 0) fails :reaches_100_percent(_)
 }
 
 test "a charge can be added to a second base" {
@@ -101,7 +101,7 @@ test "matching leaves alone a tax that agrees, any other tax, and a charge of th
 }
 
 test "a match is refused if it would break one of the outline's rules" {
-  expect after_matching("A 1; .B 40 in; ..Goods", "A 60 in") fails :reaches_whole(_)
+  expect after_matching("A 1; .B 40 in; ..Goods", "A 60 in") fails :reaches_100_percent(_)
   expect after_matching(
     each("A 1", "A 1 & B 1", "B 1; .A 1", "A 1; .B"),
     "A 1 <B; .B 1",

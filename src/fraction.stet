@@ -13,13 +13,13 @@ pub spec fn Fraction.equals(self, top: Int, bottom: Int) -> Bool {
   @top() * bottom == top * @bottom()
 }
 
-pub fn Fraction.whole(n: Integer) -> Fraction {
+pub fn Fraction.from_integer(n: Integer) -> Fraction {
   claim result.top() == n.value() and result.bottom() == 1
 
   Fraction { numerator: n, denominator: Integer.from_int(1) }
 }
 
-pub fn Fraction.zero() -> Fraction { Fraction.whole(Integer.from_int(0)) }
+pub fn Fraction.zero() -> Fraction { Fraction.from_integer(Integer.from_int(0)) }
 
 // Every fraction is kept in lowest terms, so that `==` compares values.
 fn reduced(top: Integer, bottom: Integer) -> Fraction {
@@ -118,13 +118,13 @@ pub fn Fraction.is_negative(self) -> Bool {
   @numerator.compare(Integer.from_int(0)) < 0
 }
 
-pub fn Fraction.is_whole(self) -> Bool { @denominator == Integer.from_int(1) }
+pub fn Fraction.is_integer(self) -> Bool { @denominator == Integer.from_int(1) }
 
-// Returns a whole number next to this one, as `rounding` says.
+// Returns an integer next to this one, as `rounding` says.
 pub fn Fraction.rounded(self, rounding: Round) -> Integer {
   claim big.is_rounded_quotient(result.value(), @top(), @bottom(), rounding)
 
-  // Rounding never moves a number by a whole unit, so it leaves a whole number alone.
+  // Rounding never moves a number by as much as 1, so it leaves an integer alone.
   claim (result.value() * @bottom() - @top()).abs() < @bottom()
 
   @numerator.div_rounded(@denominator, rounding) else panic("a denominator isn't zero")

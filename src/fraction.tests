@@ -2,12 +2,12 @@ type Small = Int where -1000 <= it <= 1000
 type Positive = Int where 1 <= it <= 1000
 
 fn over(top: Int, bottom: Int) -> Fraction {
-  Fraction.whole(Integer.from_int(top)).scaled(1, bottom)
+  Fraction.from_integer(Integer.from_int(top)).scaled(1, bottom)
 }
 
 test "three thirds are exactly one" {
   expect sum([over(1, 3), over(1, 3), over(1, 3)]) == over(1, 1)
-  expect over(3, 3).is_whole() and not over(1, 3).is_whole()
+  expect over(3, 3).is_integer() and not over(1, 3).is_integer()
 }
 
 test "equal values are equal fractions" (top: Small, bottom: Positive, factor: Positive) {

@@ -98,7 +98,7 @@ test "a difference is at most half a centavo for each unrounded tax and the tota
 ) {
   // Few drawn outlines have enough unrounded taxes for a difference, so some get three more.
   more = sketch.lines_of(each("", "A 1,65 exact & B 7,6 exact & C 0,37 exact; .Goods; .Freight"))
-  arrangement = Outline.of(lines_from(drawn.first_items(20)) + more) catch :reaches_whole(_) {
+  arrangement = Outline.of(lines_from(drawn.first_items(20)) + more) catch :reaches_100_percent(_) {
     return
   }
 

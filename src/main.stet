@@ -31,10 +31,10 @@ const save_interval = 250ms
 // How often the file is read, to see that what was saved is still in it.
 const check_interval = 1s
 
-// `save_problem` is why the last save failed, if it did.
-type State { app: App, file: Store, printer: Printer, save_problem: Text? = none }
+// All that one run on the screen keeps. `save_problem` is why the last save failed, if it did.
+type Session { app: App, file: Store, printer: Printer, save_problem: Text? = none }
 
-spec fn State.is_saved(self) -> Bool {
+spec fn Session.is_saved(self) -> Bool {
   @file.saved_book == @app.book and @file.last_save is not :gone
 }
 
@@ -51,42 +51,42 @@ fn print_report(file: Store) {
   }
 }
 
-fn save_changes(path: Path, edit state: State) {
-  claim state.app.book == old state.app.book
-  claim state.is_saved() or state.save_problem is not none
+fn save_changes(path: Path, edit session: Session) {
+  claim session.app.book == old session.app.book
+  claim session.is_saved() or session.save_problem is not none
 
-  state.save_problem = none
-  if not state.file.is_behind(state.app.book.value) { return }
-  state.file.save(path, state.app.book) catch failure { state.save_problem = failure.message }
+  session.save_problem = none
+  if not session.file.is_behind(session.app.book.value) { return }
+  session.file.save(path, session.app.book) catch failure { session.save_problem = failure.message }
 }
 
-fn save_now(path: Path, edit state: State) {
-  state.file.check_last_save(path)
-  save_changes(path, edit state)
+fn save_now(path: Path, edit session: Session) {
+  session.file.check_last_save(path)
+  save_changes(path, edit session)
 }
 
 // Work goes on after a save has failed. The warning stays up, and the save is tried again.
-fn autosave(path: Path, edit state: State) {
-  if state.file.last_save is :in_file and ui.every("check", check_interval) {
-    state.file.check_last_save(path)
+fn autosave(path: Path, edit session: Session) {
+  if session.file.last_save is :in_file and ui.every("check", check_interval) {
+    session.file.check_last_save(path)
   }
 
-  if state.file.is_behind(state.app.book.value) and ui.every("save", save_interval) {
-    save_changes(path, edit state)
+  if session.file.is_behind(session.app.book.value) and ui.every("save", save_interval) {
+    save_changes(path, edit session)
   }
 
-  if state.save_problem is some(problem) { view.show_save_problem(problem) }
+  if session.save_problem is some(problem) { view.show_save_problem(problem) }
 }
 
-fn print_if_requested(path: Path, report: Path, edit state: State) {
-  request = state.app.report_request.take() else return
+fn print_if_requested(path: Path, report: Path, edit session: Session) {
+  request = session.app.report_request.take() else return
 
   // Printing can take minutes, and the timers that save don't run meanwhile.
-  save_now(path, edit state)
+  save_now(path, edit session)
 
-  edit app = state.app
+  edit app = session.app
   app.notice = :done("Printed every worked calculation to {report.display()}.")
-  state.printer.print(report, app.book.value, may_replace: request is :agreed) catch e {
+  session.printer.print(report, app.book.value, may_replace: request is :agreed) catch e {
     match e {
       store.OtherReport(_) => app.ask(:replace_report(report.display()))
       Failure(failure) => app.notice = :refused("Not printed: {failure.message}.")
@@ -95,34 +95,34 @@ fn print_if_requested(path: Path, report: Path, edit state: State) {
 }
 
 // Takes over the terminal, runs the view until it ends, and then puts the terminal back.
-fn run_on_screen(path: Path, report: Path, edit state: State) -> ui.Ending {
+fn run_on_screen(path: Path, report: Path, edit session: Session) -> ui.Ending {
   // However it ends, the work has been saved, or else it's printed and the program fails.
-  claim state.is_saved() or (fails and print_unsaved(state.app.book.value) called)
+  claim session.is_saved() or (fails and print_unsaved(session.app.book.value) called)
 
   (ending, received) = terminal.full_screen(time_to_stop, screen => with ScreenIo = screen.io() {
-    ui.run(edit state, (edit draft, edit provider) => with ui.View = edit provider {
+    ui.run(edit session, (edit draft, edit provider) => with ui.View = edit provider {
       view.show(edit draft.app)
       print_if_requested(path, report, edit draft)
       autosave(path, edit draft)
     })
   }) catch e {
-    save_or_print(path, edit state)
+    save_or_print(path, edit session)
     fail Failure { message: "can't use the terminal: {e}" }
   }
 
   // If a signal stopped the program, it exits by that signal once main has returned.
   if received is some(signal) { Signals.exit_with_signal(signal) }
-  save_or_print(path, edit state)
+  save_or_print(path, edit session)
   ending
 }
 
 fn print_unsaved(book: Workbook) { Console.print(saved.encode(book)) }
 
 // This is the last chance to keep the user's work, however the program is ending.
-fn save_or_print(path: Path, edit state: State) {
-  save_now(path, edit state)
-  problem = state.save_problem else return
-  print_unsaved(state.app.book.value)
+fn save_or_print(path: Path, edit session: Session) {
+  save_now(path, edit session)
+  problem = session.save_problem else return
+  print_unsaved(session.app.book.value)
   fail Failure { message: "can't save the workbook, so it's printed above: {problem}" }
 }
 
@@ -134,9 +134,9 @@ fn run(options: Options) -> u8 {
     return 0
   }
 
-  var state = State { app: App.new(file.saved_book.value), file, printer: Printer.new() }
+  var session = Session { app: App.new(file.saved_book.value), file, printer: Printer.new() }
   report: Path = options.report?.path() else "worked-calculations.txt"
-  match run_on_screen(path, report, edit state) {
+  match run_on_screen(path, report, edit session) {
     :quit => 0
     :interrupted => 130  // as a shell reports Ctrl-C
   }

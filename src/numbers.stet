@@ -10,15 +10,15 @@ pub type Rate = Percent where it >= 0
 pub type Reduction = Percent where 0 <= it <= 100
 
 // 100%, in a Rate's units.
-pub const whole_rate = 100_000_000
+pub const full_rate = 100_000_000
 
 // A share is the product of three percentages, each in a Rate's units. This is a share of 100%.
-pub spec fn whole_share() -> Int { whole_rate * whole_rate * whole_rate }
+pub spec fn full_share_units() -> Int { full_rate * full_rate * full_rate }
 
 pub fn full_share() -> Integer {
-  claim result.value() == whole_share()
+  claim result.value() == full_share_units()
 
-  Integer.from_int(whole_rate * whole_rate).mul_int(whole_rate)
+  Integer.from_int(full_rate * full_rate).mul_int(full_rate)
 }
 
 // How many places a share has, as a percentage.
@@ -29,10 +29,10 @@ const exact_places = 6
 
 // Reads 1234,56 or 1.234,56 or 1234.56. No amount has three places, so 1.234 has a thousands mark.
 pub fn read_money(typed: Str) -> Money? {
-  (whole, centavos) = typed.trim().cut(',')
-  digits = whole.replace(".", "")
-  is_grouped = not whole.starts_with("0") and grouped(digits) == whole
-  reais = if is_grouped { digits } else { whole }
+  (integer_part, centavos) = typed.trim().cut(',')
+  digits = integer_part.replace(".", "")
+  is_grouped = not integer_part.starts_with("0") and grouped(digits) == integer_part
+  reais = if is_grouped { digits } else { integer_part }
   plain = if centavos is some(places) { "{reais}.{places}" } else { reais }
   if plain.cut('.').1 is some(places) and places.size > 2 { return none }
   if not is_plain_number(plain) { return none }
@@ -85,7 +85,7 @@ pub fn show_share(share: Integer) -> Text {
 pub fn show_exact(centavos: Fraction) -> Text {
   units = centavos.scaled(10.pow(exact_places - 2), 1)
   var shown = with_places(units.rounded(:down), exact_places)
-  if not units.is_whole() { return "{shown}…" }
+  if not units.is_integer() { return "{shown}…" }
 
   for _ in 2..exact_places {
     if shown.ends_with("0") { _ = shown.pop() }

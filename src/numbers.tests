@@ -1,5 +1,5 @@
 fn centavos(top: Int, bottom: Int) -> Fraction {
-  Fraction.whole(Integer.from_int(top)).scaled(1, bottom)
+  Fraction.from_integer(Integer.from_int(top)).scaled(1, bottom)
 }
 
 test "an amount can be typed with a comma or a point" {
@@ -25,14 +25,13 @@ test "an amount reads back as it's shown" (amount: Money) {
 test "a rate reads back as it's shown" (rate: Rate) { expect read_rate(show_rate(rate)) == rate }
 
 test "a share is shown like a rate, with all of its places" (rate: Rate) {
-  expect show_share(Integer.from_int(rate.units).mul_int(whole_rate * whole_rate))
-    == show_rate(rate)
+  expect show_share(Integer.from_int(rate.units).mul_int(full_rate * full_rate)) == show_rate(rate)
   expect show_share(full_share().sub_int(1)) == "99,9999999999999999999999%"
 }
 
 test "a rate is a percentage, which is never rounded to fit" {
   expect read_rate(each("7,6", "7.6", "7,60 %")) == 7.6
-  expect read_rate("100")?.units == whole_rate
+  expect read_rate("100")?.units == full_rate
   expect read_rate(each("", "%", "-1", "1e1", "0,1234567", "high")) is none
   expect show_rate(100) == "100%" and show_rate(1.65) == "1,65%" and show_rate(0) == "0%"
 }

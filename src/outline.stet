@@ -1,7 +1,8 @@
-// An outline of charges and taxes. A tax's base is everything that's nested under it.
+// An outline of charges and taxes. A tax starts from a whole, which is what's nested under it and
+// the self-inclusive taxes on its line. Its base is that whole, after any margin and reduction.
 import big { Integer }
 import ./names { Name, are_distinct, first_repeat, is_same_name }
-import ./numbers { Rate, Reduction, full_share, show_rate, show_share, whole_rate, whole_share }
+import ./numbers { Rate, Reduction, full_share, show_rate, show_share, full_rate, full_share_units }
 
 // Whether a tax is a marked step, at which its amount is rounded to a centavo.
 pub table Mark | rounding: Round? | title: Str {
@@ -38,7 +39,7 @@ pub fn Tax.settings(self) -> Text? {
 
 // (100% + margin) × (100% - reduction), each in a Rate's units.
 pub spec fn Tax.base_units(self) -> Int {
-  (whole_rate + (@margin?.units else 0)) * (whole_rate - (@reduction?.units else 0))
+  (full_rate + (@margin?.units else 0)) * (full_rate - (@reduction?.units else 0))
 }
 
 pub spec fn Tax.share_units(self) -> Int { @rate.units * @base_units() }
@@ -47,9 +48,9 @@ pub spec fn Tax.share_units(self) -> Int { @rate.units * @base_units() }
 pub fn Tax.share(self) -> Integer {
   claim result.value() == @share_units()
 
-  Integer.from_int(whole_rate)
+  Integer.from_int(full_rate)
     .add_int(@margin?.units else 0)
-    .mul_int(whole_rate - (@reduction?.units else 0))
+    .mul_int(full_rate - (@reduction?.units else 0))
     .mul_int(@rate.units)
 }
 
@@ -63,7 +64,7 @@ pub type Entry = charge(Name) | taxes(Taxes)
 pub data Line { depth: Size, entry: Entry }
 
 pub type Refusal =
-  | reaches_whole(List<Tax>)
+  | reaches_100_percent(List<Tax>)
   | repeated_tax(Name)
   | under_no_tax
   | deducts_outside(tax: Name, deducted: Name)
@@ -72,7 +73,7 @@ pub type Refusal =
 pub Refusal is Shown {
   fn text(self) -> Text {
     match self {
-      :reaches_whole(taxes) => {
+      :reaches_100_percent(taxes) => {
         rates = taxes.map(tax => "{tax.name} {show_share(tax.share())}").join(" + ")
         "self-inclusive rates must stay under 100% of the amount, and {rates} wouldn't"
       }
@@ -94,12 +95,12 @@ pub type Outline { pub readonly lines: List<Line> }
   claim are_distinct(deducted_names(@lines)) and deducts_only_nested(@lines)
 
   // Every base leaves something for what's nested under it.
-  claim every line in @lines { inclusive_units(line.taxes()) < whole_share() }
+  claim every line in @lines { inclusive_units(line.taxes()) < full_share_units() }
 
   // So do all the bases that one charge is in, taken together.
   claim every line in @lines {
     if line.entry is :charge(name) {
-      inclusive_units_over(@lines, name, @lines.size) < whole_share()
+      inclusive_units_over(@lines, name, @lines.size) < full_share_units()
     }
   }
 
@@ -130,11 +131,11 @@ pub spec fn deducts_only_nested(lines: [Line]) -> Bool {
 }
 
 // Whether self-inclusive rates reach 100% on one base, or over one charge.
-pub spec fn reaches_whole(lines: [Line]) -> Bool {
+pub spec fn reaches_100_percent(lines: [Line]) -> Bool {
   any line in lines {
-    inclusive_units(line.taxes()) >= whole_share()
+    inclusive_units(line.taxes()) >= full_share_units()
       or (line.entry is :charge(name)
-        and inclusive_units_over(lines, name, lines.size) >= whole_share())
+        and inclusive_units_over(lines, name, lines.size) >= full_share_units())
   }
 }
 
@@ -188,14 +189,14 @@ pub fn Outline.of(take lines: List<Line>) -> Outline {
       and are_distinct(tax_names(old lines))
       and deducts_only_nested(old lines)
       and are_distinct(deducted_names(old lines))
-      and not reaches_whole(old lines))
+      and not reaches_100_percent(old lines))
 
   // The reason that's given is a true one.
   claim if fails Refusal.under_no_tax { not is_well_nested(old lines) }
   claim if fails Refusal.repeated_tax(_) { not are_distinct(tax_names(old lines)) }
   claim if fails Refusal.deducts_outside(_, _) { not deducts_only_nested(old lines) }
   claim if fails Refusal.deducted_twice(_, _) { not are_distinct(deducted_names(old lines)) }
-  claim if fails Refusal.reaches_whole(_) { reaches_whole(old lines) }
+  claim if fails Refusal.reaches_100_percent(_) { reaches_100_percent(old lines) }
 
   var max_depth = 0
   for at, line in lines {
@@ -235,14 +236,14 @@ fn check_deductions(lines: [Line]) {
 }
 
 fn check_rates(lines: [Line]) {
-  claim fails == reaches_whole(lines)
-  claim succeeds or fails Refusal.reaches_whole(_)
+  claim fails == reaches_100_percent(lines)
+  claim succeeds or fails Refusal.reaches_100_percent(_)
 
   for line in lines { _ = inclusive_rate(line.taxes()) }
   charges = charges_in(lines)
   for at, name in charges {
     invariant every done in charges[..at] {
-      inclusive_units_over(lines, done, lines.size) < whole_share()
+      inclusive_units_over(lines, done, lines.size) < full_share_units()
     }
 
     _ = inclusive_rate(taxes_over(lines, name))
@@ -251,9 +252,9 @@ fn check_rates(lines: [Line]) {
 
 // Adds up the self-inclusive rates, as shares, and refuses them if they reach 100%.
 pub fn inclusive_rate(taxes: [Tax]) -> Integer {
-  claim fails == (inclusive_units(taxes) >= whole_share())
+  claim fails == (inclusive_units(taxes) >= full_share_units())
   claim if succeeds {
-    result.value() == inclusive_units(taxes) and 0 <= result.value() < whole_share()
+    result.value() == inclusive_units(taxes) and 0 <= result.value() < full_share_units()
   }
 
   var total = Integer.from_int(0)
@@ -262,7 +263,7 @@ pub fn inclusive_rate(taxes: [Tax]) -> Integer {
   }
 
   if total.compare(full_share()) >= 0 {
-    fail Refusal.reaches_whole(taxes.filter(tax => tax.is_self_inclusive))
+    fail Refusal.reaches_100_percent(taxes.filter(tax => tax.is_self_inclusive))
   }
 
   total
@@ -285,7 +286,7 @@ pub fn nested_under(lines: [Line], at: Size) -> [Line] {
   lines[at + 1..end_of(lines, at)]
 }
 
-pub fn has_in_base(lines: [Line], at: Size, charge: Str) -> Bool {
+pub fn has_charge_under(lines: [Line], at: Size, charge: Str) -> Bool {
   require at < lines.size
   claim result == holds_charge(lines, at, charge)
 
@@ -340,7 +341,7 @@ pub fn taxes_over(lines: [Line], charge: Str) -> List<Tax> {
 
   var over = List<Tax>()
   for at, line in lines {
-    if has_in_base(lines, at, charge) { over.extend(line.taxes()) }
+    if has_charge_under(lines, at, charge) { over.extend(line.taxes()) }
   }
 
   over

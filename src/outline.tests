@@ -21,7 +21,7 @@ test "self-inclusive rates that together reach the whole amount are refused" {
       "A 40 in +50; .B 80 in -50; ..Goods",
       "A 9223372036854,775807 in +9223372036854,775807",
     )
-  ) fails :reaches_whole(_)
+  ) fails :reaches_100_percent(_)
 }
 
 test "other rates are accepted, however near or high" {
@@ -40,7 +40,7 @@ test "other rates are accepted, however near or high" {
 
 test "nested rates count together once a charge is under them all" {
   expect outline_of("A 60 in; .Goods; .B 40 in") succeeds
-  expect outline_of("A 60 in; .Goods; .B 40 in; ..Freight") fails :reaches_whole(_)
+  expect outline_of("A 60 in; .Goods; .B 40 in; ..Freight") fails :reaches_100_percent(_)
 }
 
 test "a refusal names the rates that are to blame" {

@@ -30,11 +30,11 @@ test "seven states scroll one at a time, beside the rows' names" {
 
 test "a narrow worked page marks the amounts that it cuts at the left" {
   var app = example_app()
-  whole = press(edit app, "{bottom}m{down}{down}\r]w", (60, 28))
-  expect has_row(whole, "Goods 48.250,90") and has_row(whole, "Discount -2.412,55")
+  uncut = press(edit app, "{bottom}m{down}{down}\r]w", (60, 28))
+  expect has_row(uncut, "Goods 48.250,90") and has_row(uncut, "Discount -2.412,55")
 
   // This page fits in 60 columns, so it only scrolls once a name is longer.
-  expect press(edit app, right, (60, 28)) == whole
+  expect press(edit app, right, (60, 28)) == uncut
   cut = press(edit app, "q{row(1)}\rImposto sobre Produtos Industrializados\r\rw{right}", (60, 28))
   expect cut.contains("│…66… (exactly 11612382/3025)")
 }
@@ -50,10 +50,10 @@ fn cells_of(line: Str) -> List<Text> {
 
 // Expects the table of all states to start at the state `first`, and returns how many it shows.
 fn expect_states_from(app: App, screen: Str, first: Size, width: Int) -> Size {
-  whole = across_states(app.book.value, app.sample, app.state)
+  uncut = across_states(app.book.value, app.sample, app.state)
     .rows()
     .map(line => [line.title] + line.cells)
-  widths = List.filled_by(whole[0].size, at => width_of(whole.map(cells => cells[at])))
+  widths = List.filled_by(uncut[0].size, at => width_of(uncut.map(cells => cells[at])))
   shown = rows_on(screen).map(cells_of)
   end = first + shown[0].size - 1
   needed = widths[0] + widths[first + 1..end + 1].sum(column => column + 2)
@@ -62,7 +62,7 @@ fn expect_states_from(app: App, screen: Str, first: Size, width: Int) -> Size {
   expect screen.contains("← {first} more") == (first > 0)
   expect screen.contains("{app.book.states.size - end} more →") == (end < app.book.states.size)
 
-  for at, cells in whole {
+  for at, cells in uncut {
     expected =
       ([Text(cells[0].trim())] + cells[first + 1..end + 1]).filter(cell => not cell.is_empty())
     expect shown[at].size == expected.size
@@ -73,7 +73,7 @@ fn expect_states_from(app: App, screen: Str, first: Size, width: Int) -> Size {
         and expected[column].starts_with(start)
 
       // The rows' names give way first, and an amount only if it would leave them no room at all.
-      expect column == 0 or shown[whole.size - 1][0].ends_with("…")
+      expect column == 0 or shown[uncut.size - 1][0].ends_with("…")
       expect column == 0 or at == 0 or tui.display_width(expected[column]) + 3 > width
     }
   }
@@ -84,12 +84,12 @@ fn expect_states_from(app: App, screen: Str, first: Size, width: Int) -> Size {
 fn expect_cuts_marked(lines: [Text], screen: Str) {
   rows = rows_on(screen)
   for at, line in lines {
-    (whole, shown) = (line.trim(), rows[at].trim())
-    if shown == whole { continue }
+    (uncut, shown) = (line.trim(), rows[at].trim())
+    if shown == uncut { continue }
     middle = shown.trim_prefix("…").trim_suffix("…").trim()
-    expect not whole.is_empty() and whole.contains(middle)
-    expect shown.starts_with("…") or (shown.ends_with("…") and whole.starts_with(middle))
-    expect shown.ends_with("…") or whole.ends_with(middle)
+    expect not uncut.is_empty() and uncut.contains(middle)
+    expect shown.starts_with("…") or (shown.ends_with("…") and uncut.starts_with(middle))
+    expect shown.ends_with("…") or uncut.ends_with(middle)
   }
 }
 

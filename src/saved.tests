@@ -10,7 +10,7 @@ test "a workbook reads back as it was" { expect decode(encode(sample())) == samp
 
 test "an edited file is held to the same rules" {
   text = encode(sample())
-  expect decode(text.replace("7.600000", "40")) fails outline.Refusal.reaches_whole(_)
+  expect decode(text.replace("7.600000", "40")) fails outline.Refusal.reaches_100_percent(_)
   expect decode(text.replace(`"depth": 1`, `"depth": 2`)) fails outline.Refusal.under_no_tax
   expect decode(
     text.replace(`"name": "Goods"`, `"name": "Bolts"`)
@@ -33,7 +33,7 @@ test "a file's margins, reductions and deductions are checked, in both arrangeme
   book = workbook_of("A 50 in +40 -20 <B; .B 1; ..Goods; Freight; Discount")
   text = encode(each(book, book.rearranged(0, outline_of("Goods; Freight; Discount"))))
   expect encode(decode(text)) == text
-  expect decode(text.replace("40.000000", "150")) fails outline.Refusal.reaches_whole(_)
+  expect decode(text.replace("40.000000", "150")) fails outline.Refusal.reaches_100_percent(_)
   expect decode(text.replace("40.000000", "-1")) fails json.Error { .. }
   expect decode(text.replace("20.000000", "100.01")) fails json.Error { .. }
   expect decode(

@@ -7,7 +7,7 @@ import ./outline { Line, Outline, Refusal, Tax }
 
 const max_lines = 5
 
-// Every rate is 50%, so any two self-inclusive ones reach the whole amount. Their names begin with
+// Every rate is 50%, so any two self-inclusive ones reach 100%. Their names begin with
 // I.
 fn tax_named(name: Str) -> Tax {
   Tax { name, rate: 50, is_self_inclusive: is_inclusive(name) }
@@ -50,10 +50,10 @@ fn in_any_order(rows: [Row]) -> List<Text> {
   rows.map(row => "{row.charge else row.taxes.join("&")} under {row.over.sorted()}").sorted()
 }
 
-// Expects the edit to give these rows, unless their rates reach the whole amount.
+// Expects the edit to give these rows, unless their rates reach 100%.
 fn expect_rows(expected: [Row], change: fn() -> Outline fails Refusal | Misfit) {
   if is_too_much(expected) {
-    expect change() fails Refusal.reaches_whole(_)
+    expect change() fails Refusal.reaches_100_percent(_)
   } else {
     expect in_any_order(rows_of(change().lines)) == in_any_order(expected)
   }

@@ -4,7 +4,7 @@ part proofs/steps
 import big { Integer }
 import ./fraction { Fraction, sum_bottom, sum_top }
 import ./names { Name, is_same_name }
-import ./numbers { Rate, Reduction, full_share, whole_rate, whole_share }
+import ./numbers { Rate, Reduction, full_rate, full_share, full_share_units }
 import ./outline { Line, Outline, Tax, holds_charge, inclusive_units }
 
 // A charge on one invoice. A discount's amount is negative.
@@ -42,7 +42,7 @@ pub fn amounts_of(items: [Item], levies: [Levy]) -> List<Fraction> {
   claim every at, item in items { result[at].equals(item.centavos, 1) }
   claim every at, levy in levies { result[items.size + at] == levy.amount }
 
-  items.map(item => Fraction.whole(Integer.from_int(item.centavos)))
+  items.map(item => Fraction.from_integer(Integer.from_int(item.centavos)))
     + levies.map(levy => levy.amount)
 }
 
@@ -74,7 +74,7 @@ spec fn inclusive_amounts(levies: [Levy]) -> List<Fraction> {
 }
 
 spec fn is_base_of(base: Fraction, whole: Fraction, tax: Tax) -> Bool {
-  base.equals(whole.top() * tax.base_units(), whole.bottom() * whole_rate * whole_rate)
+  base.equals(whole.top() * tax.base_units(), whole.bottom() * full_rate * full_rate)
 }
 
 // Whether `deducted` is the tax that this one deducts, as it counts in a base, or else is nothing.
@@ -90,9 +90,9 @@ spec fn is_deduction_of(deducted: Fraction, tax: Tax, inner_levies: [Levy]) -> B
 spec fn is_rate_less_deduction(levy: Levy) -> Bool {
   (base, deducted) = (levy.base, levy.deducted)
   top = base.top() * levy.tax.rate.units * deducted.bottom()
-    - deducted.top() * base.bottom() * whole_rate
+    - deducted.top() * base.bottom() * full_rate
   levy.is_held_at_zero == (top < 0)
-    and levy.exact.equals(max(top, 0), base.bottom() * whole_rate * deducted.bottom())
+    and levy.exact.equals(max(top, 0), base.bottom() * full_rate * deducted.bottom())
 }
 
 // Whether the levy is worked out exactly on its own base, and is then rounded only if it's marked.
@@ -126,13 +126,13 @@ spec fn is_worked_out(step: Step, taxes: [Tax]) -> Bool {
 
 pub fn with_margin(amount: Fraction, margin: Rate?) -> Fraction {
   added = margin else return amount
-  all = Integer.from_int(whole_rate)
+  all = Integer.from_int(full_rate)
   amount.times(all.add_int(added.units), all)
 }
 
 fn with_reduction(amount: Fraction, reduction: Reduction?) -> Fraction {
   removed = reduction else return amount
-  amount.scaled(whole_rate - removed.units, whole_rate)
+  amount.scaled(full_rate - removed.units, full_rate)
 }
 
 fn base_of(whole: Fraction, tax: Tax) -> Fraction {
@@ -142,12 +142,12 @@ fn base_of(whole: Fraction, tax: Tax) -> Fraction {
   base = with_reduction(raised, tax.reduction)
   proof substitute(
     raised,
-    whole.top() * (whole_rate + (tax.margin?.units else 0)),
-    whole.bottom() * whole_rate,
+    whole.top() * (full_rate + (tax.margin?.units else 0)),
+    whole.bottom() * full_rate,
     base,
-    whole_rate - (tax.reduction?.units else 0),
+    full_rate - (tax.reduction?.units else 0),
     0,
-    whole_rate,
+    full_rate,
   )
   base
 }
@@ -160,7 +160,7 @@ fn deduction_of(tax: Tax, inner_levies: [Levy]) -> Fraction {
     else panic("in an Outline, a deducted tax is nested under the one that deducts it")
 }
 
-pub fn rate_of(base: Fraction, tax: Tax) -> Fraction { base.scaled(tax.rate.units, whole_rate) }
+pub fn rate_of(base: Fraction, tax: Tax) -> Fraction { base.scaled(tax.rate.units, full_rate) }
 
 fn levy_on(whole: Fraction, tax: Tax, inner_levies: [Levy]) -> Levy {
   claim result.tax == tax and is_levied_on(result, whole, inner_levies)
@@ -177,12 +177,12 @@ fn levy_on(whole: Fraction, tax: Tax, inner_levies: [Levy]) -> Levy {
     deducted,
     gross,
     base.top() * tax.rate.units,
-    base.bottom() * whole_rate,
+    base.bottom() * full_rate,
   )
   is_held_at_zero = left.is_negative()
   exact = if is_held_at_zero { Fraction.zero() } else { left }
   amount = if tax.mark.rounding is some(rounding) {
-    Fraction.whole(exact.rounded(rounding))
+    Fraction.from_integer(exact.rounded(rounding))
   } else {
     exact
   }
@@ -198,8 +198,9 @@ spec fn is_grossed_up(
   share: Int,
 ) -> Bool {
   whole.equals(
-    (nested.top() * sum_bottom(deductions) - sum_top(deductions) * nested.bottom()) * whole_share(),
-    nested.bottom() * sum_bottom(deductions) * (whole_share() - share),
+    (nested.top() * sum_bottom(deductions) - sum_top(deductions) * nested.bottom())
+      * full_share_units(),
+    nested.bottom() * sum_bottom(deductions) * (full_share_units() - share),
   )
 }
 
@@ -219,15 +220,15 @@ fn whole_with(guess: Guess, nested: Fraction) -> Fraction {
     nested.top() * sum_bottom(deductions) - sum_top(deductions) * nested.bottom(),
     nested.bottom() * sum_bottom(deductions),
     whole,
-    whole_share(),
+    full_share_units(),
     0,
-    whole_share() - inclusive.value(),
+    full_share_units() - inclusive.value(),
   )
   whole
 }
 
 fn work_out(taxes: [Tax], take items: List<Item>, take inner_levies: List<Levy>) -> Step {
-  proved require inclusive_units(taxes) < whole_share()
+  proved require inclusive_units(taxes) < full_share_units()
   claim result.items == old items and result.inner_levies == old inner_levies
   claim is_worked_out(result, taxes)
   claim has_no_refund(result.levies)
@@ -303,7 +304,7 @@ fn step_at(arrangement: Outline, at: Size, items: [Item], later: [Step]) -> Step
   lines = arrangement.lines
   work_out(
     lines[at].taxes(),
-    items.filter(item => outline.has_in_base(lines, at, item.name)),
+    items.filter(item => outline.has_charge_under(lines, at, item.name)),
     levies_of(later[..outline.end_of(lines, at) - at - 1]),
   )
 }

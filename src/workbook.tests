@@ -108,5 +108,5 @@ test "a match is refused for the first state that can't take it" {
   expect book.with_tax_matched(
     0,
     book.states[0].outline.lines[0].taxes()[0],
-  ) fails Conflict.in_state("Bahia", :reaches_whole(_))
+  ) fails Conflict.in_state("Bahia", :reaches_100_percent(_))
 }

@@ -145,7 +145,7 @@ fn invoice_lines(invoice: Invoice) -> List<Text> {
   })
 
   rows.push(Row { title: OwnLine.worked_total.title, cells: [show_centavos(invoice.total)] })
-  unrounded = steps.levies_of(invoice.steps).filter(levy => not levy.amount.is_whole())
+  unrounded = steps.levies_of(invoice.steps).filter(levy => not levy.amount.is_integer())
   if unrounded.is_empty() { return aligned(rows) }
 
   names = unrounded.map(levy => Text(levy.tax.name)).join(", ")

@@ -155,9 +155,9 @@ def invoice(nodes, charges):
 
 def reais(centavos):
     millionths = abs(Fraction(centavos)) * 10**4
-    whole, places = divmod(math.floor(millionths), 10**6)
+    integer, places = divmod(math.floor(millionths), 10**6)
     digits = f"{places:06}".rstrip("0").ljust(2, "0") if millionths.denominator == 1 else f"{places:06}…"
-    return "-" * (centavos < 0) + f"{whole:,}".replace(",", ".") + "," + digits
+    return "-" * (centavos < 0) + f"{integer:,}".replace(",", ".") + "," + digits
 
 
 def in_full(centavos):
@@ -166,8 +166,8 @@ def in_full(centavos):
 
 
 def percent(fraction):
-    whole, places = divmod(int(fraction * 10**32), 10**30)
-    return f"{whole},{places:030}".rstrip("0").rstrip(",") + "%"
+    integer, places = divmod(int(fraction * 10**32), 10**30)
+    return f"{integer},{places:030}".rstrip("0").rstrip(",") + "%"
 
 
 def table(rows):

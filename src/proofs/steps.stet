@@ -72,7 +72,7 @@ spec fn is_share_of(levy: Levy, whole: Fraction) -> Bool {
     levy.exact,
     levy.deducted,
     whole.top() * levy.tax.share_units(),
-    whole.bottom() * whole_share(),
+    whole.bottom() * full_share_units(),
   )
 }
 
@@ -81,16 +81,16 @@ proof fn levy_is_its_share(levy: Levy, whole: Fraction) {
   claim is_share_of(levy, whole)
 
   if levy.is_held_at_zero {
-    cancel(levy.exact.top(), 0, levy.base.bottom() * whole_rate * levy.deducted.bottom())
+    cancel(levy.exact.top(), 0, levy.base.bottom() * full_rate * levy.deducted.bottom())
   } else {
     substitute(
       levy.base,
       whole.top() * levy.tax.base_units(),
-      whole.bottom() * whole_rate * whole_rate,
+      whole.bottom() * full_rate * full_rate,
       levy.exact,
       levy.tax.rate.units * levy.deducted.bottom(),
-      -levy.deducted.top() * whole_rate,
-      whole_rate * levy.deducted.bottom(),
+      -levy.deducted.top() * full_rate,
+      full_rate * levy.deducted.bottom(),
     )
   }
 }
@@ -98,7 +98,7 @@ proof fn levy_is_its_share(levy: Levy, whole: Fraction) {
 // Whether these taxes and what they deduct come to `share` of `whole`.
 spec fn make_up(amounts: [Fraction], deductions: [Fraction], share: Int, whole: Fraction) -> Bool {
   (sum_top(amounts) * sum_bottom(deductions) + sum_top(deductions) * sum_bottom(amounts))
-      * whole.bottom() * whole_share()
+      * whole.bottom() * full_share_units()
     == whole.top() * share * sum_bottom(amounts) * sum_bottom(deductions)
 }
 
@@ -129,7 +129,7 @@ proof fn one_more_counts(
       sum_pair(deductions),
       pair(levy.exact),
       pair(levy.deducted),
-      (whole.top(), whole.bottom() * whole_share()),
+      (whole.top(), whole.bottom() * full_share_units()),
       share,
       levy.tax.share_units(),
     )
@@ -193,6 +193,6 @@ proof fn right_guess_includes_itself(whole: Fraction, nested: Fraction, levies: 
     sum_pair(inclusive_amounts(levies)),
     sum_pair(counted_deductions(levies)),
     counted_share(levies),
-    whole_share(),
+    full_share_units(),
   )
 }

@@ -1,9 +1,9 @@
 // What the calculation's claims come to for a workbook's own charges. Nothing here runs.
-import ./invoice { Invoice }
-import ./names { Name }
-import ./outline { Line, Outline, holds_charge }
-import ./steps { Item }
-import ./workbook { Workbook, lists_just }
+import ../invoice { Invoice }
+import ../names { Name }
+import ../outline { Line, Outline, holds_charge }
+import ../steps { Item }
+import ../workbook { Workbook, lists_just }
 
 spec fn is_arrangement_in(book: Workbook, arrangement: Outline) -> Bool {
   any state in book.states {
