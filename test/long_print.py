@@ -3,16 +3,13 @@
 
 A calculation takes no time on a simulated machine, so only the real program can show this.
 """
-import fcntl
 import json
 import os
-import pty
-import select
 import signal
-import struct
-import termios
 import time
 from pathlib import Path
+
+from terminal import DOWN, Run
 
 SAMPLES = 200
 BOOK, REPORT = Path("book.json"), Path("worked-calculations.txt")
@@ -29,43 +26,23 @@ book["samples"] = [f"Order {n}" for n in range(SAMPLES)]
 book["states"] = [{"name": f"State {n}", "outline": outline, "previous": outline} for n in range(27)]
 
 
-class Run:
-    def __init__(self, **variables):
-        BOOK.write_text(json.dumps(book))
-        REPORT.unlink(missing_ok=True)
-        self.output = b""
-        self.pid, self.terminal = pty.fork()
-        if self.pid == 0:
-            fcntl.ioctl(0, termios.TIOCSWINSZ, struct.pack("4H", 28, 80, 0, 0))
-            os.execle(os.environ["PROGRAM"], "taxnest", BOOK, {**os.environ, **variables})
-        self.press(b"", b"Invoice total")
+def start(**variables):
+    BOOK.write_text(json.dumps(book))
+    REPORT.unlink(missing_ok=True)
+    return Run(BOOK, **variables)
 
-    def read(self):
-        assert select.select([self.terminal], [], [], 60)[0], self.output[-500:]
-        try:
-            more = os.read(self.terminal, 65536)
-        except OSError:
-            return False  # On Linux, this is how a read says that the program has closed the terminal.
-        self.output += more
-        return bool(more)
 
-    def press(self, keys, expected=b""):
-        os.write(self.terminal, keys)
-        while expected not in self.output:
-            assert self.read(), self.output[-500:]
-
-    def end_while_printing(self, ending):
-        """Returns the exit code, or minus the signal that ended the program."""
-        self.press(b"p")
-        time.sleep(2)
-        if ending != "close":
-            os.kill(self.pid, ending)
-            while self.read():
-                pass
-        os.close(self.terminal)
-        code = os.waitstatus_to_exitcode(os.waitpid(self.pid, 0)[1])
-        assert not REPORT.exists() or is_complete(REPORT.read_bytes())
-        return code
+def end_while_printing(run, ending):
+    """Returns the exit code, or minus the signal that ended the program."""
+    run.type("p")
+    time.sleep(2)
+    if ending == "close":
+        code = run.close()
+    else:
+        os.kill(run.pid, ending)
+        code = run.finish()
+    assert not REPORT.exists() or is_complete(REPORT.read_bytes())
+    return code
 
 
 def is_complete(report):
@@ -78,27 +55,34 @@ def has_edit(workbook):
     return ipi["name"] == "IPI" and ipi.get("is_self_inclusive", False)
 
 
-for ending, code in [(signal.SIGTERM, -signal.SIGTERM), ("close", -signal.SIGHUP)]:
-    run = Run()
-    run.press(b"\x1b[Bi")
+def check_fresh_edit_is_saved(ending, code):
+    run = start()
+    run.type(f"{DOWN}i")
     time.sleep(0.15)
-    assert run.end_while_printing(ending) == code
+    assert end_while_printing(run, ending) == code
     assert has_edit(BOOK.read_bytes()), "the edit never reached the file"
     assert b"grace period" not in run.output
 
-run = Run()
-theirs = json.dumps(book) + "\n"
-BOOK.write_text(theirs)
-run.press(b"\x1b[Bi", b"Not saved")
-run.end_while_printing(signal.SIGTERM)
-assert b"can't save the workbook" in run.output, run.output[-200:]
-assert has_edit(run.output[run.output.index(b"{") : run.output.rindex(b"}") + 1])
-assert BOOK.read_text() == theirs
 
-# The report doesn't fit in this much memory, and saving has to go on after that.
-run = Run(STET_MEMORY="100M")
-run.press(b"\x1b[Brpiq")
-while run.read():
-    pass
-assert os.waitpid(run.pid, 0)[1] == 0, run.output[-200:]
-assert has_edit(BOOK.read_bytes()) and not REPORT.exists()
+def check_unsaved_edit_is_printed():
+    run = start()
+    theirs = json.dumps(book) + "\n"
+    BOOK.write_text(theirs)
+    run.press(f"{DOWN}i", "Not saved: the file was changed by someone else")
+    end_while_printing(run, signal.SIGTERM)
+    assert b"can't save the workbook" in run.output, run.output[-200:]
+    assert has_edit(run.output[run.output.index(b"{") : run.output.rindex(b"}") + 1])
+    assert BOOK.read_text() == theirs
+
+
+def check_saving_goes_on_after_a_report_runs_out_of_memory():
+    run = start(STET_MEMORY="100M")
+    run.type(f"{DOWN}rpiq")
+    assert run.finish() == 0, run.output[-200:]
+    assert has_edit(BOOK.read_bytes()) and not REPORT.exists()
+
+
+check_fresh_edit_is_saved(signal.SIGTERM, -signal.SIGTERM)
+check_fresh_edit_is_saved("close", -signal.SIGHUP)
+check_unsaved_edit_is_printed()
+check_saving_goes_on_after_a_report_runs_out_of_memory()
