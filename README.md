@@ -1,34 +1,62 @@
 # Tax Base Nesting
 
-A full-screen terminal program for explaining why the same goods give different invoice totals in
-different states. You nest prices, freight and discounts under the taxes that apply to them, and it
-recalculates your sample invoices beside the previous arrangement. It knows no rates of its own.
+This is a full-screen terminal program for explaining why the same goods give different invoice totals in
+different states of Brazil. You nest prices, freight and discounts under the taxes that apply to them. It
+recalculates your sample invoices beside the previous arrangement, and prints a worked calculation for
+each one. It knows no rates of its own, so you enter them all.
+
+Your work is kept in one file, called a workbook. Its states share the same charges and sample invoices,
+and each has its own outline of taxes and rates.
+
+## Try it
+Build the program, and open a copy of the example, whose rates are only illustrations. The terminal needs
+at least 60 columns, and 80 are better.
 
     stet release -o out/taxnest
     cp examples/two-states.json book.json
-    out/taxnest book.json            # a file that isn't there yet starts a new workbook
-    out/taxnest book.json --print    # prints every worked calculation, and exits
+    out/taxnest book.json
 
-The screen needs 60 columns. With 80 or more, every form shows a field's name whole, up to 40 columns.
+Press End to select Freight, `m` to pick it up, and ↓ twice to see what putting it under ICMS would do.
+The top of the screen then shows this:
 
-The example's rates are only illustrations. In it, press End to select Freight, `m` to pick it up, and
-↓ twice to see what putting it under ICMS would do:
+    ╭ Outline ─────────────────────────╮╭ Small order ─────────────────────────────╮
+    │Invoice total ≈                   ││R$            Previous        Now   Change│
+    ││ IPI 10% ≈                       ││Goods         1.000,00   1.000,00         │
+    ││ │ ICMS 18% incl. ≈              ││Freight         100,00     100,00         │
+    ││ │ │ PIS 1,65% incl. ≈           ││Discount        -50,00     -50,00         │
+    ││ │ │ & COFINS 7,6% incl. ≈       ││IPI             127,66     139,86   +12,20│
+    ││ │ │ │ Goods                     ││ICMS            229,79     251,74   +21,95│
+    ││ │ │ │ Discount                  ││PIS              17,27      17,27         │
+    │» Freight                         ││COFINS           79,56      79,56         │
+    │                                  ││Total         1.504,28   1.538,43   +34,15│
 
-    Invoice total ≈                R$            Previous        Now   Change
-    │ IPI 10% ≈                    Goods         1.000,00   1.000,00
-    │ │ ICMS 18% incl. ≈           Freight         100,00     100,00
-    │ │ │ PIS 1,65% incl. ≈        Discount        -50,00     -50,00
-    │ │ │ & COFINS 7,6% incl. ≈    IPI             127,66     139,86   +12,20
-    │ │ │ │ Goods                  ICMS            229,79     251,74   +21,95
-    │ │ │ │ Discount               PIS              17,27      17,27
-    » Freight                      COFINS           79,56      79,56
-                                   Total         1.504,28   1.538,43   +34,15
+Press Enter to make the move, and `q` to quit. The workbook is saved as it changes. This command then
+prints every worked calculation, step by step, in both arrangements:
 
+    out/taxnest book.json --print
+
+To start a workbook of your own, name a file that isn't there yet.
+
+## What you can trust
+**The arithmetic is proved,** for every invoice that has a total. Each tax is worked out in exact fractions
+from what you nested under it and any self-inclusive taxes on its base, and is rounded only if it's marked.
+A charge is billed once, and an invoice's lines add up to its total. Self-inclusive rates that together
+reach 100% are refused. It's also proved that a move changes only the bases of what you moved, and that one
+undo takes an edit back.
+
+**What you see, and what reaches the disk, are only tested.** That covers the text on the screen and in
+the report, every comparison, reading the numbers that you type, which edit a key makes, and saving.
+
+[What's proved](#whats-proved) and the two sections after it give all of this in full.
+
+## The outline and its keys
 - A tax's base is everything nested under it, including other taxes, before any margin or reduction.
-- `incl.` marks a tax that counts toward its own base, and `&` one that shares the base above it. Here
-  PIS and COFINS are both taken of (Goods - Discount) ÷ (100% - 1,65% - 7,6%).
-- `≈` marks a step that rounds to the centavo. A tax marked `exact` carries its whole fraction onward.
-  If that leaves the printed lines short of the total, or over it, a "Rounding difference" line says so.
+- `incl.` marks a tax that counts toward its own base, and `&` one that shares the base above it. In the
+  example, PIS and COFINS are both taken of (Goods - Discount) ÷ (100% - 1,65% - 7,6%).
+- `≈` marks a step that rounds to the centavo, as the total always does. A tax marked `exact` is carried
+  onward unrounded. If that leaves the printed lines short of the total, or over it, a "Rounding
+  difference" line says so.
+- The previous arrangement is the state's outline from just before its last change.
 
 | Keys | What they do |
 |-|-|
@@ -45,29 +73,8 @@ The example's rates are only illustrations. In it, press End to select Freight, 
 | `p` | Print every worked calculation to worked-calculations.txt, or the file that `--report` names |
 | `?`, `q` | Help; quit. The workbook is saved as it changes |
 
-During `m` or `c`, ↑ and ↓ go from base to base. Clicking a tax chooses its base, and clicking a charge
-leaves the choice alone.
-
-In the table of all states, the rows' names stay in sight, and ← and → go one state at a time. A line
-below it says how many more there are on each side. On any page, a `…` marks where text has been cut.
-
-A tax has one row in a comparison, whatever the case of its name. Across states, it's spelled as in the
-first state that has an amount for it. Beside a previous arrangement, it's spelled as now, or as
-previously if there's no total now.
-
-`p` prints at once if there's no file, or it holds just what this run last printed or is about to print.
-It asks before replacing any other report, and never replaces a file that isn't a report.
-
-The program also asks before removing a state, a sample invoice, or a charge's last line in a state,
-which takes the charge from every state and invoice. One undo brings any of them back.
-
-At a question, `y` or `Y` goes ahead and Ctrl-C quits. Any other key declines, and does nothing else.
-
-A form won't give a charge the name of a tax in any state's outline, present or previous, or a tax the
-name of a charge, or either of them "Total", "= Total" or "Rounding difference", whatever the case. A
-saved workbook that already has such a name still works, and a form may leave that name as it is.
-
 ## Limits
+- A form cuts a field's name that's over 40 columns wide, or sooner if the screen has fewer than 80.
 - Undo ends when you quit, even for `a`. The file keeps only one previous arrangement for each state.
 - A run that only looks doesn't notice if the file is changed, and goes on showing and printing what it read.
 - `--report` is only for `p`. `--print` always prints to standard output, and leaves that file alone.
@@ -109,6 +116,30 @@ setting that it lacks is cleared in them. The message says how many states chang
 - If a state can't take the tax, nothing changes anywhere, and the message names the state and the reason:
   its self-inclusive rates would reach 100%, or the tax to deduct isn't nested there or is already deducted.
 - It's a copy, made once. Editing the tax afterward changes that state alone.
+
+## Details
+**The mouse.** During `m` or `c`, ↑ and ↓ go from base to base. Clicking a tax chooses its base, and
+clicking a charge leaves the choice alone.
+
+**Scrolling.** In the table of all states, the rows' names stay in sight, and ← and → go one state at a
+time. A line below it says how many more there are on each side. On any page, a `…` marks where text has
+been cut.
+
+**Spelling.** A tax has one row in a comparison, whatever the case of its name. Across states, it's
+spelled as in the first state that has an amount for it. Beside a previous arrangement, it's spelled as
+now, or as previously if there's no total now.
+
+**Asking first.** `p` prints at once if there's no file, or it holds just what this run last printed or is
+about to print. It asks before replacing any other report, and never replaces a file that isn't a report.
+
+The program also asks before removing a state, a sample invoice, or a charge's last line in a state, which
+takes the charge from every state and invoice. One undo brings any of them back.
+
+At a question, `y` or `Y` goes ahead and Ctrl-C quits. Any other key declines, and does nothing else.
+
+**Names.** A form won't give a charge the name of a tax in any state's outline, present or previous, or a
+tax the name of a charge, or either of them "Total", "= Total" or "Rounding difference", whatever the
+case. A saved workbook that already has such a name still works, and a form may leave that name as it is.
 
 ## What's proved
 **The calculation.** On every invoice that has a total:
@@ -190,8 +221,9 @@ So is getting that far in the five seconds that the program has after a signal, 
   joins on some 13,000 outlines of up to five lines, and with a deduction on those of up to four.
 - The keys and the screen. After each key of a random run, src/sessions.tests checks what changed, and
   the numbers in the invoice panels, the worked page and the totals of all states. src/view.tests
-  checks that the invoice panels show amounts whole, from 60 columns up, that a form shows names whole
-  from 80, and that the selected state is named.
+  checks that the selected state is named.
+- That the invoice panels show amounts whole from 60 columns up, in src/invoice_view.tests, and that a
+  form shows names whole from 80, in src/form_view.tests.
 - That an amount on a page is whole, absent or marked as cut. src/pages.tests scrolls every page of
   generated workbooks, and reads back each row.
 - Which row is selected during a move and after it. src/moving.tests tries every row and base of one outline.
@@ -211,9 +243,20 @@ So is getting that far in the five seconds that the program has after a signal, 
 | In src/ | What it has |
 |-|-|
 | fraction, numbers, names, clashes | Exact arithmetic, and what the user may type |
-| outline, edits, proofs/edits | The outline, its rules, the changes to it, and their lemmas |
-| steps, invoice, billing, proofs/steps | The calculation, its claims and their lemmas |
+| outline, edits | The outline, its rules and the changes to it |
+| steps, invoice | The calculation and its claims, and the titles of an invoice's own lines |
+| proofs/ | Lemmas for edits and steps, and in billing, that a charge is billed and taxed once |
 | workbook, saved, store | The states and sample invoices, their JSON, and the files |
-| comparison, worked | The tables and the worked calculations, as text |
-| app, form, pages | The state of the interface |
-| view, outline_view, invoice_view, page_view, form_view, question_view, main | The screen, the keys and the command line |
+| tables | Tables, and how they're laid out as text |
+| comparison, worked | The comparisons and the worked calculations |
+| app and its parts in app/ | The state of the interface: selection, undo, moves, tax keys, the forms' changes and questions |
+| form, pages | What each form asks and how it's read, and the text of each page |
+| view, outline_view, invoice_view, page_view, form_view, question_view | The screen and the keys |
+| main | The command line, and when the workbook is saved or printed |
+
+The tests are in the .tests files beside the code, and `stet test` runs them. Three of those files only
+have helpers: examples.tests opens the example workbooks, sketch.tests writes an outline on one line, and
+typing.tests presses keys and reads the screen.
+
+`stet test --scripts` also runs the scripts in test/ on the built program. The Python ones that type into
+it share test/terminal.py. slow/large.sh runs the largest workbook, and `stet prove` proves the claims.
